@@ -1,0 +1,75 @@
+// The water in one layer of beans, and what mixing layers does to it.
+//
+// Everything is in whole numbers, so that a forecast and the real days that follow it agree to the
+// last digit on any machine.
+
+must only panic explicitly
+
+// A thousand tonnes, which keeps grams times Water within 64 bits.
+export const max_grams = 1_000_000_000
+
+// Fresh cherries are about 65% water, so a meter that says more than this is wrong.
+export const max_moisture = 8000
+
+// Water is counted per this much dry matter.
+pub const billion = 1_000_000_000
+
+pub type Grams = Int where 1 <= it <= max_grams
+
+// Water's share of the whole weight, in hundredths of a percent, as a moisture meter gives it.
+pub type Moisture = Int where 0 <= it <= max_moisture
+
+// Parts of water to a billion parts of dry matter. Since it's a ratio, dividing coffee leaves it
+// unchanged.
+pub type Water = Int where 0 <= it <= 4 * billion
+
+// A bean's core is three quarters of its dry matter, and its surface is the rest.
+pub data Layer { core: Water, surface: Water }
+
+export const layer_count = 5
+
+// Layers of equal dry matter, from the top down.
+pub type Layers = [Layer; layer_count]
+
+pub fn water_at(moisture: Moisture) -> Water { moisture * billion / (10_000 - moisture) }
+
+// Rounds to the nearest hundredth of a percent.
+pub fn moisture_at(water: Water) -> Moisture {
+  whole = billion + water
+  (10_000 * water + whole / 2) / whole
+}
+
+// Returns a layer whose beans are as moist at the surface as in the core.
+pub fn Layer.at(moisture: Moisture) -> Layer {
+  water = water_at(moisture)
+  Layer { core: water, surface: water }
+}
+
+pub fn Layer.water(self) -> Water { (3 * @core + @surface) / 4 }
+
+pub fn Layer.moisture(self) -> Moisture { moisture_at(@water()) }
+
+// Returns what each layer becomes when they're all stirred together.
+pub fn stirred(layers: Layers) -> Layer {
+  var core = 0, surface = 0
+  for layer in layers {
+    core += layer.core
+    surface += layer.surface
+  }
+
+  Layer { core: core / layer_count, surface: surface / layer_count }
+}
+
+// Returns the even mix of two amounts of coffee, which are given in grams of dry matter.
+pub fn mixed(a: Layer, a_grams: Grams, b: Layer, b_grams: Grams) -> Layer {
+  Layer {
+    core: weighted_mean(a.core, a_grams, b.core, b_grams),
+    surface: weighted_mean(a.surface, a_grams, b.surface, b_grams),
+  }
+}
+
+fn weighted_mean(a: Water, a_grams: Grams, b: Water, b_grams: Grams) -> Water {
+  claim min(a, b) <= result <= max(a, b)
+
+  (a * a_grams + b * b_grams) / (a_grams + b_grams)
+}
