@@ -1,0 +1,159 @@
+// Moves water from bean cores to surfaces to the air, a minute at a time.
+
+must only panic explicitly
+
+import ./layer { Layer, Layers, Water, billion, layer_count }
+
+// The weather in the open, beside the beds.
+pub data Weather {
+  // The air's temperature, from -20 to 60.
+  celsius: Int,
+  // Relative humidity, from 0 to 100.
+  humidity_percent: Int,
+  // Sunshine on level ground per square meter, from 0 to 1,500. A clear noon is about 1,000.
+  sun_watts: Int = 0,
+  // From 0 to 300.
+  wind_kmh: Int = 0,
+  // Tenths of a millimeter per hour, from 0 to 5,000.
+  rain_tenths: Int = 0,
+}
+
+// A broken instrument gives readings outside these ranges.
+pub fn Weather.is_possible(self) -> Bool {
+  -20 <= @celsius <= 60
+    and 0 <= @humidity_percent <= 100
+    and 0 <= @sun_watts <= 1500
+    and 0 <= @wind_kmh <= 300
+    and 0 <= @rain_tenths <= 5000
+}
+
+pub type PossibleWeather = Weather where it.is_possible()
+
+type Percent = Int where 0 <= it <= 100
+
+// What's over the coffee, and how much of each kind of weather gets past it.
+pub table Shelter | sun: Percent | air: Percent | rain: Percent {
+  open_sky        | 100          | 100          | 100
+  clear_roof      | 70           | 70           | 0
+  tarp            | 0            | 10           | 0
+}
+
+// How fast a lot's beans give up water, as a percentage of washed parchment's rate.
+pub type Pace = Int where 1 <= it <= 400
+
+// How thickly coffee is spread, in grams of dry matter per square meter.
+pub type Load = Int where 1 <= it <= 10_000 * layer.max_grams
+
+const million = 1_000_000
+
+// The share of a difference in water that moves in one minute, in millionths. Past a quarter, the
+// exchange between core and surface would overshoot.
+type Rate = Int where 0 <= it <= million / 4
+
+// What one spell of weather does to one layer in each minute.
+pub type Pull {
+  core_rate: Rate,
+  air_rate: Rate = 0,
+  // The water that the surface would end up with in this air.
+  equilibrium: Water = 0,
+  // What the rain adds to a surface that isn't soaked yet.
+  rain: Size = 0,
+}
+
+pub type Pulls = [Pull; layer_count]
+
+// In a tank or a sack, water only evens out within each bean.
+pub fn shut_in(weather: PossibleWeather, pace: Pace) -> Pulls {
+  [Pull { core_rate: core_rate(weather.celsius, pace) }; layer_count]
+}
+
+// Of the rain that reaches a layer, this fraction clings to it, and the rest drips through.
+const rain_caught_one_in = 4
+
+// On a bed, each layer gets the sun, air and rain that the layers above it let through.
+pub fn on_bed(weather: PossibleWeather, shelter: Shelter, load: Load, pace: Pace) -> Pulls {
+  sun = weather.sun_watts * shelter.sun / 100
+  top_air_rate = (1200 + 150 * weather.wind_kmh + 8 * sun) * shelter.air * pace / 10_000
+
+  // A tenth of a millimeter is 100 g on a square meter, and it falls on a layer's surface quarter.
+  grams_per_hour = weather.rain_tenths * shelter.rain
+  var dripping: Size = grams_per_hour * billion * 4 * layer_count / 60 / load
+
+  var pulls = shut_in(weather, pace)
+  for depth in 0..layer_count {
+    reach = exposure(load * (2 * depth + 1) / (2 * layer_count))
+    warming_tenths = sun * reach * 15 / (100 * million)  // A clear noon warms bare beans by 15 °C.
+    rain = dripping / rain_caught_one_in
+    dripping -= rain
+    pulls[depth] = Pull {
+      core_rate: core_rate(weather.celsius + warming_tenths / 10, pace),
+      air_rate: top_air_rate * reach / million,
+      equilibrium: equilibrium(warmed_humidity(weather.humidity_percent, warming_tenths)),
+      rain,
+    }
+  }
+
+  pulls
+}
+
+// About 4 cm of coffee, under which a quarter of the sun's heat and the moving air is left.
+const shading_load = 14_000
+
+// Returns how much of the sun and air reaches beans that have this load above them, in millionths.
+fn exposure(load_above: Size) -> Int {
+  claim 0 <= result <= million
+
+  share = million * shading_load / (shading_load + load_above)
+  share * share / million
+}
+
+// Water leaves the core about twice as fast at 35 °C as at 20.
+fn core_rate(celsius: Int, pace: Pace) -> Rate {
+  require -20 <= celsius <= 85
+
+  1000 * (celsius + 20) * (celsius + 20) * pace / (40 * 40 * 100)
+}
+
+type Permille = Int where 0 <= it <= 1000
+
+// Returns the relative humidity among beans that are warmer than the air. Saturated air holds
+// twice the vapor for each 12 °C.
+fn warmed_humidity(percent: Percent, warming_tenths: Int) -> Permille {
+  require 0 <= warming_tenths <= 250
+
+  10 * percent * million / (million + 6000 * warming_tenths + 18 * warming_tenths * warming_tenths)
+}
+
+// The grams of water that 1,000 g of dry parchment settles at, at each 10% of humidity from 0.
+const isotherm: [u16; 11] = [0, 40, 58, 72, 86, 101, 119, 143, 180, 240, 340]
+
+fn equilibrium(humidity: Permille) -> Water {
+  step = min(humidity / 100, 9)
+  past = humidity - 100 * step
+  (Int(isotherm[step]) * (100 - past) + Int(isotherm[step + 1]) * past) * (billion / 100_000)
+}
+
+// A surface with this much water sheds any more rain.
+const soaked = 1_200_000_000
+
+pub fn dry_for_a_minute(edit layers: Layers, pulls: Pulls) {
+  for depth in 0..layer_count { layers[depth] = a_minute_later(layers[depth], pulls[depth]) }
+}
+
+fn a_minute_later(before: Layer, pull: Pull) -> Layer {
+  // With no air and no rain, a layer keeps exactly the water that it has.
+  claim if pull.air_rate == 0 and pull.rain == 0 { result.water() == before.water() }
+
+  // What leaves the core goes into a third as much dry matter.
+  outflow = part_of(before.core - before.surface, pull.core_rate)
+  fed = before.surface + 3 * outflow
+  aired = fed - part_of(fed - pull.equilibrium, pull.air_rate)
+  Layer { core: before.core - outflow, surface: aired + min(pull.rain, max(soaked - aired, 0)) }
+}
+
+fn part_of(difference: Int, rate: Rate) -> Int {
+  require difference.abs() <= 4 * billion
+  claim min(difference, 0) <= 4 * result <= max(difference, 0)
+
+  difference * rate / million
+}

@@ -1,0 +1,94 @@
+const noon = Weather { celsius: 27, humidity_percent: 55, sun_watts: 800, wind_kmh: 6 }
+const shower = Weather { celsius: 19, humidity_percent: 98, rain_tenths: 40 }
+const three_cm = 10_500
+
+fn after(minutes: Int, moisture: layer.Moisture, pulls: Pulls) -> Layers {
+  var layers = [Layer.at(moisture); layer_count]
+  for _ in 0..minutes { dry_for_a_minute(edit layers, pulls) }
+  layers
+}
+
+fn water_after(minutes: Int, moisture: layer.Moisture, pulls: Pulls) -> Water {
+  layer.stirred(after(minutes, moisture, pulls)).water()
+}
+
+test "each layer dries faster than the one below it, and its surface before its core" {
+  layers = after(240, 5000, on_bed(noon, :open_sky, three_cm, 100))
+  for depth in 1..layer_count { expect layers[depth - 1].water() < layers[depth].water() }
+  expect layers.all(each => each.surface < each.core < layer.water_at(5000))
+}
+
+test "sun, wind, warmth, dry air, a thin spread and a quick pace each speed drying" {
+  usual = water_after(240, 4000, on_bed(noon, :open_sky, three_cm, 100))
+  better = each(
+    on_bed(Weather { ..noon, sun_watts: 1000 }, :open_sky, three_cm, 100),
+    on_bed(Weather { ..noon, wind_kmh: 20 }, :open_sky, three_cm, 100),
+    on_bed(Weather { ..noon, celsius: 33 }, :open_sky, three_cm, 100),
+    on_bed(Weather { ..noon, humidity_percent: 30 }, :open_sky, three_cm, 100),
+    on_bed(noon, :open_sky, three_cm / 2, 100),
+    on_bed(noon, :open_sky, three_cm, 130),
+  )
+
+  expect water_after(240, 4000, better) < usual
+}
+
+test "a roof slows drying, and a tarp slows it more" {
+  waters = Shelter.all.map(shelter => water_after(240, 4000, on_bed(noon, shelter, three_cm, 100)))
+  expect waters[0] < waters[1] < waters[2] < layer.water_at(4000)
+}
+
+test "rain wets the top most, and a roof or a tarp keeps it off" {
+  layers = after(20, 1200, on_bed(shower, :open_sky, three_cm, 100))
+  for depth in 1..layer_count { expect layers[depth - 1].water() > layers[depth].water() }
+  expect layers[0].moisture() > 2000
+
+  shelter = each(Shelter.clear_roof, :tarp)
+  no_rain = Weather { ..shower, rain_tenths: 0 }
+  expect after(20, 1200, on_bed(shower, shelter, three_cm, 100))
+    == after(20, 1200, on_bed(no_rain, shelter, three_cm, 100))
+}
+
+test "coffee gains no more water than falls on it" {
+  // A millimeter in the hour is 1,000 g on each square meter, and this coffee is at one with the
+  // air.
+  drizzle = Weather { celsius: 19, humidity_percent: 100, rain_tenths: 10 }
+  gain = water_after(60, 2537, on_bed(drizzle, :open_sky, three_cm, 100)) - layer.water_at(2537)
+  expect 700 < gain * three_cm / billion < 1000
+}
+
+test "wet or parched coffee settles where the air leaves it" {
+  shade = Weather { celsius: 25, humidity_percent: 60, wind_kmh: 10 }
+  layers = after(40 * 1440, each(300, 5500), on_bed(shade, :open_sky, 3500, 100))
+  expect layers.all(each => each.moisture() == 1063)  // That's 119 g of water in 1,119 g.
+}
+
+test "in a sack, surfaces and cores even out, and the weight stays" {
+  var layers = [Layer { core: 140_000_000, surface: 60_000_000 }; layer_count]
+  for _ in 0..2 * 1440 { dry_for_a_minute(edit layers, shut_in(shower, 100)) }
+  expect layers.all(each => each.water() == 120_000_000 and each.core - each.surface < 10_000)
+}
+
+test equilibrium {
+  0    => 0
+  600  => 119_000_000
+  650  => 131_000_000
+  1000 => 340_000_000
+}
+
+test "the most extreme weather never takes a bean past the air, or past soaking" (layers: Layers) {
+  weather = Weather {
+    celsius: each(-20, 60),
+    humidity_percent: each(0, 100),
+    sun_watts: 1500,
+    wind_kmh: 300,
+    rain_tenths: each(0, 5000),
+  }
+
+  pulls = on_bed(weather, :open_sky, each(1, 10_000 * layer.max_grams), 400)
+  for depth, before in layers {
+    later = a_minute_later(before, pulls[depth])
+    lowest = min(min(before.core, before.surface), pulls[depth].equilibrium)
+    highest = max(max(before.core, before.surface), soaked)
+    expect lowest <= later.core <= highest and lowest <= later.surface <= highest
+  }
+}
