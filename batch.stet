@@ -1,0 +1,162 @@
+// Some of a lot's coffee that lies together, and the two clocks that say when it's ready and when
+// it has been damp too long. The clocks go wherever the coffee does.
+
+must only panic explicitly
+
+import ./drying { Pulls }
+import ./layer { Grams, Layer, Layers, Moisture, layer_count, max_grams, max_moisture }
+
+// How a lot has to be dried. Moisture is in hundredths of a percent, so 1150 is 11.5%.
+pub data Terms {
+  // The target range, including both ends.
+  low: Int,
+  high: Int,
+  // How long every layer has to stay in that range, without a break.
+  hold_minutes: Int,
+  // Coffee is damp while any layer's moisture is above this.
+  damp_above: Int,
+  // How long it may be damp, in all, before there's a warning.
+  damp_limit_minutes: Int,
+  // How fast these beans dry, from 1 to 400. Washed parchment is 100, and whole cherries are less.
+  pace_percent: Int = 100,
+}
+
+pub fn Terms.is_sound(self) -> Bool {
+  0 <= @low <= @high <= max_moisture
+    and @hold_minutes >= 0
+    and 0 <= @damp_above <= max_moisture
+    and @damp_limit_minutes >= 0
+    and 1 <= @pace_percent <= 400
+}
+
+pub type SoundTerms = Terms where it.is_sound()
+
+pub spec fn all_within(layers: Layers, terms: Terms) -> Bool {
+  every each in layers { terms.low <= each.moisture() <= terms.high }
+}
+
+pub spec fn any_damp(layers: Layers, terms: Terms) -> Bool {
+  any each in layers { each.moisture() > terms.damp_above }
+}
+
+fn is_on_target(layers: Layers, terms: Terms) -> Bool {
+  claim result == all_within(layers, terms)
+
+  layers.all(each => terms.low <= each.moisture() <= terms.high)
+}
+
+pub type Batch {
+  pub readonly terms: SoundTerms,
+  pub readonly dry_grams: Grams,
+  pub readonly layers: Layers,
+  // How long every layer has been in the target range, without a break.
+  pub readonly steady_minutes: Size = 0,
+  // How long some layer has been damp, in all.
+  pub readonly damp_minutes: Size = 0,
+}
+  claim @steady_minutes == 0 or all_within(@layers, @terms)
+  // Only time brings coffee closer to being ready, and nothing takes back its damp time.
+  claim every method except [pass_minute] { @steady_minutes <= old @steady_minutes }
+  claim every method { @damp_minutes >= old @damp_minutes and @terms == old @terms }
+  claim every method except [add, remove] { @dry_grams == old @dry_grams }
+
+pub fn Batch.new(terms: SoundTerms, dry_grams: Grams, moisture: Moisture) -> Batch {
+  claim result.steady_minutes == 0
+
+  Batch { terms, dry_grams, layers: [Layer.at(moisture); layer_count] }
+}
+
+pub fn Batch.water(self) -> layer.Water { layer.stirred(@layers).water() }
+
+// Returns what a scale would show, to the nearest gram.
+pub fn Batch.weight_grams(self) -> Int {
+  claim @dry_grams <= result <= 5 * @dry_grams
+
+  @dry_grams + (@dry_grams * @water() + layer.billion / 2) / layer.billion
+}
+
+pub fn Batch.is_ready(self) -> Bool {
+  claim result == (all_within(@layers, @terms) and @steady_minutes >= @terms.hold_minutes)
+
+  @steady_minutes >= @terms.hold_minutes and is_on_target(@layers, @terms)
+}
+
+pub fn Batch.is_damp(self) -> Bool {
+  claim result == any_damp(@layers, @terms)
+
+  @layers.any(each => each.moisture() > @terms.damp_above)
+}
+
+pub fn Batch.was_damp_too_long(self) -> Bool { @damp_minutes > @terms.damp_limit_minutes }
+
+pub fn Batch.pass_minute(edit self, pulls: Pulls) {
+  // A minute counts toward the hold only if it begins and ends with every layer in range, and any
+  // other minute starts the hold again.
+  claim if all_within(old @layers, @terms) and all_within(@layers, @terms) {
+    @steady_minutes == old @steady_minutes + 1
+  } else {
+    @steady_minutes == 0
+  }
+
+  // It counts as damp if it begins or ends with any layer damp.
+  claim if any_damp(old @layers, @terms) or any_damp(@layers, @terms) {
+    @damp_minutes == old @damp_minutes + 1
+  } else {
+    @damp_minutes == old @damp_minutes
+  }
+
+  began_on_target = is_on_target(@layers, @terms)
+  began_damp = @is_damp()
+  drying.dry_for_a_minute(edit @layers, pulls)
+  if began_on_target and is_on_target(@layers, @terms) {
+    @steady_minutes += 1
+  } else {
+    @steady_minutes = 0
+  }
+
+  if began_damp or @is_damp() { @damp_minutes += 1 }
+}
+
+pub fn Batch.rake(edit self) { @remix(layer.stirred(@layers)) }
+
+// Returns a share of every layer, stirred as a shovel leaves it, to be dried on the given terms.
+// Time that was spent in one target range says nothing about another.
+pub fn Batch.scoop(self, dry_grams: Grams, terms: SoundTerms) -> Batch {
+  claim result.dry_grams == dry_grams and result.terms == terms
+  claim result.steady_minutes <= @steady_minutes and result.damp_minutes == @damp_minutes
+  claim result.steady_minutes == 0 or (terms.low <= @terms.low and @terms.high <= terms.high)
+
+  is_hold_kept = terms.low <= @terms.low and @terms.high <= terms.high
+  steady_minutes = if is_hold_kept { @steady_minutes } else { 0 }
+  var scooped = Batch { ..self, dry_grams, terms, steady_minutes }
+  scooped.rake()
+  scooped
+}
+
+// Takes a share out of every layer, and leaves the rest as it lay.
+pub fn Batch.remove(edit self, dry_grams: Grams) {
+  proved require dry_grams < @dry_grams
+  claim @dry_grams == old @dry_grams - dry_grams
+
+  @dry_grams -= dry_grams
+}
+
+// Stirs more coffee in. The mix has the worse of each clock, however little coffee had it.
+pub fn Batch.add(edit self, more: Batch) {
+  proved require @dry_grams + more.dry_grams <= max_grams
+  claim @dry_grams == old @dry_grams + more.dry_grams
+  claim @steady_minutes <= more.steady_minutes and @damp_minutes >= more.damp_minutes
+
+  mix = layer.mixed(layer.stirred(@layers), @dry_grams, layer.stirred(more.layers), more.dry_grams)
+  @dry_grams += more.dry_grams
+  @steady_minutes = min(@steady_minutes, more.steady_minutes)
+  @damp_minutes = max(@damp_minutes, more.damp_minutes)
+  @remix(mix)
+}
+
+fn Batch.remix(edit self, mix: Layer) {
+  @layers = [mix; layer_count]
+
+  // Rounding can take a mix just outside the range that all its parts were in.
+  if not is_on_target(@layers, @terms) { @steady_minutes = 0 }
+}

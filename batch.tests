@@ -1,0 +1,87 @@
+import ./drying { Weather }
+
+const terms = Terms {
+  low: 1000,
+  high: 1200,
+  hold_minutes: 60,
+  damp_above: 2000,
+  damp_limit_minutes: 90,
+}
+
+const noon = Weather { celsius: 27, humidity_percent: 55, sun_watts: 800, wind_kmh: 6 }
+const shower = Weather { celsius: 19, humidity_percent: 98, rain_tenths: 40 }
+
+fn Batch.lie_out(edit self, minutes: Int, weather: drying.PossibleWeather) {
+  for _ in 0..minutes { @pass_minute(drying.on_bed(weather, :open_sky, 10_500, 100)) }
+}
+
+fn rested(minutes: Int, moisture: Moisture) -> Batch {
+  var batch = Batch(terms, 1000, moisture)
+  for _ in 0..minutes { batch.pass_minute(drying.shut_in(noon, 100)) }
+  batch
+}
+
+test "a batch weighs its dry matter and its water" {
+  expect Batch(terms, 47_000, 5300).weight_grams() == 100_000
+  expect Batch(terms, max_grams, max_moisture).weight_grams() == 5 * max_grams
+}
+
+test "a batch is ready after the whole hold, at either end of the range" {
+  moisture = each(1000, 1200)
+  expect not rested(59, moisture).is_ready() and rested(60, moisture).is_ready()
+}
+
+test "a batch that's just outside the range is never ready" {
+  expect not rested(600, each(999, 1201)).is_ready()
+}
+
+test "a good average doesn't make up for one layer" {
+  var batch = Batch(terms, 1000, 1100)
+  batch.layers[each(0..layer_count)] = Layer.at(each(950, 1250))
+  for _ in 0..600 { batch.pass_minute(drying.shut_in(noon, 100)) }
+  expect 1000 < layer.moisture_at(batch.water()) < 1200 and batch.steady_minutes == 0
+
+  // Raking brings it into range, and the hold only starts then.
+  batch.rake()
+  expect not batch.is_ready()
+  for _ in 0..60 { batch.pass_minute(drying.shut_in(noon, 100)) }
+  expect batch.is_ready()
+}
+
+test "rain starts the hold again" {
+  var batch = rested(60, 1150)
+  batch.lie_out(2, shower)
+  expect not batch.is_ready() and batch.steady_minutes == 0
+}
+
+test "raking evens out the layers, and keeps the weight and the clocks" {
+  var batch = Batch(terms, 50_000, 1190)
+  batch.lie_out(60, noon)
+  before = batch
+  batch.rake()
+  expect before.layers[0] != before.layers[4] and batch.layers.all(each => each == batch.layers[0])
+  expect batch.weight_grams() == before.weight_grams() and batch.is_ready()
+}
+
+test "the warning comes once the limit is passed, and stays after the coffee dries" {
+  expect not rested(90, 2001).was_damp_too_long() and not rested(600, 2000).was_damp_too_long()
+
+  var batch = rested(91, 2001)
+  expect batch.was_damp_too_long() and batch.is_damp()
+  batch.lie_out(600, noon)
+  expect batch.was_damp_too_long() and not batch.is_damp()
+}
+
+test "a handful of other coffee brings its clocks with it" {
+  var batch = rested(60, 1100)
+  batch.add(rested(100, 5000).scoop(1, terms))
+  expect batch.dry_grams == 1001 and is_on_target(batch.layers, terms)
+  expect batch.steady_minutes == 0 and batch.damp_minutes == 100
+}
+
+test "a hold carries over to a range that includes the old one, and to no other" {
+  ready = rested(60, 1100)
+  expect ready.scoop(1, terms).is_ready() and ready.scoop(1, Terms { ..terms, low: 900 }).is_ready()
+  expect ready.scoop(1, Terms { ..terms, low: 1050 }).steady_minutes == 0
+  expect ready.scoop(1, Terms { ..terms, high: 1150 }).steady_minutes == 0
+}
