@@ -1,1 +1,52 @@
 // Dries small lots of coffee on a farm's beds, for a planner that's written in C.
+//
+// Weights are in grams, and moisture is in hundredths of a percent of the whole weight. The planner
+// chooses the ids of beds and lots.
+
+part reports
+
+must only panic explicitly
+
+import ./batch { Batch, SoundTerms, Terms }
+import ./bed { Bed, SoundBed }
+import ./layer { Grams, Moisture, max_grams }
+import ./pile { Pile, Place, all_dry_matter, dry_matter }
+import ./problem { Problem }
+
+// The beds, and all the coffee that's on the farm. A lot exists while any of its coffee is here.
+pub type Farm { beds: Map<Int, SoundBed>, piles: List<Pile> }
+  claim all_dry_matter(@piles) <= max_grams
+  claim every method {
+    if fails { identical(self, old self) }
+  }
+
+export fn Farm.new() -> Farm { Farm { beds: Map(), piles: [] } }
+
+export fn Farm.add_bed(edit self, id: Int, bed: Bed) fails Problem {
+  sound = SoundBed.of(bed) else fail :bad_bed
+  if @beds.has(id) { fail :bed_exists }
+  @beds[id] = sound
+}
+
+// Puts a new lot in its tank, as the scale and the meter found it. Returns its dry matter, to the
+// nearest gram.
+export fn Farm.receive(edit self, lot: Int, weight_grams: Int, moisture: Int, terms: Terms) -> Int
+    fails Problem {
+  claim if succeeds {
+    every id: Int {
+      dry_matter(@piles, id) == dry_matter(old @piles, id) + if id == lot { result } else { 0 }
+    }
+  }
+
+  weight = Grams.of(weight_grams) else fail :bad_grams
+  reading = Moisture.of(moisture) else fail :bad_moisture
+  sound = SoundTerms.of(terms) else fail :bad_terms
+  dry_grams = Grams.of((weight * (10_000 - reading) + 5000) / 10_000) else fail :bad_grams
+  if @has_lot(lot) { fail :lot_exists }
+  if dry_grams > max_grams - @piles.sum(pile => pile.batch.dry_grams) { fail :farm_full }
+
+  @piles.push(Pile { lot, place: :tank, batch: Batch(sound, dry_grams, reading) })
+  dry_grams
+}
+
+fn Farm.has_lot(self, lot: Int) -> Bool { @piles.any(pile => pile.lot == lot) }

@@ -1,0 +1,63 @@
+// Calls each export from C, to check that values and refusals cross over as they should.
+#include <stdio.h>
+#include <stdlib.h>
+#include <string.h>
+
+#include "beds.h"
+
+#define EXPECT(condition) \
+  ((condition) ? (void)0 : (printf("%s:%d: FAILED: %s\n", __FILE__, __LINE__, #condition), exit(1)))
+
+// In every result type, `ok` is the first case and `failed` is the second.
+#define EXPECT_OK(call) EXPECT((call).kind == beds_NothingOrProblem_ok)
+#define EXPECT_REFUSED(call, problem)                    \
+  do {                                                   \
+    __typeof__(call) answer = (call);                    \
+    EXPECT(answer.kind == beds_NothingOrProblem_failed); \
+    EXPECT(answer.failed == beds_Problem_##problem);     \
+  } while (0)
+
+static const beds_Terms terms = {.low = 1000, .high = 1200, .hold_minutes = 60,
+                                 .damp_above = 2500, .damp_limit_minutes = 600, .pace_percent = 100};
+
+// Bed 1 has three sections that hold 28 kg of dry matter each. Lot 7 has 47 kg of it, in its tank.
+static void set_up(beds_Farm *farm) {
+  beds_Bed bed = {.sections = 3, .length_cm = 200, .width_cm = 100, .depth_mm = 40};
+  beds_Farm_new(farm);
+  EXPECT_OK(beds_Farm_add_bed(farm, 1, &bed));
+  EXPECT_OK(beds_Farm_receive(farm, 7, 100000, 5300, &terms));
+}
+
+static void test_receiving(beds_Farm *farm) {
+  beds_PileReportListOrProblem piles = beds_Farm_piles_of(farm, 7);
+  EXPECT_OK(piles);
+  EXPECT(piles.ok.size == 1 && piles.ok.data[0].place.kind == beds_Place_tank);
+  EXPECT(piles.ok.data[0].dry_grams == 47000 && piles.ok.data[0].weight_grams == 100000);
+  EXPECT(piles.ok.data[0].layers.data[beds_layer_count - 1] == 5300);
+  beds_drop_PileReportList(&piles.ok);
+}
+
+static void test_bad_numbers_are_refused(beds_Farm *farm) {
+  EXPECT_REFUSED(beds_Farm_add_bed(farm, 2, &(beds_Bed){0}), bad_bed);
+  EXPECT_REFUSED(beds_Farm_receive(farm, 8, INT64_MAX, 5300, &terms), bad_grams);
+  EXPECT_REFUSED(beds_Farm_receive(farm, 8, 1000, INT64_MIN, &terms), bad_moisture);
+  EXPECT_REFUSED(beds_Farm_receive(farm, 8, 1000, 5300, &(beds_Terms){0}), bad_terms);
+  EXPECT_REFUSED(beds_Farm_piles_of(farm, 8), unknown_lot);
+
+  const char *expected = "there's no such lot on the farm";
+  beds_Str message = beds_Problem_message(beds_Problem_unknown_lot);
+  EXPECT(message.size == strlen(expected) && memcmp(message.data, expected, message.size) == 0);
+}
+
+static void run(void (*test)(beds_Farm *)) {
+  beds_Farm farm;
+  set_up(&farm);
+  test(&farm);
+  beds_drop_Farm(&farm);
+}
+
+int main(void) {
+  run(test_receiving);
+  run(test_bad_numbers_are_refused);
+  puts("The C tests passed.");
+}

@@ -1,0 +1,28 @@
+// Why a call was refused.
+//
+// The exports take plain numbers and refuse bad ones with a Problem. A ranged type would stop the
+// call instead, and in C that costs the caller its farm for one bad reading.
+
+pub type Problem =
+  | bad_bed
+  | bad_terms
+  | bad_grams
+  | bad_moisture
+  | bed_exists
+  | lot_exists
+  | unknown_lot
+  | farm_full
+
+// Returns a sentence about the problem, which lasts as long as the program.
+export fn Problem.message(self) -> Str {
+  match self {
+    :bad_bed => "one of the bed's sizes is out of range"
+    :bad_terms => "one of the lot's terms is out of range"
+    :bad_grams => "that's less than a gram of dry matter, or more than a thousand tonnes"
+    :bad_moisture => "moisture has to be from 0% to 80%"
+    :bed_exists => "there's already a bed with that id"
+    :lot_exists => "there's already a lot with that id"
+    :unknown_lot => "there's no such lot on the farm"
+    :farm_full => "the farm would hold more than a thousand tonnes of dry matter"
+  }
+}
