@@ -3,22 +3,42 @@
 // Weights are in grams, and moisture is in hundredths of a percent of the whole weight. The planner
 // chooses the ids of beds and lots.
 
-part reports
+part handling, reports
 
 must only panic explicitly
 
 import ./batch { Batch, SoundTerms, Terms }
 import ./bed { Bed, SoundBed }
 import ./layer { Grams, Moisture, max_grams }
-import ./pile { Pile, Place, all_dry_matter, dry_matter }
+import ./pile { Pile, Place, Section, all_dry_matter, dry_matter }
 import ./problem { Problem }
 
 // The beds, and all the coffee that's on the farm. A lot exists while any of its coffee is here.
 pub type Farm { beds: Map<Int, SoundBed>, piles: List<Pile> }
   claim all_dry_matter(@piles) <= max_grams
+
+  // A section never has two lots on it, and a lot has only one pile in each place.
+  claim every i in 0..@piles.size {
+    every j in 0..@piles.size {
+      if i != j and @piles[i].place == @piles[j].place {
+        @piles[i].place is not :section(_) and @piles[i].lot != @piles[j].lot
+      }
+    }
+  }
+
+  // Coffee lies only on sections that exist and can hold it.
+  claim every pile in @piles { fits(@beds, pile.place, pile.batch.dry_grams) }
+
+  // A call that's refused changes nothing.
   claim every method {
     if fails { identical(self, old self) }
   }
+
+spec fn fits(beds: Map<Int, SoundBed>, place: Place, dry_grams: Int) -> Bool {
+  :section(section) = place else return true
+  found = beds.get(section.bed) else return false
+  0 <= section.number < found.sections and dry_grams <= bed.capacity(found)
+}
 
 export fn Farm.new() -> Farm { Farm { beds: Map(), piles: [] } }
 
@@ -50,3 +70,13 @@ export fn Farm.receive(edit self, lot: Int, weight_grams: Int, moisture: Int, te
 }
 
 fn Farm.has_lot(self, lot: Int) -> Bool { @piles.any(pile => pile.lot == lot) }
+
+fn Farm.bed_of(self, section: Section) -> SoundBed fails Problem {
+  found = @beds.get(section.bed) else fail :unknown_bed
+  if not 0 <= section.number < found.sections { fail :unknown_section }
+  found
+}
+
+fn Farm.pile_on(self, section: Section) -> read Pile? {
+  @piles.first_where(pile => pile.place == :section(section))
+}

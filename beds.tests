@@ -75,3 +75,71 @@ test "a bed with a bad size or a used id is refused" {
   expect farm.add_bed(3, bad) fails :bad_bed
   expect farm.add_bed(1, open_bed) fails :bed_exists
 }
+
+fn on(bed: Int, number: Int) -> Place { :section(Section { bed, number }) }
+
+fn part_of(lot: Int, from: Place, dry_grams: Int) -> Portion { Portion { lot, from, dry_grams } }
+
+// Lot 7 has 20 kg of dry matter on a section and 27 in its tank. Lot 8 has 47 in its tank.
+fn busy_farm() -> Farm {
+  var farm = empty_farm()
+  for lot in [7, 8] { _ = farm.receive(lot, 100_000, 5300, terms) }
+  farm.move(part_of(7, :tank, 20_000), on(1, 0))
+  farm
+}
+
+fn Farm.layout(self, lot: Int) -> List<(Place, Int)> {
+  @piles_of(lot).map(pile => (pile.place, pile.dry_grams))
+}
+
+test "a lot is spread over sections, to the gram" {
+  var farm = busy_farm()
+  farm.move(part_of(7, :tank, 1), on(1, 0))
+  farm.move(part_of(7, :tank, 26_999), on(2, 2))
+  expect farm.layout(7) == [(on(1, 0), 20_001), (on(2, 2), 26_999)]
+  expect farm.piles_of(7).sum(pile => pile.weight_grams) == 100_000
+}
+
+test "a section fills to its depth, and no further" {
+  var farm = busy_farm()
+  expect farm.move(part_of(7, :tank, 8001), on(1, 0)) fails :no_room
+  expect farm.move(part_of(8, :tank, 28_001), on(1, 1)) fails :no_room
+  farm.move(part_of(7, :tank, 8000), on(1, 0))
+  farm.move(part_of(8, :tank, 28_000), on(1, 1))
+}
+
+test "another lot can use a section only once the last gram has left it" {
+  var farm = busy_farm()
+  farm.move(part_of(7, on(1, 0), 19_999), :store)
+  expect farm.move(part_of(8, :tank, 1), on(1, 0)) fails :section_taken
+  farm.move(part_of(7, on(1, 0), 1), :store)
+  farm.move(part_of(8, :tank, 1), on(1, 0))
+}
+
+test "lots keep apart in the store" {
+  var farm = busy_farm()
+  for lot in [7, 8] { farm.move(part_of(lot, :tank, 27_000), :store) }
+  expect farm.layout(7) == [(on(1, 0), 20_000), (:store, 27_000)]
+  expect farm.layout(8) == [(:tank, 20_000), (:store, 27_000)]
+}
+
+test "a move of coffee that isn't there, or to nowhere, is refused" {
+  var farm = busy_farm()
+  expect farm.move(part_of(9, :tank, 1), :store) fails :unknown_lot
+  expect farm.move(part_of(8, on(1, 0), 1), :store) fails :not_there
+  expect farm.move(part_of(7, :tank, 27_001), :store) fails :not_enough
+  expect farm.move(part_of(7, :tank, each(-1, 0)), :store) fails :bad_grams
+  expect farm.move(part_of(7, :tank, 1), :tank) fails :same_place
+  expect farm.move(part_of(7, :tank, 1), on(3, 0)) fails :unknown_bed
+  expect farm.move(part_of(7, :tank, 1), on(1, each(-1, 3))) fails :unknown_section
+}
+
+test "free space lists empty and part-filled sections, and not full ones" {
+  var farm = busy_farm()
+  farm.move(part_of(8, :tank, 28_000), on(1, 1))
+  spaces = farm.free_space()
+  expect spaces.map(space => Place.section(space.section))
+    == [on(1, 0), on(1, 2), on(2, 0), on(2, 1), on(2, 2)]
+  expect spaces[0].lot == 7 and spaces[0].room_dry_grams == 8000
+  expect spaces[1..].all(space => space.lot is none and space.room_dry_grams == 28_000)
+}

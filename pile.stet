@@ -3,6 +3,7 @@
 must only panic explicitly
 
 import ./batch { Batch }
+import ./layer { Grams, max_grams }
 
 // One section of a bed, by the planner's id for the bed and the section's number, from 0.
 pub data Section { bed: Int, number: Int }
@@ -22,3 +23,24 @@ pub spec fn dry_matter(piles: [Pile], lot: Int) -> Int {
 }
 
 pub spec fn all_dry_matter(piles: [Pile]) -> Int { piles.sum(pile => pile.batch.dry_grams) }
+
+// Stirs coffee into the pile that its lot has in its place, or else starts one.
+pub fn put(edit piles: List<Pile>, more: Pile) {
+  proved require all_dry_matter(piles) + more.batch.dry_grams <= max_grams
+
+  match piles.find_where(pile => pile.lot == more.lot and pile.place == more.place) {
+    some(at) => piles[at].batch.add(more.batch)
+    none => piles.push(more)
+  }
+}
+
+// Takes coffee out of a pile, which goes away when none is left.
+pub fn take_from(edit piles: List<Pile>, at: Size, dry_grams: Grams) {
+  proved require at < piles.size and dry_grams <= piles[at].batch.dry_grams
+
+  if dry_grams < piles[at].batch.dry_grams {
+    piles[at].batch.remove(dry_grams)
+  } else {
+    _ = piles.remove(at)
+  }
+}

@@ -11,6 +11,13 @@ pub type Problem =
   | bed_exists
   | lot_exists
   | unknown_lot
+  | unknown_bed
+  | unknown_section
+  | not_there
+  | not_enough
+  | same_place
+  | section_taken
+  | no_room
   | farm_full
 
 // Returns a sentence about the problem, which lasts as long as the program.
@@ -23,6 +30,13 @@ export fn Problem.message(self) -> Str {
     :bed_exists => "there's already a bed with that id"
     :lot_exists => "there's already a lot with that id"
     :unknown_lot => "there's no such lot on the farm"
+    :unknown_bed => "there's no such bed"
+    :unknown_section => "that bed has no such section"
+    :not_there => "the lot has no coffee in that place"
+    :not_enough => "the lot has less coffee than that in that place"
+    :same_place => "the coffee is already there"
+    :section_taken => "another lot is on that section"
+    :no_room => "the section doesn't hold that much"
     :farm_full => "the farm would hold more than a thousand tonnes of dry matter"
   }
 }

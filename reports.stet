@@ -37,3 +37,29 @@ fn describe(pile: Pile) -> PileReport {
     is_ready: batch.is_ready(),
   }
 }
+
+// A section that could take more coffee.
+pub data Space {
+  section: Section,
+  // The only lot that may use the room, or none if the section is empty.
+  lot: Int?,
+  // How much more dry matter it holds.
+  room_dry_grams: Int,
+}
+
+// Lists each section that isn't full, bed by bed in the order that they were added.
+export fn Farm.free_space(self) -> List<Space> {
+  var spaces = List<Space>()
+  for id, each in @beds {
+    for number in 0..each.sections {
+      section = Section { bed: id, number }
+      lying = @pile_on(section)
+      room_dry_grams = bed.capacity(each) - (lying?.batch.dry_grams else 0)
+      if room_dry_grams > 0 {
+        spaces.push(Space { section, lot: lying?.lot, room_dry_grams })
+      }
+    }
+  }
+
+  spaces
+}

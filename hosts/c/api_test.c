@@ -19,6 +19,8 @@
 
 static const beds_Terms terms = {.low = 1000, .high = 1200, .hold_minutes = 60,
                                  .damp_above = 2500, .damp_limit_minutes = 600, .pace_percent = 100};
+static const beds_Place tank = {.kind = beds_Place_tank};
+static const beds_Place first = {.kind = beds_Place_section, .section = {.bed = 1, .number = 0}};
 
 // Bed 1 has three sections that hold 28 kg of dry matter each. Lot 7 has 47 kg of it, in its tank.
 static void set_up(beds_Farm *farm) {
@@ -49,6 +51,18 @@ static void test_bad_numbers_are_refused(beds_Farm *farm) {
   EXPECT(message.size == strlen(expected) && memcmp(message.data, expected, message.size) == 0);
 }
 
+static void test_spreading(beds_Farm *farm) {
+  beds_Portion portion = {.lot = 7, .from = tank, .dry_grams = 20000};
+  EXPECT_OK(beds_Farm_move(farm, &portion, &first));
+  EXPECT_REFUSED(beds_Farm_move(farm, &portion, &first), no_room);
+
+  beds_SpaceList spaces = beds_Farm_free_space(farm);
+  EXPECT(spaces.size == 3 && spaces.data[0].room_dry_grams == 8000);
+  EXPECT(spaces.data[0].lot.is_some && spaces.data[0].lot.value == 7);
+  EXPECT(!spaces.data[2].lot.is_some && spaces.data[2].section.number == 2);
+  beds_drop_SpaceList(&spaces);
+}
+
 static void run(void (*test)(beds_Farm *)) {
   beds_Farm farm;
   set_up(&farm);
@@ -59,5 +73,6 @@ static void run(void (*test)(beds_Farm *)) {
 int main(void) {
   run(test_receiving);
   run(test_bad_numbers_are_refused);
+  run(test_spreading);
   puts("The C tests passed.");
 }
