@@ -56,7 +56,7 @@ pub type Batch {
 }
   claim @steady_minutes == 0 or all_within(@layers, @terms)
   // Only time brings coffee closer to being ready, and nothing takes back its damp time.
-  claim every method except [pass_minute] { @steady_minutes <= old @steady_minutes }
+  claim every method except [pass_minute, pass_time] { @steady_minutes <= old @steady_minutes }
   claim every method { @damp_minutes >= old @damp_minutes and @terms == old @terms }
   claim every method except [add, remove] { @dry_grams == old @dry_grams }
 
@@ -89,7 +89,32 @@ pub fn Batch.is_damp(self) -> Bool {
 
 pub fn Batch.was_damp_too_long(self) -> Bool { @damp_minutes > @terms.damp_limit_minutes }
 
-pub fn Batch.pass_minute(edit self, pulls: Pulls) {
+pub fn Batch.pass_time(edit self, minutes: Size, pulls: Pulls) {
+  claim @steady_minutes <= old @steady_minutes + minutes
+
+  // Every layer really was in range at each of the minutes that the clock has counted.
+  claim every minute in max(minutes - @steady_minutes, 0)..=minutes {
+    @steady_minutes == 0 or all_within(layers_after(old @layers, pulls, minute), @terms)
+  }
+
+  for done in 0..minutes {
+    invariant @layers == layers_after(old @layers, pulls, done)
+    invariant every minute in max(done - @steady_minutes, 0)..=done {
+      @steady_minutes == 0 or all_within(layers_after(old @layers, pulls, minute), @terms)
+    }
+
+    @pass_minute(pulls)
+  }
+}
+
+spec fn layers_after(layers: Layers, pulls: Pulls, minutes: Int) -> Layers {
+  if minutes <= 0 { return layers }
+  drying.dried_for_a_minute(layers_after(layers, pulls, minutes - 1), pulls)
+}
+
+fn Batch.pass_minute(edit self, pulls: Pulls) {
+  claim @layers == drying.dried_for_a_minute(old @layers, pulls)
+
   // A minute counts toward the hold only if it begins and ends with every layer in range, and any
   // other minute starts the hold again.
   claim if all_within(old @layers, @terms) and all_within(@layers, @terms) {
@@ -107,7 +132,7 @@ pub fn Batch.pass_minute(edit self, pulls: Pulls) {
 
   began_on_target = is_on_target(@layers, @terms)
   began_damp = @is_damp()
-  drying.dry_for_a_minute(edit @layers, pulls)
+  @layers = drying.dried_for_a_minute(@layers, pulls)
   if began_on_target and is_on_target(@layers, @terms) {
     @steady_minutes += 1
   } else {

@@ -11,13 +11,13 @@ const terms = Terms {
 const noon = Weather { celsius: 27, humidity_percent: 55, sun_watts: 800, wind_kmh: 6 }
 const shower = Weather { celsius: 19, humidity_percent: 98, rain_tenths: 40 }
 
-fn Batch.lie_out(edit self, minutes: Int, weather: drying.PossibleWeather) {
-  for _ in 0..minutes { @pass_minute(drying.on_bed(weather, :open_sky, 10_500, 100)) }
+fn Batch.lie_out(edit self, minutes: Size, weather: drying.PossibleWeather) {
+  @pass_time(minutes, drying.on_bed(weather, :open_sky, 10_500, 100))
 }
 
-fn rested(minutes: Int, moisture: Moisture) -> Batch {
+fn rested(minutes: Size, moisture: Moisture) -> Batch {
   var batch = Batch(terms, 1000, moisture)
-  for _ in 0..minutes { batch.pass_minute(drying.shut_in(noon, 100)) }
+  batch.pass_time(minutes, drying.shut_in(noon, 100))
   batch
 }
 
@@ -38,13 +38,13 @@ test "a batch that's just outside the range is never ready" {
 test "a good average doesn't make up for one layer" {
   var batch = Batch(terms, 1000, 1100)
   batch.layers[each(0..layer_count)] = Layer.at(each(950, 1250))
-  for _ in 0..600 { batch.pass_minute(drying.shut_in(noon, 100)) }
+  batch.pass_time(600, drying.shut_in(noon, 100))
   expect 1000 < layer.moisture_at(batch.water()) < 1200 and batch.steady_minutes == 0
 
   // Raking brings it into range, and the hold only starts then.
   batch.rake()
   expect not batch.is_ready()
-  for _ in 0..60 { batch.pass_minute(drying.shut_in(noon, 100)) }
+  batch.pass_time(60, drying.shut_in(noon, 100))
   expect batch.is_ready()
 }
 

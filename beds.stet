@@ -3,14 +3,17 @@
 // Weights are in grams, and moisture is in hundredths of a percent of the whole weight. The planner
 // chooses the ids of beds and lots.
 
-part handling, reports
+part days, handling, reports
 
 must only panic explicitly
 
 import ./batch { Batch, SoundTerms, Terms }
 import ./bed { Bed, SoundBed }
+import ./drying { PossibleWeather, Pulls, Weather }
 import ./layer { Grams, Moisture, max_grams }
-import ./pile { Pile, Place, Section, all_dry_matter, dry_matter }
+import ./pile {
+  Pile, Place, Section, all_dry_matter, dry_matter, has_no_better_clocks, lies_as_before,
+}
 import ./problem { Problem }
 
 // The beds, and all the coffee that's on the farm. A lot exists while any of its coffee is here.

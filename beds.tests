@@ -143,3 +143,93 @@ test "free space lists empty and part-filled sections, and not full ones" {
   expect spaces[0].lot == 7 and spaces[0].room_dry_grams == 8000
   expect spaces[1..].all(space => space.lot is none and space.room_dry_grams == 28_000)
 }
+
+const noon = Weather { celsius: 27, humidity_percent: 55, sun_watts: 800, wind_kmh: 6 }
+const shower = Weather { celsius: 19, humidity_percent: 98, rain_tenths: 40 }
+
+fn Farm.pile_at(self, lot: Int, place: Place) -> PileReport {
+  @piles_of(lot).first_where(pile => pile.place == place) else panic("the test put it there")
+}
+
+test "coffee dries on a bed, from the top down, and not in a tank or the store" {
+  var farm = busy_farm()
+  farm.move(part_of(8, :tank, 4700), :store)
+  farm.pass_time(240, noon)
+  spread = farm.pile_at(7, on(1, 0))
+  expect spread.dry_grams == 20_000 and spread.weight_grams < 40_000
+  expect every depth in 1..5 { spread.layers[depth - 1] < spread.layers[depth] }
+  expect farm.piles_of(8).map(pile => pile.weight_grams) == [90_000, 10_000]
+}
+
+test "raking remixes just the sections that it's asked to" {
+  var farm = busy_farm()
+  farm.move(part_of(7, :tank, 20_000), on(1, 1))
+  farm.move(part_of(8, :tank, 20_000), on(1, 2))
+  farm.pass_time(240, noon)
+  before = farm.pile_at(7, on(1, 0))
+
+  farm.rake(Section { bed: 1, number: 0 })
+  raked = farm.pile_at(7, on(1, 0))
+  expect raked.layers == [raked.layers[0]; 5] and raked.weight_grams == before.weight_grams
+  expect farm.pile_at(7, on(1, 1)).layers == before.layers
+
+  farm.rake_lot(7)
+  expect farm.pile_at(7, on(1, 1)).layers == raked.layers
+  expect farm.pile_at(8, on(1, 2)).layers == before.layers
+}
+
+test "raked coffee dries sooner than coffee that's left alone" {
+  var farm = busy_farm()
+  farm.move(part_of(8, :tank, 20_000), on(1, 1))
+  for _ in 0..24 {
+    farm.pass_time(60, noon)
+    farm.rake_lot(7)
+  }
+
+  expect farm.pile_at(7, on(1, 0)).weight_grams < farm.pile_at(8, on(1, 1)).weight_grams
+}
+
+test "rain reaches only a bed with no roof and no tarp" {
+  var farm = empty_farm()
+  _ = farm.receive(1, 50_000, 2000, terms)
+  for bed_id in [1, 2] { farm.move(part_of(1, :tank, 20_000), on(bed_id, 0)) }
+  farm.set_covered(1, true)
+  farm.pass_time(60, shower)
+  expect farm.piles_of(1).all(pile => pile.weight_grams < 25_100)
+
+  farm.set_covered(1, false)
+  farm.pass_time(60, shower)
+  expect farm.pile_at(1, on(1, 0)).weight_grams > 28_000
+  expect farm.pile_at(1, on(2, 0)).weight_grams < 25_100
+}
+
+test "it doesn't matter how a spell is cut up" (first: u8, second: u8, weather: PossibleWeather) {
+  var whole = busy_farm(), cut = busy_farm()
+  whole.pass_time(Int(first) + second, weather)
+  cut.pass_time(first, weather)
+  cut.pass_time(second, weather)
+  expect whole.piles == cut.piles
+}
+
+test "impossible weather is refused" {
+  bad = each(
+    Weather { ..noon, celsius: -273 },
+    Weather { ..noon, celsius: 61 },
+    Weather { ..noon, humidity_percent: 101 },
+    Weather { ..noon, sun_watts: -1 },
+    Weather { ..noon, wind_kmh: 301 },
+    Weather { ..noon, rain_tenths: Int.max_value() },
+  )
+
+  var farm = busy_farm()
+  expect farm.pass_time(60, bad) fails :bad_weather
+}
+
+test "time can't run backward, and work needs something to work on" {
+  var farm = busy_farm()
+  expect farm.pass_time(each(-1, max_minutes + 1), noon) fails :bad_minutes
+  expect farm.rake(Section { bed: 1, number: 3 }) fails :unknown_section
+  expect farm.rake(Section { bed: 1, number: 2 }) succeeds
+  expect farm.rake_lot(9) fails :unknown_lot
+  expect farm.set_covered(3, true) fails :unknown_bed
+}

@@ -136,8 +136,10 @@ fn equilibrium(humidity: Permille) -> Water {
 // A surface with this much water sheds any more rain.
 const soaked = 1_200_000_000
 
-pub fn dry_for_a_minute(edit layers: Layers, pulls: Pulls) {
-  for depth in 0..layer_count { layers[depth] = a_minute_later(layers[depth], pulls[depth]) }
+pub fn dried_for_a_minute(layers: Layers, pulls: Pulls) -> Layers {
+  var later = copy layers
+  for depth in 0..layer_count { later[depth] = a_minute_later(layers[depth], pulls[depth]) }
+  later
 }
 
 fn a_minute_later(before: Layer, pull: Pull) -> Layer {

@@ -4,7 +4,7 @@ const three_cm = 10_500
 
 fn after(minutes: Int, moisture: layer.Moisture, pulls: Pulls) -> Layers {
   var layers = [Layer.at(moisture); layer_count]
-  for _ in 0..minutes { dry_for_a_minute(edit layers, pulls) }
+  for _ in 0..minutes { layers = dried_for_a_minute(layers, pulls) }
   layers
 }
 
@@ -64,7 +64,7 @@ test "wet or parched coffee settles where the air leaves it" {
 
 test "in a sack, surfaces and cores even out, and the weight stays" {
   var layers = [Layer { core: 140_000_000, surface: 60_000_000 }; layer_count]
-  for _ in 0..2 * 1440 { dry_for_a_minute(edit layers, shut_in(shower, 100)) }
+  for _ in 0..2 * 1440 { layers = dried_for_a_minute(layers, shut_in(shower, 100)) }
   expect layers.all(each => each.water() == 120_000_000 and each.core - each.surface < 10_000)
 }
 

@@ -24,6 +24,24 @@ pub spec fn dry_matter(piles: [Pile], lot: Int) -> Int {
 
 pub spec fn all_dry_matter(piles: [Pile]) -> Int { piles.sum(pile => pile.batch.dry_grams) }
 
+// Every lot has the same grams of dry matter in the same places, on the same terms.
+pub spec fn lies_as_before(piles: [Pile], before: [Pile]) -> Bool {
+  piles.size == before.size and every at in 0..piles.size {
+    piles[at].lot == before[at].lot
+      and piles[at].place == before[at].place
+      and piles[at].batch.dry_grams == before[at].batch.dry_grams
+      and piles[at].batch.terms == before[at].batch.terms
+  }
+}
+
+// No pile has gained time toward its hold, or lost any of its damp time.
+pub spec fn has_no_better_clocks(piles: [Pile], before: [Pile]) -> Bool {
+  piles.size == before.size and every at in 0..piles.size {
+    piles[at].batch.steady_minutes <= before[at].batch.steady_minutes
+      and piles[at].batch.damp_minutes >= before[at].batch.damp_minutes
+  }
+}
+
 // Stirs coffee into the pile that its lot has in its place, or else starts one.
 pub fn put(edit piles: List<Pile>, more: Pile) {
   proved require all_dry_matter(piles) + more.batch.dry_grams <= max_grams

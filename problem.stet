@@ -8,6 +8,8 @@ pub type Problem =
   | bad_terms
   | bad_grams
   | bad_moisture
+  | bad_weather
+  | bad_minutes
   | bed_exists
   | lot_exists
   | unknown_lot
@@ -27,6 +29,8 @@ export fn Problem.message(self) -> Str {
     :bad_terms => "one of the lot's terms is out of range"
     :bad_grams => "that's less than a gram of dry matter, or more than a thousand tonnes"
     :bad_moisture => "moisture has to be from 0% to 80%"
+    :bad_weather => "one of the weather's readings is out of range"
+    :bad_minutes => "a spell of weather has to last from 0 minutes to a year"
     :bed_exists => "there's already a bed with that id"
     :lot_exists => "there's already a lot with that id"
     :unknown_lot => "there's no such lot on the farm"

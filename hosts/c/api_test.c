@@ -19,6 +19,7 @@
 
 static const beds_Terms terms = {.low = 1000, .high = 1200, .hold_minutes = 60,
                                  .damp_above = 2500, .damp_limit_minutes = 600, .pace_percent = 100};
+static const beds_Weather noon = {.celsius = 27, .humidity_percent = 55, .sun_watts = 800, .wind_kmh = 6};
 static const beds_Place tank = {.kind = beds_Place_tank};
 static const beds_Place first = {.kind = beds_Place_section, .section = {.bed = 1, .number = 0}};
 
@@ -63,6 +64,22 @@ static void test_spreading(beds_Farm *farm) {
   beds_drop_SpaceList(&spaces);
 }
 
+static void test_drying(beds_Farm *farm) {
+  EXPECT_OK(beds_Farm_move(farm, &(beds_Portion){.lot = 7, .from = tank, .dry_grams = 20000}, &first));
+  EXPECT_OK(beds_Farm_set_covered(farm, 1, false));
+  EXPECT_OK(beds_Farm_pass_time(farm, 120, &noon));
+  EXPECT_OK(beds_Farm_rake(farm, &first.section));
+  EXPECT_OK(beds_Farm_rake_lot(farm, 7));
+  EXPECT_OK(beds_Farm_pass_time(farm, 120, &noon));
+  EXPECT_REFUSED(beds_Farm_pass_time(farm, 60, &(beds_Weather){.celsius = -273}), bad_weather);
+
+  beds_PileReportListOrProblem piles = beds_Farm_piles_of(farm, 7);
+  EXPECT_OK(piles);
+  const int64_t *layers = piles.ok.data[1].layers.data;
+  EXPECT(layers[0] < layers[beds_layer_count - 1] && layers[beds_layer_count - 1] < 5300);
+  beds_drop_PileReportList(&piles.ok);
+}
+
 static void run(void (*test)(beds_Farm *)) {
   beds_Farm farm;
   set_up(&farm);
@@ -74,5 +91,6 @@ int main(void) {
   run(test_receiving);
   run(test_bad_numbers_are_refused);
   run(test_spreading);
+  run(test_drying);
   puts("The C tests passed.");
 }

@@ -1,0 +1,66 @@
+// Time passing, and the daily work that leaves coffee where it is.
+
+part of beds
+
+// A year. A longer spell is a mistake, such as a timestamp, and would keep the caller waiting.
+export const max_minutes = 366 * 24 * 60
+
+type Minutes = Int where 0 <= it <= max_minutes
+
+// Lets some minutes of steady weather go by. Two calls give just what one longer call would.
+export fn Farm.pass_time(edit self, minutes: Int, weather: Weather) fails Problem {
+  claim lies_as_before(@piles, old @piles)
+  claim if succeeds {
+    every at in 0..@piles.size {
+      @piles[at].batch.steady_minutes <= (old @piles)[at].batch.steady_minutes + minutes
+        and @piles[at].batch.damp_minutes >= (old @piles)[at].batch.damp_minutes
+    }
+  }
+
+  duration = Minutes.of(minutes) else fail :bad_minutes
+  possible = PossibleWeather.of(weather) else fail :bad_weather
+  for edit pile in @piles {
+    pile.batch.pass_time(duration, pulls_on(pile, @beds, possible))
+  }
+}
+
+fn pulls_on(pile: Pile, beds: Map<Int, SoundBed>, weather: PossibleWeather) -> Pulls {
+  proved require fits(beds, pile.place, pile.batch.dry_grams)
+
+  pace = pile.batch.terms.pace_percent
+  match pile.place {
+    :tank | :store => drying.shut_in(weather, pace)
+    :section(section) => {
+      under = beds[section.bed]
+      drying.on_bed(weather, under.shelter(), bed.load(under, pile.batch.dry_grams), pace)
+    }
+  }
+}
+
+// Remixes the layers on one section, if there's any coffee on it.
+export fn Farm.rake(edit self, section: Section) fails Problem {
+  claim lies_as_before(@piles, old @piles) and has_no_better_clocks(@piles, old @piles)
+
+  _ = @bed_of(section)
+  for edit pile in @piles {
+    if pile.place == :section(section) { pile.batch.rake() }
+  }
+}
+
+// Rakes each section that a lot is on.
+export fn Farm.rake_lot(edit self, lot: Int) fails Problem {
+  claim lies_as_before(@piles, old @piles) and has_no_better_clocks(@piles, old @piles)
+
+  if not @has_lot(lot) { fail :unknown_lot }
+  for edit pile in @piles {
+    if pile.lot == lot and pile.place is :section(_) { pile.batch.rake() }
+  }
+}
+
+// Pulls a tarp over a bed, or takes it off. It keeps out the rain, the sun and most of the air.
+export fn Farm.set_covered(edit self, bed_id: Int, is_covered: Bool) fails Problem {
+  claim identical(@piles, old @piles)
+
+  found = @beds.get(bed_id) else fail :unknown_bed
+  @beds[bed_id] = Bed { ..found, is_covered }
+}
