@@ -233,3 +233,57 @@ test "time can't run backward, and work needs something to work on" {
   expect farm.rake_lot(9) fails :unknown_lot
   expect farm.set_covered(3, true) fails :unknown_bed
 }
+
+test "a lot's report adds up its piles, and no other lot's" {
+  var farm = busy_farm()
+  expect farm.report(7) == LotReport {
+    dry_grams: 47_000,
+    weight_grams: 100_000,
+    moisture: 5300,
+    is_ready: false,
+    has_warning: false,
+  }
+
+  farm.pass_time(480, noon)
+  report = farm.report(7)
+  expect report.weight_grams == farm.piles_of(7).sum(pile => pile.weight_grams)
+  expect report.moisture == (10_000.0 - 470_000_000.0 / F64(report.weight_grams)).round().to_int()
+  expect farm.report(9) fails :unknown_lot
+}
+
+test "a lot is ready only when its last pile is" {
+  var farm = empty_farm()
+  _ = farm.receive(1, 10_000, 1230, terms)
+  farm.move(part_of(1, :tank, 8769), on(1, 0))
+  farm.pass_time(150, noon)
+  expect farm.pile_at(1, on(1, 0)).is_ready and not farm.report(1).is_ready
+
+  // The last gram is in range as soon as it's stirred in, but it hasn't stayed there yet.
+  farm.move(part_of(1, on(1, 0), 8769), :tank)
+  farm.pass_time(59, noon)
+  expect not farm.report(1).is_ready
+  farm.pass_time(1, noon)
+  expect farm.report(1).is_ready
+}
+
+test "coffee that waits too long for a bed is warned about" {
+  var farm = busy_farm()
+  farm.pass_time(600, noon)
+  expect farm.warnings().is_empty() and not farm.report(8).has_warning
+
+  farm.pass_time(1, noon)
+  expect farm.warnings()
+    .has(Warning { lot: 8, place: :tank, damp_minutes: 601, is_still_damp: true })
+  expect farm.warnings().size == 3 and farm.report(8).has_warning
+}
+
+test "a warning follows the coffee through moving, raking and drying" {
+  var farm = empty_farm()
+  _ = farm.receive(1, 10_000, 3000, terms)
+  farm.pass_time(601, noon)
+  farm.move(part_of(1, :tank, 7000), on(2, 1))
+  farm.rake_lot(1)
+  farm.pass_time(1440, noon)
+  [warning] = farm.warnings() else panic("the lot is in one place")
+  expect warning.place == on(2, 1) and warning.damp_minutes > 601 and not warning.is_still_damp
+}

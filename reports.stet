@@ -4,6 +4,102 @@ part of beds
 
 import arrays
 
+// A whole lot, wherever its coffee is.
+pub data LotReport {
+  dry_grams: Int,
+  // What a scale would show.
+  weight_grams: Int,
+  // The moisture of the whole lot, mixed together.
+  moisture: Int,
+  // Whether every layer in every place has stayed in the target range for the set time.
+  is_ready: Bool,
+  // Whether any of it has been damp too long.
+  has_warning: Bool,
+}
+
+export fn Farm.report(self, lot: Int) -> LotReport fails Problem {
+  claim fails == not @has_lot(lot)
+  claim if succeeds {
+    result.dry_grams == dry_matter(@piles, lot)
+      and result.is_ready == has_held(@piles, lot)
+      and result.has_warning == any pile in @piles { pile.lot == lot and is_overdue(pile) }
+  }
+
+  if not @has_lot(lot) { fail :unknown_lot }
+
+  var dry_grams = 0, weight_grams = 0, water = 0
+  for at, pile in @piles {
+    invariant dry_grams == dry_matter(@piles[..at], lot)
+    invariant dry_grams <= all_dry_matter(@piles[..at])
+    invariant 0 <= weight_grams <= 5 * dry_grams and 0 <= water <= 4 * layer.billion * dry_grams
+
+    if pile.lot != lot { continue }
+    dry_grams += pile.batch.dry_grams
+    weight_grams += pile.batch.weight_grams()
+    water += pile.batch.dry_grams * pile.batch.water()
+  }
+
+  LotReport {
+    dry_grams,
+    weight_grams,
+    moisture: layer.moisture_at(water / dry_grams),
+    is_ready: @is_ready(lot),
+    has_warning: @has_warning(lot),
+  }
+}
+
+fn Farm.is_ready(self, lot: Int) -> Bool {
+  @piles.all(pile => pile.lot != lot or pile.batch.is_ready())
+}
+
+fn Farm.has_warning(self, lot: Int) -> Bool {
+  @piles.any(pile => pile.lot == lot and pile.batch.was_damp_too_long())
+}
+
+// Every layer of the lot is in its range, and has been for the set time.
+spec fn has_held(piles: [Pile], lot: Int) -> Bool {
+  every pile in piles {
+    if pile.lot == lot {
+      batch.all_within(pile.batch.layers, pile.batch.terms)
+        and pile.batch.steady_minutes >= pile.batch.terms.hold_minutes
+    }
+  }
+}
+
+spec fn is_overdue(pile: Pile) -> Bool {
+  pile.batch.damp_minutes > pile.batch.terms.damp_limit_minutes
+}
+
+// Coffee that has been damp for longer than its lot's terms allow.
+pub data Warning {
+  lot: Int,
+  place: Place,
+  damp_minutes: Int,
+  // False if it has dried since. It may still have molded or fermented, so the warning stays.
+  is_still_damp: Bool,
+}
+
+// Lists a warning for each place where a lot's coffee has been damp too long.
+export fn Farm.warnings(self) -> List<Warning> {
+  claim result.size == @piles.count(pile => is_overdue(pile))
+  claim every pile in @piles {
+    if is_overdue(pile) {
+      any each in result { each.lot == pile.lot and each.place == pile.place }
+    }
+  }
+
+  @piles.filter(pile => pile.batch.was_damp_too_long()).map(warn_about)
+}
+
+fn warn_about(pile: Pile) -> Warning {
+  Warning {
+    lot: pile.lot,
+    place: pile.place,
+    damp_minutes: pile.batch.damp_minutes,
+    is_still_damp: pile.batch.is_damp(),
+  }
+}
+
 // The coffee that a lot has in one place.
 pub data PileReport {
   place: Place,

@@ -80,6 +80,17 @@ static void test_drying(beds_Farm *farm) {
   beds_drop_PileReportList(&piles.ok);
 }
 
+static void test_warnings(beds_Farm *farm) {
+  EXPECT_OK(beds_Farm_pass_time(farm, 601, &noon));
+  beds_LotReportOrProblem report = beds_Farm_report(farm, 7);
+  EXPECT_OK(report);
+  EXPECT(report.ok.weight_grams == 100000 && report.ok.has_warning && !report.ok.is_ready);
+
+  beds_WarningList warnings = beds_Farm_warnings(farm);
+  EXPECT(warnings.size == 1 && warnings.data[0].lot == 7 && warnings.data[0].damp_minutes == 601);
+  beds_drop_WarningList(&warnings);
+}
+
 static void run(void (*test)(beds_Farm *)) {
   beds_Farm farm;
   set_up(&farm);
@@ -92,5 +103,6 @@ int main(void) {
   run(test_bad_numbers_are_refused);
   run(test_spreading);
   run(test_drying);
+  run(test_warnings);
   puts("The C tests passed.");
 }
