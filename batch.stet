@@ -53,12 +53,27 @@ pub type Batch {
   pub readonly steady_minutes: Size = 0,
   // How long some layer has been damp, in all.
   pub readonly damp_minutes: Size = 0,
+  // Whether some of it came with a warning. Blending it into a lot with a longer limit would
+  // otherwise clear that.
+  pub readonly came_with_warning: Bool = false,
 }
   claim @steady_minutes == 0 or all_within(@layers, @terms)
   // Only time brings coffee closer to being ready, and nothing takes back its damp time.
   claim every method except [pass_minute, pass_time] { @steady_minutes <= old @steady_minutes }
   claim every method { @damp_minutes >= old @damp_minutes and @terms == old @terms }
+  claim every method { is_overdue(self) or not is_overdue(old self) }
   claim every method except [add, remove] { @dry_grams == old @dry_grams }
+
+pub spec fn is_overdue(batch: Batch) -> Bool {
+  batch.came_with_warning or batch.damp_minutes > batch.terms.damp_limit_minutes
+}
+
+// The later batch has gained no time toward its hold, and lost no damp time or warning.
+pub spec fn is_no_better(later: Batch, earlier: Batch) -> Bool {
+  later.steady_minutes <= earlier.steady_minutes
+    and later.damp_minutes >= earlier.damp_minutes
+    and (is_overdue(later) or not is_overdue(earlier))
+}
 
 pub fn Batch.new(terms: SoundTerms, dry_grams: Grams, moisture: Moisture) -> Batch {
   claim result.steady_minutes == 0
@@ -87,7 +102,11 @@ pub fn Batch.is_damp(self) -> Bool {
   @layers.any(each => each.moisture() > @terms.damp_above)
 }
 
-pub fn Batch.was_damp_too_long(self) -> Bool { @damp_minutes > @terms.damp_limit_minutes }
+pub fn Batch.was_damp_too_long(self) -> Bool {
+  claim result == is_overdue(self)
+
+  @came_with_warning or @damp_minutes > @terms.damp_limit_minutes
+}
 
 pub fn Batch.pass_time(edit self, minutes: Size, pulls: Pulls) {
   claim @steady_minutes <= old @steady_minutes + minutes
@@ -148,12 +167,13 @@ pub fn Batch.rake(edit self) { @remix(layer.stirred(@layers)) }
 // Time that was spent in one target range says nothing about another.
 pub fn Batch.scoop(self, dry_grams: Grams, terms: SoundTerms) -> Batch {
   claim result.dry_grams == dry_grams and result.terms == terms
-  claim result.steady_minutes <= @steady_minutes and result.damp_minutes == @damp_minutes
+  claim is_no_better(result, self) and result.damp_minutes == @damp_minutes
   claim result.steady_minutes == 0 or (terms.low <= @terms.low and @terms.high <= terms.high)
 
   is_hold_kept = terms.low <= @terms.low and @terms.high <= terms.high
   steady_minutes = if is_hold_kept { @steady_minutes } else { 0 }
-  var scooped = Batch { ..self, dry_grams, terms, steady_minutes }
+  came_with_warning = @was_damp_too_long()
+  var scooped = Batch { ..self, dry_grams, terms, steady_minutes, came_with_warning }
   scooped.rake()
   scooped
 }
@@ -170,12 +190,13 @@ pub fn Batch.remove(edit self, dry_grams: Grams) {
 pub fn Batch.add(edit self, more: Batch) {
   proved require @dry_grams + more.dry_grams <= max_grams
   claim @dry_grams == old @dry_grams + more.dry_grams
-  claim @steady_minutes <= more.steady_minutes and @damp_minutes >= more.damp_minutes
+  claim is_no_better(self, more)
 
   mix = layer.mixed(layer.stirred(@layers), @dry_grams, layer.stirred(more.layers), more.dry_grams)
   @dry_grams += more.dry_grams
   @steady_minutes = min(@steady_minutes, more.steady_minutes)
   @damp_minutes = max(@damp_minutes, more.damp_minutes)
+  if more.was_damp_too_long() { @came_with_warning = true }
   @remix(mix)
 }
 

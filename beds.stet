@@ -7,7 +7,7 @@ part days, handling, reports
 
 must only panic explicitly
 
-import ./batch { Batch, SoundTerms, Terms }
+import ./batch { Batch, SoundTerms, Terms, is_no_better, is_overdue }
 import ./bed { Bed, SoundBed }
 import ./drying { PossibleWeather, Pulls, Weather }
 import ./layer { Grams, Moisture, max_grams }
@@ -27,6 +27,11 @@ pub type Farm { beds: Map<Int, SoundBed>, piles: List<Pile> }
         @piles[i].place is not :section(_) and @piles[i].lot != @piles[j].lot
       }
     }
+  }
+
+  // All of a lot's coffee is dried on the same terms.
+  claim every a in @piles {
+    every b in @piles { a.lot != b.lot or a.batch.terms == b.batch.terms }
   }
 
   // Coffee lies only on sections that exist and can hold it.

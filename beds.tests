@@ -287,3 +287,65 @@ test "a warning follows the coffee through moving, raking and drying" {
   [warning] = farm.warnings() else panic("the lot is in one place")
   expect warning.place == on(2, 1) and warning.damp_minutes > 601 and not warning.is_still_damp
 }
+
+test "a split shares out a lot's dry matter exactly" {
+  var farm = busy_farm()
+  farm.split(part_of(7, on(1, 0), 6667), 9, on(1, 1))
+  farm.split(part_of(7, :tank, 1), 10, :tank)
+  expect farm.layout(7) == [(:tank, 26_999), (on(1, 0), 13_333)]
+  expect farm.layout(9) == [(on(1, 1), 6667)] and farm.layout(10) == [(:tank, 1)]
+}
+
+test "a whole section can be split off where it lies, but part of one can't" {
+  var farm = busy_farm()
+  farm.pass_time(240, noon)
+  before = farm.pile_at(7, on(1, 0))
+  expect farm.split(part_of(7, on(1, 0), 19_999), 9, on(1, 0)) fails :section_taken
+  farm.split(part_of(7, on(1, 0), 20_000), 9, on(1, 0))
+  expect farm.piles_of(9) == [before] and farm.layout(7) == [(:tank, 27_000)]
+}
+
+test "a split can't be used to mix lots" {
+  var farm = busy_farm()
+  expect farm.split(part_of(7, :tank, 1), each(7, 8), :tank) fails :lot_exists
+  expect farm.split(part_of(8, :tank, 1), 9, on(1, 0)) fails :section_taken
+}
+
+test "a blend puts one lot's coffee on another's section, as part of that lot" {
+  var farm = empty_farm()
+  _ = farm.receive(1, 20_000, 5000, terms)
+  _ = farm.receive(2, 12_500, 2000, terms)
+  farm.move(part_of(1, :tank, 10_000), on(1, 0))
+  farm.blend(part_of(2, :tank, 10_000), 1, on(1, 0))
+  report = farm.report(1)
+  expect report.dry_grams == 20_000 and report.weight_grams == 32_500 and report.moisture == 3846
+  expect farm.report(2) fails :unknown_lot
+}
+
+test "a blend needs another lot's coffee to go into, and room" {
+  var farm = busy_farm()
+  expect farm.blend(part_of(7, :tank, 1), 7, on(1, 0)) fails :same_lot
+  expect farm.blend(part_of(8, :tank, 1), 9, on(1, 0)) fails :unknown_lot
+  expect farm.blend(part_of(8, :tank, 1), 7, on(1, 1)) fails :not_there
+  expect farm.blend(part_of(8, :tank, 8001), 7, on(1, 0)) fails :no_room
+}
+
+test "blending into a lot with a longer damp limit doesn't clear a warning" {
+  var farm = busy_farm()
+  _ = farm.receive(9, 1000, 1100, Terms { ..terms, damp_limit_minutes: 100_000 })
+  farm.pass_time(601, noon)
+  farm.blend(part_of(8, :tank, 47_000), 9, :tank)
+  expect farm.report(9).has_warning
+}
+
+test "a blend is ready only if all its coffee had held" {
+  var farm = Farm()
+  for lot in [1, 2] { _ = farm.receive(lot, 10_000, 1100, terms) }
+  farm.pass_time(60, noon)
+  _ = farm.receive(3, 10_000, 1100, terms)
+  farm.blend(part_of(2, :tank, 100), 1, :tank)
+  expect farm.report(1).is_ready
+
+  farm.blend(part_of(3, :tank, 1), 1, :tank)
+  expect not farm.report(1).is_ready and farm.report(2).is_ready
+}

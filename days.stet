@@ -14,6 +14,7 @@ export fn Farm.pass_time(edit self, minutes: Int, weather: Weather) fails Proble
     every at in 0..@piles.size {
       @piles[at].batch.steady_minutes <= (old @piles)[at].batch.steady_minutes + minutes
         and @piles[at].batch.damp_minutes >= (old @piles)[at].batch.damp_minutes
+        and (is_overdue(@piles[at].batch) or not is_overdue((old @piles)[at].batch))
     }
   }
 

@@ -9,10 +9,71 @@ pub data Portion { lot: Int, from: Place, dry_grams: Int }
 // Moves coffee to another place, which stirs it, and mixes it with what its lot already has there.
 export fn Farm.move(edit self, portion: Portion, to: Place) fails Problem {
   claim every id: Int { dry_matter(@piles, id) == dry_matter(old @piles, id) }
+  claim if succeeds { carries_clocks(@piles, old @piles, portion, portion.lot, to) }
 
   source = @find_portion(portion)
   if to == portion.from { fail :same_place }
   @transfer(source, portion.dry_grams, portion.lot, @piles[source].batch.terms, to)
+}
+
+// Makes some of a lot into a new lot with the same terms, and moves it to a place. A whole pile
+// can also stay where it is, and then it isn't stirred.
+export fn Farm.split(edit self, portion: Portion, new_lot: Int, to: Place) fails Problem {
+  claim if succeeds {
+    dry_matter(old @piles, new_lot) == 0
+      and carries_clocks(@piles, old @piles, portion, new_lot, to)
+      and every id: Int {
+        dry_matter(@piles, id) == dry_matter(old @piles, id) + gain(id, portion, new_lot)
+      }
+  }
+
+  source = @find_portion(portion)
+  if @has_lot(new_lot) { fail :lot_exists }
+  if to == portion.from and portion.dry_grams == @piles[source].batch.dry_grams {
+    @piles[source].lot = new_lot
+  } else {
+    @transfer(source, portion.dry_grams, new_lot, @piles[source].batch.terms, to)
+  }
+}
+
+// Deliberately stirs some of one lot into the coffee that another lot has in a place. It becomes
+// part of that lot, on that lot's terms. Nothing else ever mixes two lots.
+export fn Farm.blend(edit self, portion: Portion, into_lot: Int, at: Place) fails Problem {
+  claim if succeeds {
+    carries_clocks(@piles, old @piles, portion, into_lot, at) and every id: Int {
+      dry_matter(@piles, id) == dry_matter(old @piles, id) + gain(id, portion, into_lot)
+    }
+  }
+
+  source = @find_portion(portion)
+  if into_lot == portion.lot { fail :same_lot }
+  target = @find_pile(into_lot, at)
+  @transfer(source, portion.dry_grams, into_lot, @piles[target].batch.terms, at)
+}
+
+// The dry matter that a lot gains, or loses, when a portion goes to the receiver.
+spec fn gain(lot: Int, portion: Portion, receiver: Int) -> Int {
+  (if lot == receiver { portion.dry_grams } else { 0 })
+    - (if lot == portion.lot { portion.dry_grams } else { 0 })
+}
+
+// After a portion has gone to a lot and a place, no pile has better clocks than any of the coffee
+// that's in it had before.
+spec fn carries_clocks(
+  piles: [Pile],
+  before: [Pile],
+  portion: Portion,
+  lot: Int,
+  to: Place,
+) -> Bool {
+  every now in piles {
+    every was in before {
+      stayed = now.lot == was.lot and now.place == was.place
+      came =
+        was.lot == portion.lot and was.place == portion.from and now.lot == lot and now.place == to
+      not (stayed or came) or is_no_better(now.batch, was.batch)
+    }
+  }
 }
 
 // Returns the position of the pile that has this portion.
@@ -33,12 +94,16 @@ fn Farm.find_pile(self, lot: Int, place: Place) -> Size fails Problem {
 fn Farm.transfer(edit self, source: Size, dry_grams: Grams, lot: Int, terms: SoundTerms, to: Place)
     fails Problem {
   proved require source < @piles.size and dry_grams <= @piles[source].batch.dry_grams
+  proved require every pile in @piles { pile.lot != lot or pile.batch.terms == terms }
+  spec portion = Portion {
+    lot: (old @piles)[source].lot,
+    from: (old @piles)[source].place,
+    dry_grams,
+  }
+
   claim if succeeds {
-    every id: Int {
-      dry_matter(@piles, id)
-        == dry_matter(old @piles, id)
-          + (if id == lot { dry_grams } else { 0 })
-          - (if id == (old @piles)[source].lot { dry_grams } else { 0 })
+    carries_clocks(@piles, old @piles, portion, lot, to) and every id: Int {
+      dry_matter(@piles, id) == dry_matter(old @piles, id) + gain(id, portion, lot)
     }
   }
 

@@ -2,7 +2,7 @@
 
 must only panic explicitly
 
-import ./batch { Batch }
+import ./batch { Batch, is_no_better }
 import ./layer { Grams, max_grams }
 
 // One section of a bed, by the planner's id for the bed and the section's number, from 0.
@@ -34,12 +34,10 @@ pub spec fn lies_as_before(piles: [Pile], before: [Pile]) -> Bool {
   }
 }
 
-// No pile has gained time toward its hold, or lost any of its damp time.
+// No pile has gained time toward its hold, or lost any damp time or warning.
 pub spec fn has_no_better_clocks(piles: [Pile], before: [Pile]) -> Bool {
-  piles.size == before.size and every at in 0..piles.size {
-    piles[at].batch.steady_minutes <= before[at].batch.steady_minutes
-      and piles[at].batch.damp_minutes >= before[at].batch.damp_minutes
-  }
+  piles.size == before.size
+    and every at in 0..piles.size { is_no_better(piles[at].batch, before[at].batch) }
 }
 
 // Stirs coffee into the pile that its lot has in its place, or else starts one.

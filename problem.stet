@@ -18,6 +18,7 @@ pub type Problem =
   | not_there
   | not_enough
   | same_place
+  | same_lot
   | section_taken
   | no_room
   | farm_full
@@ -39,6 +40,7 @@ export fn Problem.message(self) -> Str {
     :not_there => "the lot has no coffee in that place"
     :not_enough => "the lot has less coffee than that in that place"
     :same_place => "the coffee is already there"
+    :same_lot => "a lot can't be blended with itself"
     :section_taken => "another lot is on that section"
     :no_room => "the section doesn't hold that much"
     :farm_full => "the farm would hold more than a thousand tonnes of dry matter"

@@ -22,7 +22,7 @@ export fn Farm.report(self, lot: Int) -> LotReport fails Problem {
   claim if succeeds {
     result.dry_grams == dry_matter(@piles, lot)
       and result.is_ready == has_held(@piles, lot)
-      and result.has_warning == any pile in @piles { pile.lot == lot and is_overdue(pile) }
+      and result.has_warning == any pile in @piles { pile.lot == lot and is_overdue(pile.batch) }
   }
 
   if not @has_lot(lot) { fail :unknown_lot }
@@ -66,10 +66,6 @@ spec fn has_held(piles: [Pile], lot: Int) -> Bool {
   }
 }
 
-spec fn is_overdue(pile: Pile) -> Bool {
-  pile.batch.damp_minutes > pile.batch.terms.damp_limit_minutes
-}
-
 // Coffee that has been damp for longer than its lot's terms allow.
 pub data Warning {
   lot: Int,
@@ -81,9 +77,9 @@ pub data Warning {
 
 // Lists a warning for each place where a lot's coffee has been damp too long.
 export fn Farm.warnings(self) -> List<Warning> {
-  claim result.size == @piles.count(pile => is_overdue(pile))
+  claim result.size == @piles.count(pile => is_overdue(pile.batch))
   claim every pile in @piles {
-    if is_overdue(pile) {
+    if is_overdue(pile.batch) {
       any each in result { each.lot == pile.lot and each.place == pile.place }
     }
   }

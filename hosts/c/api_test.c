@@ -91,6 +91,15 @@ static void test_warnings(beds_Farm *farm) {
   beds_drop_WarningList(&warnings);
 }
 
+static void test_splitting_and_blending(beds_Farm *farm) {
+  beds_Portion portion = {.lot = 7, .from = tank, .dry_grams = 10001};
+  EXPECT_OK(beds_Farm_split(farm, &portion, 8, &first));
+  EXPECT_REFUSED(beds_Farm_move(farm, &portion, &first), section_taken);
+  EXPECT_OK(beds_Farm_blend(farm, &portion, 8, &first));
+  EXPECT(beds_Farm_report(farm, 7).ok.dry_grams == 26998);
+  EXPECT(beds_Farm_report(farm, 8).ok.dry_grams == 20002);
+}
+
 static void run(void (*test)(beds_Farm *)) {
   beds_Farm farm;
   set_up(&farm);
@@ -104,5 +113,6 @@ int main(void) {
   run(test_spreading);
   run(test_drying);
   run(test_warnings);
+  run(test_splitting_and_blending);
   puts("The C tests passed.");
 }
