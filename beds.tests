@@ -349,3 +349,29 @@ test "a blend is ready only if all its coffee had held" {
   farm.blend(part_of(3, :tank, 1), 1, :tank)
   expect not farm.report(1).is_ready and farm.report(2).is_ready
 }
+
+test "only a ready lot is delivered, and that frees its section and its id" {
+  var farm = busy_farm()
+  _ = farm.receive(1, 10_000, 1100, terms)
+  farm.move(part_of(1, :tank, 5000), on(2, 0))
+  farm.set_covered(2, true)
+  farm.pass_time(59, noon)
+  expect farm.deliver(1) fails :not_ready
+
+  farm.pass_time(1, noon)
+  expect farm.deliver(1).dry_grams == 8900
+  expect farm.deliver(1) fails :unknown_lot
+  expect farm.receive(1, 10_000, 5300, terms) succeeds
+  expect farm.move(part_of(8, :tank, 28_000), on(2, 0)) succeeds
+}
+
+test "spoiled coffee can be thrown out, and its warning goes with it" {
+  var farm = busy_farm()
+  farm.pass_time(601, noon)
+  expect farm.discard(part_of(8, :tank, 47_001)) fails :not_enough
+  farm.discard(part_of(8, :tank, 7000))
+  expect farm.layout(8) == [(:tank, 40_000)]
+
+  farm.discard(part_of(8, :tank, 40_000))
+  expect farm.warnings().all(warning => warning.lot == 7)
+}

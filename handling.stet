@@ -1,4 +1,4 @@
-// What workers do with a shovel.
+// Moving coffee between places and lots, and off the farm.
 
 part of beds
 
@@ -49,6 +49,34 @@ export fn Farm.blend(edit self, portion: Portion, into_lot: Int, at: Place) fail
   if into_lot == portion.lot { fail :same_lot }
   target = @find_pile(into_lot, at)
   @transfer(source, portion.dry_grams, into_lot, @piles[target].batch.terms, at)
+}
+
+// Hands a ready lot to its buyer, which frees its space and its id, and returns its last report.
+// To deliver part of a lot, split that off first.
+export fn Farm.deliver(edit self, lot: Int) -> LotReport fails Problem {
+  claim succeeds == ((old self).has_lot(lot) and has_held(old @piles, lot))
+  claim if succeeds {
+    result.dry_grams == dry_matter(old @piles, lot)
+      and identical(@piles, (old @piles).filter(pile => pile.lot != lot))
+  }
+
+  report = @report(lot)
+  if not report.is_ready { fail :not_ready }
+  @piles.retain(pile => pile.lot != lot)
+  report
+}
+
+// Takes coffee off the farm whether or not it's ready, as when it has spoiled or is sold wet.
+export fn Farm.discard(edit self, portion: Portion) fails Problem {
+  claim if succeeds {
+    every id: Int {
+      dry_matter(@piles, id)
+        == dry_matter(old @piles, id) - if id == portion.lot { portion.dry_grams } else { 0 }
+    }
+  }
+
+  source = @find_portion(portion)
+  pile.take_from(edit @piles, source, portion.dry_grams)
 }
 
 // The dry matter that a lot gains, or loses, when a portion goes to the receiver.

@@ -21,6 +21,7 @@ pub type Problem =
   | same_lot
   | section_taken
   | no_room
+  | not_ready
   | farm_full
 
 // Returns a sentence about the problem, which lasts as long as the program.
@@ -43,6 +44,7 @@ export fn Problem.message(self) -> Str {
     :same_lot => "a lot can't be blended with itself"
     :section_taken => "another lot is on that section"
     :no_room => "the section doesn't hold that much"
+    :not_ready => "the lot isn't ready"
     :farm_full => "the farm would hold more than a thousand tonnes of dry matter"
   }
 }

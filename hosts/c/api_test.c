@@ -100,6 +100,15 @@ static void test_splitting_and_blending(beds_Farm *farm) {
   EXPECT(beds_Farm_report(farm, 8).ok.dry_grams == 20002);
 }
 
+static void test_leaving_the_farm(beds_Farm *farm) {
+  EXPECT_OK(beds_Farm_receive(farm, 8, 10000, 1100, &terms));
+  EXPECT_OK(beds_Farm_pass_time(farm, 60, &noon));
+  EXPECT(beds_Farm_deliver(farm, 8).ok.weight_grams == 10000);
+  EXPECT_REFUSED(beds_Farm_deliver(farm, 7), not_ready);
+  EXPECT_OK(beds_Farm_discard(farm, &(beds_Portion){.lot = 7, .from = tank, .dry_grams = 47000}));
+  EXPECT_REFUSED(beds_Farm_report(farm, 7), unknown_lot);
+}
+
 static void run(void (*test)(beds_Farm *)) {
   beds_Farm farm;
   set_up(&farm);
@@ -114,5 +123,6 @@ int main(void) {
   run(test_drying);
   run(test_warnings);
   run(test_splitting_and_blending);
+  run(test_leaving_the_farm);
   puts("The C tests passed.");
 }
