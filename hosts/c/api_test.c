@@ -109,6 +109,27 @@ static void test_leaving_the_farm(beds_Farm *farm) {
   EXPECT_REFUSED(beds_Farm_report(farm, 7), unknown_lot);
 }
 
+static void test_forecasting_on_a_draft(beds_Farm *farm) {
+  beds_Farm draft;
+  beds_Farm_draft(farm, &draft);
+  beds_Portion half = {.lot = 7, .from = tank, .dry_grams = 23500};
+  EXPECT_OK(beds_Farm_split(&draft, &half, 8, &first));
+
+  beds_Stage plan[24 * 6];
+  size_t stages = sizeof plan / sizeof *plan;
+  for (size_t hour = 0; hour < stages; hour++) {
+    plan[hour] = (beds_Stage){.stores_ready = true, .rakes = true, .minutes = 60, .weather = noon};
+  }
+
+  beds_ForecastOrProblem forecast = beds_Farm_forecast(&draft, 8, (beds_StageSlice){plan, stages});
+  EXPECT_OK(forecast);
+  EXPECT(forecast.ok.windows.size == 1 && forecast.ok.windows.data[0].last_minute == 6 * 1440);
+  EXPECT(forecast.ok.warning_minute.is_some && forecast.ok.warning_minute.value == 601);
+  EXPECT_REFUSED(beds_Farm_forecast(farm, 8, ((beds_StageSlice){plan, stages})), unknown_lot);
+  beds_drop_Forecast(&forecast.ok);
+  beds_drop_Farm(&draft);
+}
+
 static void run(void (*test)(beds_Farm *)) {
   beds_Farm farm;
   set_up(&farm);
@@ -124,5 +145,6 @@ int main(void) {
   run(test_warnings);
   run(test_splitting_and_blending);
   run(test_leaving_the_farm);
+  run(test_forecasting_on_a_draft);
   puts("The C tests passed.");
 }
