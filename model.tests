@@ -1,0 +1,226 @@
+// Runs long random days of work against a plain ledger that's written from the rules in NOTES.md.
+// The ledger knows nothing about drying. It reads each layer's moisture every minute, as a worker
+// with a meter would, and keeps its own grams and clocks.
+
+import random
+import ./batch { Terms }
+import ./bed { Bed }
+import ./beds { Farm, Portion }
+import ./drying { Weather }
+import ./pile { Place, Section }
+import ./problem
+
+const lots = [1, 2, 3, 4]
+
+const places: [Place; 5] = [
+  :tank,
+  :store,
+  :section(Section { bed: 1, number: 0 }),
+  :section(Section { bed: 1, number: 1 }),
+  :section(Section { bed: 1, number: 2 }),
+]
+
+// Each section holds 7,000 g of dry matter.
+const small_bed = Bed { sections: 3, length_cm: 100, width_cm: 100, depth_mm: 20 }
+
+const all_terms = [
+  Terms { low: 1000, high: 1200, hold_minutes: 30, damp_above: 1500, damp_limit_minutes: 40 },
+  Terms { low: 1050, high: 1150, hold_minutes: 0, damp_above: 2500, damp_limit_minutes: 400 },
+]
+
+const skies = [
+  Weather { celsius: 30, humidity_percent: 40, sun_watts: 950, wind_kmh: 15 },
+  Weather { celsius: 16, humidity_percent: 90 },
+  Weather { celsius: 19, humidity_percent: 98, rain_tenths: 2 },
+]
+
+data Entry {
+  lot: Int,
+  place: Place,
+  grams: Int,
+  terms: Terms,
+  steady: Int = 0,
+  damp: Int = 0,
+  is_warned: Bool = false,
+}
+
+type Ledger { entries: List<Entry> = [] }
+
+fn Ledger.find(self, lot: Int, place: Place) -> Size? {
+  @entries.find_where(entry => entry.lot == lot and entry.place == place)
+}
+
+fn Ledger.has(self, lot: Int) -> Bool { @entries.any(entry => entry.lot == lot) }
+
+// Gives a portion to a lot in a place, and returns false if the rules don't allow that.
+fn Ledger.give(edit self, portion: Portion, lot: Int, place: Place) -> Bool {
+  var after = copy self
+  var moved = after.remove(portion) else return false
+  moved = Entry { ..moved, lot, place, grams: portion.dry_grams }
+  if after.find(lot, place) is some(at) {
+    there = after.entries.remove(at)
+    if there.terms.low > moved.terms.low or there.terms.high < moved.terms.high { moved.steady = 0 }
+    moved.terms = there.terms
+    moved.grams += there.grams
+    moved.steady = min(moved.steady, there.steady)
+    moved.damp = max(moved.damp, there.damp)
+    moved.is_warned =
+      moved.is_warned or there.is_warned or moved.damp > there.terms.damp_limit_minutes
+  }
+
+  is_taken = after.entries.any(entry => entry.place == place)
+  if place is :section(_) and (is_taken or moved.grams > 7000) { return false }
+  @entries = after.entries + [moved]
+  true
+}
+
+fn Ledger.remove(edit self, portion: Portion) -> Entry? {
+  at = try @find(portion.lot, portion.from)
+  if not 1 <= portion.dry_grams <= @entries[at].grams { return none }
+  was = copy @entries[at]
+  @entries[at].grams -= portion.dry_grams
+  @entries.retain(entry => entry.grams > 0)
+  was
+}
+
+fn meter(farm: Farm, entry: Entry) -> List<Int> {
+  pile = farm.piles_of(entry.lot).first_where(pile => pile.place == entry.place) else panic("lost")
+  pile.layers.map(moisture => moisture)
+}
+
+fn is_in_range(readings: [Int], terms: Terms) -> Bool {
+  readings.all(moisture => terms.low <= moisture <= terms.high)
+}
+
+fn Ledger.watch_minute(edit self, edit farm: Farm, weather: Weather) {
+  before = @entries.map(entry => meter(farm, entry))
+  farm.pass_time(1, weather)
+  for at, edit entry in @entries {
+    readings = before[at] + meter(farm, entry)
+    entry.steady = if is_in_range(readings, entry.terms) { entry.steady + 1 } else { 0 }
+    if readings.any(moisture => moisture > entry.terms.damp_above) { entry.damp += 1 }
+    if entry.damp > entry.terms.damp_limit_minutes { entry.is_warned = true }
+  }
+}
+
+fn Ledger.is_ready(self, farm: Farm, lot: Int) -> Bool {
+  own = @entries.filter(entry => entry.lot == lot)
+  for entry in own {
+    if entry.steady < entry.terms.hold_minutes { return false }
+    if not is_in_range(meter(farm, entry), entry.terms) { return false }
+  }
+
+  not own.is_empty()
+}
+
+fn Ledger.expect_same_as(self, farm: Farm) {
+  for lot in lots {
+    own = @entries.filter(entry => entry.lot == lot)
+    if own.is_empty() {
+      expect farm.report(lot) fails :unknown_lot
+      continue
+    }
+
+    report = farm.report(lot)
+    expect report.dry_grams == own.sum(entry => entry.grams)
+    expect report.is_ready == @is_ready(farm, lot)
+    expect report.has_warning == own.any(entry => entry.is_warned)
+    expect farm.piles_of(lot).size == own.size
+    for pile in farm.piles_of(lot) {
+      entry = @entries[@find(lot, pile.place) else panic("coffee appeared")]
+      expect pile.dry_grams == entry.grams
+      expect pile.steady_minutes == entry.steady and pile.damp_minutes == entry.damp
+    }
+  }
+
+  expect farm.warnings().size == @entries.count(entry => entry.is_warned)
+  spread = @entries.filter(entry => entry.place is :section(_)).sum(entry => entry.grams)
+  expect farm.free_space().sum(space => space.room_dry_grams) == 3 * 7000 - spread
+}
+
+fn works(call: fn() fails problem.Problem) -> Bool {
+  call() catch _ { return false }
+  true
+}
+
+fn pick<T: Copy>(edit rng: random.Rng, choices: [T]) -> T { choices[rng.below(choices.size)] }
+
+// Mostly picks coffee that's there, since other calls are only refused.
+fn Ledger.pick_portion(self, edit rng: random.Rng) -> Portion {
+  if @entries.is_empty() or rng.below(10) == 0 {
+    return Portion { lot: pick(edit rng, lots), from: pick(edit rng, places), dry_grams: 1 }
+  }
+
+  entry = pick(edit rng, @entries)
+  dry_grams = pick(edit rng, [entry.grams, entry.grams, entry.grams + 1, entry.grams / 3, 1])
+  Portion { lot: entry.lot, from: entry.place, dry_grams }
+}
+
+fn total_weight(farm: Farm, ledger: Ledger) -> Int {
+  var total = 0
+  for lot in lots {
+    if ledger.has(lot) { total += farm.report(lot).weight_grams }
+  }
+
+  total
+}
+
+type Work = receive | move | split | blend | rake | wait | deliver | discard
+
+test "the farm agrees with a ledger and a meter" (seed: u64) {
+  var rng = random.new(seed), farm = Farm(), ledger = Ledger {}
+  farm.add_bed(1, small_bed)
+  for _ in 0..120 {
+    work = pick(edit rng, Work.all)
+    portion = ledger.pick_portion(edit rng)
+    other = ledger.pick_portion(edit rng)
+    lot = pick(edit rng, lots)
+    to = pick(edit rng, places)
+    weight_before = total_weight(farm, ledger)
+    match work {
+      :receive => {
+        moisture = pick(edit rng, [1010, 1100, 1210, 2000])
+        terms = pick(edit rng, all_terms)
+        expect works(() => { _ = farm.receive(lot, 10_000, moisture, terms) })
+          == not ledger.has(lot)
+        if not ledger.has(lot) {
+          ledger.entries.push(Entry { lot, place: :tank, grams: 10_000 - moisture, terms })
+        }
+      }
+      :move => {
+        is_allowed = to != portion.from and ledger.give(portion, portion.lot, to)
+        expect works(() => farm.move(portion, to)) == is_allowed
+      }
+      :split => {
+        is_allowed = not ledger.has(lot) and ledger.give(portion, lot, to)
+        expect works(() => farm.split(portion, lot, to)) == is_allowed
+      }
+      :blend => {
+        is_allowed = other.lot != portion.lot
+          and ledger.find(other.lot, other.from) is not none
+          and ledger.give(portion, other.lot, other.from)
+        expect works(() => farm.blend(portion, other.lot, other.from)) == is_allowed
+      }
+      :rake => { expect works(() => farm.rake_lot(lot)) == ledger.has(lot) }
+      :wait => {
+        weather = pick(edit rng, skies)
+        for _ in 0..rng.below(40) { ledger.watch_minute(edit farm, weather) }
+      }
+      :deliver => {
+        is_ready = ledger.is_ready(farm, lot)
+        expect works(() => { _ = farm.deliver(lot) }) == is_ready
+        if is_ready { ledger.entries.retain(entry => entry.lot != lot) }
+      }
+      :discard => {
+        expect works(() => farm.discard(portion)) == (ledger.remove(portion) is not none)
+      }
+    }
+
+    ledger.expect_same_as(farm)
+
+    // Handling keeps the water too, apart from rounding each pile's weight to a gram.
+    if work is :move | :split | :blend | :rake {
+      expect (total_weight(farm, ledger) - weight_before).abs() <= 2
+    }
+  }
+}
