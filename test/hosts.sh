@@ -14,3 +14,6 @@ dist/api_test
 
 compile planner
 dist/planner
+
+compile scale_test
+dist/scale_test
