@@ -37,6 +37,13 @@ pub type Farm { beds: Map<Int, SoundBed>, piles: List<Pile> }
   // Coffee lies only on sections that exist and can hold it.
   claim every pile in @piles { fits(@beds, pile.place, pile.batch.dry_grams) }
 
+  // A lot's terms never change, so nothing can shorten its hold or widen its range.
+  claim every method {
+    every now in @piles {
+      every was in old @piles { now.lot != was.lot or now.batch.terms == was.batch.terms }
+    }
+  }
+
   // A call that's refused changes nothing.
   claim every method {
     if fails { identical(self, old self) }

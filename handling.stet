@@ -27,6 +27,14 @@ export fn Farm.split(edit self, portion: Portion, new_lot: Int, to: Place) fails
       }
   }
 
+  claim if succeeds {
+    every now in @piles {
+      every was in old @piles {
+        now.lot != new_lot or was.lot != portion.lot or now.batch.terms == was.batch.terms
+      }
+    }
+  }
+
   source = @find_portion(portion)
   if @has_lot(new_lot) { fail :lot_exists }
   if to == portion.from and portion.dry_grams == @piles[source].batch.dry_grams {
