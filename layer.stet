@@ -5,7 +5,7 @@
 
 must only panic explicitly
 
-// A thousand tonnes, which keeps grams times Water within 64 bits.
+// The most dry matter on a farm. A thousand tonnes keeps the sums of its water within 64 bits.
 export const max_grams = 1_000_000_000
 
 // Fresh cherries are about 65% water, so a meter that says more than this is wrong.

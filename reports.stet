@@ -2,8 +2,6 @@
 
 part of beds
 
-import arrays
-
 // A whole lot, wherever its coffee is.
 pub data LotReport {
   dry_grams: Int,
@@ -119,11 +117,14 @@ export fn Farm.piles_of(self, lot: Int) -> List<PileReport> fails Problem {
 
 fn describe(pile: Pile) -> PileReport {
   batch = pile.batch
+  var layers = [0; layer.layer_count]
+  for depth, each in batch.layers { layers[depth] = each.moisture() }
+
   PileReport {
     place: pile.place,
     dry_grams: batch.dry_grams,
     weight_grams: batch.weight_grams(),
-    layers: arrays.map(batch.layers, each => each.moisture()),
+    layers,
     steady_minutes: batch.steady_minutes,
     damp_minutes: batch.damp_minutes,
     is_ready: batch.is_ready(),
