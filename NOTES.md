@@ -20,3 +20,20 @@
 5. **A lot that was left damp too long is warned about,** and no handling hides it.
 6. **A forecast comes true** if the weather and the work go as it was told.
 7. **A call that's refused changes nothing.**
+
+## Other rules
+- A new lot's dry matter is rounded to the nearest gram, so its reported weight can differ from the
+  scale's by a gram or two.
+- A layer is judged by its moisture as it's reported, rounded to a hundredth of a percent.
+- The hold and the damp time are counted for each place where a lot has coffee, in tanks and the
+  store too. A lot is ready when all its places are, and stops being ready if any leaves the range.
+- Mixed coffee has the shortest hold and the longest damp time of its parts, however small a part.
+- Blended coffee takes the terms and the pace of the lot that it joins. It keeps its hold only if
+  the new range includes the old one. The library keeps no record of what went into a blend.
+- A warning doesn't stop a lot from being ready or delivered. It ends when the coffee leaves.
+- A lot's id is free again once all its coffee has been delivered, discarded, split or blended away.
+- A section holds 350 g of dry matter for each square meter and millimeter of depth, wet or dry.
+  Coffee is spread evenly over its whole section.
+- A roof passes 70% of the sun and air, and a tarp no sun and 10% of the air. Neither passes rain.
+- A tarp covers a whole bed. Beds can't be removed or resized.
+- A forecast stores ready sections in the order that `piles_of` lists them.

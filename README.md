@@ -1,4 +1,106 @@
 # Coffee on the Drying Beds
 
 A library for a farm's C planner. It dries small coffee lots layer by layer through sun, rain and
-raking, and predicts when each can be promised to a buyer.
+raking, and predicts when each can be promised to a buyer. The planner supplies lots, beds, weather
+and workers' actions, and keeps the orders and the calendar. It gets back weights, readiness, free
+bed space and warnings about coffee that was left damp too long.
+
+## Try it
+This builds the library and a small planner, in which four lots compete for six bed sections.
+
+```sh
+stet release beds.stet --lib c -o dist/c
+cc -O2 -iquote dist/c hosts/c/planner.c dist/c/beds_rt.c dist/c/libbeds.a -pthread -o dist/planner
+dist/planner
+```
+```text
+Day  1 07:00  Caturra   came in at 130.0 kg
+Day  1 07:00  Caturra   is on the beds: promised 69.1 kg for day 7 22:00
+...
+Day  7 22:00  Caturra   delivered: 69.1 kg at 11.5%
+Day  8 07:00  Castillo  is on the beds: promised 63.2 kg for day 15 18:00
+Day 10 08:00  Castillo  WARNING: damp too long, and now at 34.5%
+```
+
+## Call it
+Weights are in grams, time is in minutes, and moisture is in hundredths of a percent of the whole
+weight. Amounts to move are in grams of *dry matter*, which doesn't change as the coffee dries.
+
+```c
+#include <stdio.h>
+#include "beds.h"
+
+int main(void) {
+  beds_Farm farm;
+  beds_Farm_new(&farm);
+
+  beds_Bed bed = {.sections = 3, .length_cm = 200, .width_cm = 100, .depth_mm = 30};
+  beds_Terms terms = {.low = 1000, .high = 1200, .hold_minutes = 8 * 60, .damp_above = 3000,
+                      .damp_limit_minutes = 6 * 24 * 60, .pace_percent = 100};
+  if (beds_Farm_add_bed(&farm, 1, &bed).kind != beds_NothingOrProblem_ok) return 1;
+  beds_IntOrProblem dry = beds_Farm_receive(&farm, 7, 40000, 5300, &terms);  // 40 kg at 53%
+  if (dry.kind != beds_IntOrProblem_ok) return 1;
+
+  beds_Portion all = {.lot = 7, .from = {.kind = beds_Place_tank}, .dry_grams = dry.ok};
+  beds_Place section = {.kind = beds_Place_section, .section = {.bed = 1, .number = 0}};
+  if (beds_Farm_move(&farm, &all, &section).kind != beds_NothingOrProblem_ok) return 1;
+
+  beds_Weather sun = {.celsius = 27, .humidity_percent = 55, .sun_watts = 800, .wind_kmh = 6};
+  if (beds_Farm_pass_time(&farm, 6 * 60, &sun).kind != beds_NothingOrProblem_ok) return 1;
+
+  beds_LotReportOrProblem lot = beds_Farm_report(&farm, 7);
+  if (lot.kind != beds_LotReportOrProblem_ok) return 1;
+  printf("%.1f kg at %.1f%%\n", lot.ok.weight_grams / 1000.0, lot.ok.moisture / 100.0);
+  beds_drop_Farm(&farm);
+}
+```
+
+| To | Call `beds_Farm_` |
+|-|-|
+| Set up, and take in a lot | `new`, `add_bed`, `receive` |
+| Record work | `move`, `split`, `blend`, `rake`, `rake_lot`, `set_covered` |
+| Record weather | `pass_time` |
+| See how things stand | `report`, `piles_of`, `free_space`, `warnings` |
+| Look ahead, or try a layout first | `forecast`, `draft` |
+| Take coffee off the farm | `deliver`, `discard` |
+
+The header, dist/c/beds.h, documents each call and each number's range. A bad number or an
+impossible action is refused with a `beds_Problem`, which `beds_Problem_message` puts in words. A
+`kind` that isn't one of the header's constants aborts the program, as running out of memory does.
+Free each list, forecast and farm with its `beds_drop_` function. While a call changes a farm, no
+other thread may use it.
+
+## How coffee dries
+A lot's coffee lies in its tank, on bed sections or in the store. In each place it's five layers of
+equal dry matter. Every minute, water moves between each layer's bean cores and surfaces, and
+between the surfaces and the air. Sun, wind and rain reach the top layer most, so a deep spread
+dries slowly and unevenly. Raking or moving mixes the layers. Tanks and the store keep out the air.
+
+**The drying rates are estimates, and haven't been compared with real coffee.** Set each lot's
+`pace_percent` against a moisture meter before you promise a date. NOTES.md has the finer rules.
+
+A 30-day forecast for a lot on five sections takes about 25 ms. Running 200 lots on 1,000 sections
+for 30 days takes about 2 s.
+
+## What's proved
+- Moving, raking, covering and weather keep each lot's dry matter exactly. A split or a blend takes
+  exactly the stated grams from one lot and gives them to the other, and changes no third lot's.
+- A lot is reported ready, and can be delivered, exactly when every layer in every place is in the
+  target range and has been counted there for the set time. A minute counts only if it begins and
+  ends with all of that place's layers in range, and any other minute starts the count again.
+  Raking, moving, splitting and blending never raise the count, and a lot's terms never change.
+- A section never has two lots on it, or more dry matter than its capacity.
+- Coffee whose count of damp minutes is past its limit is in the warnings. Weather, raking, moving,
+  splitting and blending never lower that count or clear a warning.
+- A call that's refused changes nothing.
+- No index is out of range and no arithmetic overflows, apart from counts of minutes, which are
+  checked at run time.
+
+## What's only tested
+- The drying itself, including that top layers dry faster, and that mixing keeps the water.
+- That a spell of weather reaches every place, and that all its damp minutes are counted.
+- Turning water into moisture and weight, working out a section's capacity, and listing free space.
+- That forecasts come true. Generated plans are carried out and compared minute by minute.
+- That each allowed action is accepted. Random days of work are compared with a plain ledger, which
+  also reads every layer each minute and keeps its own clocks.
+- The C interface and the planner, which test/hosts.sh builds and runs.
