@@ -96,6 +96,12 @@ for 30 days takes about 2 s.
 - No index is out of range and no arithmetic overflows, apart from counts of minutes, which are
   checked at run time.
 
+The header that `stet release` writes gives each call's proved claims. Above `beds_Farm`, it lists
+two claims as "not proved": that terms never change, and that a refused call changes nothing. **Both
+are proved.** Stet's header says that of any claim that's made about all of a type's methods at
+once, though a release fails if one is false. So each call that changes a farm repeats the two, and
+the header lists them as proved there.
+
 ## What's only tested
 - The drying itself, including that top layers dry faster, and that mixing keeps the water.
 - That a spell of weather reaches every place, and that all its damp minutes are counted.

@@ -12,7 +12,8 @@ import ./bed { Bed, SoundBed }
 import ./drying { PossibleWeather, Pulls, Weather }
 import ./layer { Grams, Moisture, max_grams }
 import ./pile {
-  Pile, Place, Section, all_dry_matter, dry_matter, has_no_better_clocks, lies_as_before,
+  Pile, Place, Section, all_dry_matter, dry_matter, has_no_better_clocks, keeps_terms,
+  lies_as_before,
 }
 import ./problem { Problem }
 
@@ -37,14 +38,12 @@ pub type Farm { beds: Map<Int, SoundBed>, piles: List<Pile> }
   // Coffee lies only on sections that exist and can hold it.
   claim every pile in @piles { fits(@beds, pile.place, pile.batch.dry_grams) }
 
-  // A lot's terms never change, so nothing can shorten its hold or widen its range.
-  claim every method {
-    every now in @piles {
-      every was in old @piles { now.lot != was.lot or now.batch.terms == was.batch.terms }
-    }
-  }
+  // A lot's terms never change, so nothing can shorten its hold or widen its range. This is proved,
+  // but the C header lists any `every method` claim as not proved. So each export that changes a
+  // farm repeats it, and the header gives the true verdict there.
+  claim every method { keeps_terms(@piles, old @piles) }
 
-  // A call that's refused changes nothing.
+  // A call that's refused changes nothing. This is proved too, and each such export repeats it.
   claim every method {
     if fails { identical(self, old self) }
   }
@@ -58,6 +57,9 @@ spec fn fits(beds: Map<Int, SoundBed>, place: Place, dry_grams: Int) -> Bool {
 export fn Farm.new() -> Farm { Farm { beds: Map(), piles: [] } }
 
 export fn Farm.add_bed(edit self, id: Int, bed: Bed) fails Problem {
+  claim keeps_terms(@piles, old @piles)
+  claim if fails { identical(self, old self) }
+
   sound = SoundBed.of(bed) else fail :bad_bed
   if @beds.has(id) { fail :bed_exists }
   @beds[id] = sound
@@ -67,6 +69,8 @@ export fn Farm.add_bed(edit self, id: Int, bed: Bed) fails Problem {
 // nearest gram.
 export fn Farm.receive(edit self, lot: Int, weight_grams: Int, moisture: Int, terms: Terms) -> Int
     fails Problem {
+  claim keeps_terms(@piles, old @piles)
+  claim if fails { identical(self, old self) }
   claim if succeeds {
     every id: Int {
       dry_matter(@piles, id) == dry_matter(old @piles, id) + if id == lot { result } else { 0 }

@@ -9,6 +9,8 @@ type Minutes = Int where 0 <= it <= max_minutes
 
 // Lets some minutes of steady weather go by. Two calls give just what one longer call would.
 export fn Farm.pass_time(edit self, minutes: Int, weather: Weather) fails Problem {
+  claim keeps_terms(@piles, old @piles)
+  claim if fails { identical(self, old self) }
   claim lies_as_before(@piles, old @piles)
   claim if succeeds {
     every at in 0..@piles.size {
@@ -40,6 +42,8 @@ fn pulls_on(pile: Pile, beds: Map<Int, SoundBed>, weather: PossibleWeather) -> P
 
 // Remixes the layers on one section, if there's any coffee on it.
 export fn Farm.rake(edit self, section: Section) fails Problem {
+  claim keeps_terms(@piles, old @piles)
+  claim if fails { identical(self, old self) }
   claim lies_as_before(@piles, old @piles) and has_no_better_clocks(@piles, old @piles)
 
   _ = @bed_of(section)
@@ -50,6 +54,8 @@ export fn Farm.rake(edit self, section: Section) fails Problem {
 
 // Rakes each section that a lot is on.
 export fn Farm.rake_lot(edit self, lot: Int) fails Problem {
+  claim keeps_terms(@piles, old @piles)
+  claim if fails { identical(self, old self) }
   claim lies_as_before(@piles, old @piles) and has_no_better_clocks(@piles, old @piles)
 
   if not @has_lot(lot) { fail :unknown_lot }
@@ -60,6 +66,8 @@ export fn Farm.rake_lot(edit self, lot: Int) fails Problem {
 
 // Pulls a tarp over a bed, or takes it off. It keeps out the rain, the sun and most of the air.
 export fn Farm.set_covered(edit self, bed_id: Int, is_covered: Bool) fails Problem {
+  claim keeps_terms(@piles, old @piles)
+  claim if fails { identical(self, old self) }
   claim identical(@piles, old @piles)
 
   found = @beds.get(bed_id) else fail :unknown_bed

@@ -8,6 +8,8 @@ pub data Portion { lot: Int, from: Place, dry_grams: Int }
 
 // Moves coffee to another place, which stirs it, and mixes it with what its lot already has there.
 export fn Farm.move(edit self, portion: Portion, to: Place) fails Problem {
+  claim keeps_terms(@piles, old @piles)
+  claim if fails { identical(self, old self) }
   claim every id: Int { dry_matter(@piles, id) == dry_matter(old @piles, id) }
   claim if succeeds { carries_clocks(@piles, old @piles, portion, portion.lot, to) }
 
@@ -19,6 +21,8 @@ export fn Farm.move(edit self, portion: Portion, to: Place) fails Problem {
 // Makes some of a lot into a new lot with the same terms, and moves it to a place. A whole pile
 // can also stay where it is, and then it isn't stirred.
 export fn Farm.split(edit self, portion: Portion, new_lot: Int, to: Place) fails Problem {
+  claim keeps_terms(@piles, old @piles)
+  claim if fails { identical(self, old self) }
   claim if succeeds {
     dry_matter(old @piles, new_lot) == 0
       and carries_clocks(@piles, old @piles, portion, new_lot, to)
@@ -47,6 +51,8 @@ export fn Farm.split(edit self, portion: Portion, new_lot: Int, to: Place) fails
 // Deliberately stirs some of one lot into the coffee that another lot has in a place. It becomes
 // part of that lot, on that lot's terms. Nothing else ever mixes two lots.
 export fn Farm.blend(edit self, portion: Portion, into_lot: Int, at: Place) fails Problem {
+  claim keeps_terms(@piles, old @piles)
+  claim if fails { identical(self, old self) }
   claim if succeeds {
     carries_clocks(@piles, old @piles, portion, into_lot, at) and every id: Int {
       dry_matter(@piles, id) == dry_matter(old @piles, id) + gain(id, portion, into_lot)
@@ -62,6 +68,8 @@ export fn Farm.blend(edit self, portion: Portion, into_lot: Int, at: Place) fail
 // Hands a ready lot to its buyer, which frees its space and its id, and returns its last report.
 // To deliver part of a lot, split that off first.
 export fn Farm.deliver(edit self, lot: Int) -> LotReport fails Problem {
+  claim keeps_terms(@piles, old @piles)
+  claim if fails { identical(self, old self) }
   claim succeeds == ((old self).has_lot(lot) and has_held(old @piles, lot))
   claim if succeeds {
     result.dry_grams == dry_matter(old @piles, lot)
@@ -76,6 +84,8 @@ export fn Farm.deliver(edit self, lot: Int) -> LotReport fails Problem {
 
 // Takes coffee off the farm whether or not it's ready, as when it has spoiled or is sold wet.
 export fn Farm.discard(edit self, portion: Portion) fails Problem {
+  claim keeps_terms(@piles, old @piles)
+  claim if fails { identical(self, old self) }
   claim if succeeds {
     every id: Int {
       dry_matter(@piles, id)

@@ -24,6 +24,13 @@ pub spec fn dry_matter(piles: [Pile], lot: Int) -> Int {
 
 pub spec fn all_dry_matter(piles: [Pile]) -> Int { piles.sum(pile => pile.batch.dry_grams) }
 
+// Each lot that was there before, and still is, has the same terms.
+pub spec fn keeps_terms(piles: [Pile], before: [Pile]) -> Bool {
+  every now in piles {
+    every was in before { now.lot != was.lot or now.batch.terms == was.batch.terms }
+  }
+}
+
 // Every lot has the same grams of dry matter in the same places, on the same terms.
 pub spec fn lies_as_before(piles: [Pile], before: [Pile]) -> Bool {
   piles.size == before.size and every at in 0..piles.size {
