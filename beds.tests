@@ -375,3 +375,65 @@ test "spoiled coffee can be thrown out, and its warning goes with it" {
   farm.discard(part_of(8, :tank, 40_000))
   expect farm.warnings().all(warning => warning.lot == 7)
 }
+
+// Lot 1 has 3 cm of wet coffee on the first section of a bed.
+fn spread_at_pace(pace_percent: Int, bed_id: Int) -> Farm {
+  var farm = empty_farm()
+  dry_grams = farm.receive(1, 45_000, 5300, Terms { ..terms, pace_percent })
+  farm.move(part_of(1, :tank, dry_grams), on(bed_id, 0))
+  farm
+}
+
+// Whether the first piles have the same water in every core and surface, to one part in so many.
+// Time passes in whole minutes, so two paces never agree exactly.
+fn is_as_dry(a: Farm, b: Farm, parts: Int = 200) -> Bool {
+  every depth, one in a.piles[0].batch.layers {
+    other = b.piles[0].batch.layers[depth]
+    (one.core - other.core).abs() < one.core / parts
+      and (one.surface - other.surface).abs() < one.surface / parts
+  }
+}
+
+test "on a bed, a lot at twice the pace dries as far in half the time" {
+  bed_id = each(1, 2)
+
+  // At the highest pace, one minute's step is 3% of the way to the air, so it's the least exact.
+  (pace, parts) = each((50, 200), (200, 200), (400, 50))
+  var usual = spread_at_pace(100, bed_id), paced = spread_at_pace(pace, bed_id)
+  usual.pass_time(4 * pace, noon)
+  paced.pass_time(400, noon)
+  expect is_as_dry(usual, paced, parts)
+}
+
+test "in a tank or the store, a lot at twice the pace evens out in half the time" {
+  var usual = spread_at_pace(100, 1), quick = spread_at_pace(200, 1)
+  usual.pass_time(400, noon)
+  quick.pass_time(200, noon)
+  place = each(Place.tank, :store)
+  usual.move(part_of(1, on(1, 0), 21_150), place)
+  quick.move(part_of(1, on(1, 0), 21_150), place)
+
+  quick.pass_time(120, noon)
+  expect not is_as_dry(usual, quick)
+  usual.pass_time(240, noon)
+  expect is_as_dry(usual, quick)
+}
+
+// These figures came from the library itself, so they don't show that it's right. They show that it
+// has changed, which spoils each pace that a farm has calibrated and each record that it replays.
+test "the same days dry coffee just as they always have" {
+  var farm = spread_at_pace(85, 1)
+  _ = farm.receive(2, 20_000, 3000, Terms { ..terms, pace_percent: 130 })
+  farm.move(part_of(2, :tank, 14_000), on(2, 0))
+  for _ in 0..2 {
+    farm.pass_time(300, noon)
+    farm.rake_lot(1)
+    farm.pass_time(30, shower)
+    farm.set_covered(1, true)
+    farm.pass_time(600, Weather { celsius: 16, humidity_percent: 85, wind_kmh: 2 })
+    farm.set_covered(1, false)
+  }
+
+  expect farm.pile_at(1, on(1, 0)).layers == [4913, 4919, 4864, 4782, 4718]
+  expect farm.pile_at(2, on(2, 0)).layers == [2025, 2122, 2210, 2288, 2358]
+}

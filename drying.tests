@@ -68,6 +68,11 @@ test "in a sack, surfaces and cores even out, and the weight stays" {
   expect layers.all(each => each.water() == 120_000_000 and each.core - each.surface < 10_000)
 }
 
+test "the air's equilibrium follows the isotherm" {
+  grams = [0, 40, 58, 72, 86, 101, 119, 143, 180, 240, 340]
+  for step, expected in grams { expect equilibrium(100 * step) == expected * million }
+}
+
 test equilibrium {
   0    => 0
   600  => 119_000_000
@@ -90,5 +95,33 @@ test "the most extreme weather never takes a bean past the air, or past soaking"
     lowest = min(min(before.core, before.surface), pulls[depth].equilibrium)
     highest = max(max(before.core, before.surface), soaked)
     expect lowest <= later.core <= highest and lowest <= later.surface <= highest
+  }
+}
+
+test "a roof passes 70% of the sun and air, and a tarp no sun and 10% of the air" {
+  (shelter, sun_watts, air_percent) = each((Shelter.clear_roof, 700, 70), (Shelter.tarp, 0, 10))
+  storm = Weather { ..noon, sun_watts: 1000, rain_tenths: 5000 }
+  sheltered = on_bed(storm, shelter, three_cm, 100)
+  open = on_bed(Weather { ..noon, sun_watts }, :open_sky, three_cm, 100)
+  for depth, pull in sheltered {
+    expect pull == Pull { ..open[depth], air_rate: pull.air_rate }
+
+    // Each rate is rounded down to a whole number.
+    expect (100 * pull.air_rate - air_percent * open[depth].air_rate).abs() < 100
+  }
+}
+
+test "the pace scales the core's rate and the air's alike, and nothing else" (
+  weather: PossibleWeather,
+  shelter: Shelter,
+  load: Load,
+) {
+  times = each(2, 4)
+  usual = on_bed(weather, shelter, load, 100)
+  for depth, quick in on_bed(weather, shelter, load, 100 * times) {
+    // The core's rate is rounded down once, and the air's twice.
+    expect 0 <= quick.core_rate - times * usual[depth].core_rate < times
+    expect -1 <= quick.air_rate - times * usual[depth].air_rate < 2 * times
+    expect quick.equilibrium == usual[depth].equilibrium and quick.rain == usual[depth].rain
   }
 }
