@@ -75,8 +75,16 @@ pub spec fn is_no_better(later: Batch, earlier: Batch) -> Bool {
     and (is_overdue(later) or not is_overdue(earlier))
 }
 
+// Every layer reads as the meter did, and there's no time on either clock and no warning.
+pub spec fn is_fresh(batch: Batch, moisture: Int) -> Bool {
+  batch.steady_minutes == 0
+    and batch.damp_minutes == 0
+    and not is_overdue(batch)
+    and every each in batch.layers { each.moisture() == moisture }
+}
+
 pub fn Batch.new(terms: SoundTerms, dry_grams: Grams, moisture: Moisture) -> Batch {
-  claim result.steady_minutes == 0
+  claim is_fresh(result, moisture)
 
   Batch { terms, dry_grams, layers: [Layer.at(moisture); layer_count] }
 }

@@ -7,7 +7,7 @@ part days, forecast, handling, reports
 
 must only panic explicitly
 
-import ./batch { Batch, SoundTerms, Terms, is_no_better, is_overdue }
+import ./batch { Batch, SoundTerms, Terms, is_fresh, is_no_better, is_overdue }
 import ./bed { Bed, SoundBed }
 import ./drying { PossibleWeather, Pulls, Weather }
 import ./layer { Grams, Moisture, max_grams }
@@ -54,11 +54,22 @@ spec fn fits(beds: Map<Int, SoundBed>, place: Place, dry_grams: Int) -> Bool {
   0 <= section.number < found.sections and dry_grams <= bed.capacity(found)
 }
 
-export fn Farm.new() -> Farm { Farm { beds: Map(), piles: [] } }
+spec fn keeps_other_beds(beds: Map<Int, SoundBed>, before: Map<Int, SoundBed>, id: Int) -> Bool {
+  every other: Int { other == id or beds.get(other) == before.get(other) }
+}
+
+export fn Farm.new() -> Farm {
+  claim result.beds.is_empty() and result.piles.is_empty()
+
+  Farm { beds: Map(), piles: [] }
+}
 
 export fn Farm.add_bed(edit self, id: Int, bed: Bed) fails Problem {
   claim keeps_terms(@piles, old @piles)
   claim if fails { identical(self, old self) }
+  claim succeeds == (bed.is_sound() and not (old @beds).has(id))
+  claim if succeeds { @beds.get(id) is some(added) and added == bed }
+  claim keeps_other_beds(@beds, old @beds, id) and identical(@piles, old @piles)
 
   sound = SoundBed.of(bed) else fail :bad_bed
   if @beds.has(id) { fail :bed_exists }
@@ -77,6 +88,27 @@ export fn Farm.receive(edit self, lot: Int, weight_grams: Int, moisture: Int, te
     }
   }
 
+  // The dry share of the weight, to the nearest gram.
+  spec dry_share = (weight_grams * (10_000 - moisture) + 5000) / 10_000
+
+  claim succeeds
+    == (1 <= weight_grams <= max_grams
+      and 0 <= moisture <= layer.max_moisture
+      and terms.is_sound()
+      and 1 <= dry_share <= max_grams - all_dry_matter(old @piles)
+      and not (old self).has_lot(lot))
+
+  // The lot starts in its tank with no time on its clocks, and nothing else changes.
+  claim identical(@beds, old @beds)
+  claim if succeeds {
+    result == dry_share
+      and @piles.last() is some(added)
+      and @piles == old @piles + [added]
+      and added.is_at(lot, :tank)
+      and added.batch.terms == terms
+      and is_fresh(added.batch, moisture)
+  }
+
   weight = Grams.of(weight_grams) else fail :bad_grams
   reading = Moisture.of(moisture) else fail :bad_moisture
   sound = SoundTerms.of(terms) else fail :bad_terms
@@ -88,7 +120,11 @@ export fn Farm.receive(edit self, lot: Int, weight_grams: Int, moisture: Int, te
   dry_grams
 }
 
-fn Farm.has_lot(self, lot: Int) -> Bool { @piles.any(pile => pile.lot == lot) }
+fn Farm.has_lot(self, lot: Int) -> Bool {
+  claim result == (dry_matter(@piles, lot) > 0)
+
+  @piles.any(pile => pile.lot == lot)
+}
 
 fn Farm.bed_of(self, section: Section) -> SoundBed fails Problem {
   found = @beds.get(section.bed) else fail :unknown_bed

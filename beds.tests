@@ -203,6 +203,15 @@ test "rain reaches only a bed with no roof and no tarp" {
   expect farm.pile_at(1, on(2, 0)).weight_grams < 25_100
 }
 
+test "a roof is still there when the tarp comes off" {
+  var farm = empty_farm()
+  _ = farm.receive(1, 25_000, 2000, terms)
+  farm.move(part_of(1, :tank, 20_000), on(2, 0))
+  for is_covered in [true, false] { farm.set_covered(2, is_covered) }
+  farm.pass_time(60, shower)
+  expect farm.report(1).weight_grams < 25_100
+}
+
 test "it doesn't matter how a spell is cut up" (first: u8, second: u8, weather: PossibleWeather) {
   var whole = busy_farm(), cut = busy_farm()
   whole.pass_time(Int(first) + second, weather)

@@ -68,7 +68,13 @@ export fn Farm.rake_lot(edit self, lot: Int) fails Problem {
 export fn Farm.set_covered(edit self, bed_id: Int, is_covered: Bool) fails Problem {
   claim keeps_terms(@piles, old @piles)
   claim if fails { identical(self, old self) }
-  claim identical(@piles, old @piles)
+  claim identical(@piles, old @piles) and keeps_other_beds(@beds, old @beds, bed_id)
+  claim succeeds == (old @beds).has(bed_id)
+
+  // Only the tarp changes. The bed keeps its roof and its size.
+  claim if (old @beds).get(bed_id) is some(was) {
+    @beds.get(bed_id) is some(now) and now == Bed { ..was, is_covered }
+  }
 
   found = @beds.get(bed_id) else fail :unknown_bed
   @beds[bed_id] = Bed { ..found, is_covered }

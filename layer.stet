@@ -41,6 +41,8 @@ pub fn moisture_at(water: Water) -> Moisture {
 
 // Returns a layer whose beans are as moist at the surface as in the core.
 pub fn Layer.at(moisture: Moisture) -> Layer {
+  claim result.moisture() == moisture
+
   water = water_at(moisture)
   Layer { core: water, surface: water }
 }

@@ -18,6 +18,8 @@ pub type Place =
 // All the coffee that one lot has in one place.
 pub data Pile { lot: Int, place: Place, batch: Batch }
 
+pub spec fn Pile.is_at(self, lot: Int, place: Place) -> Bool { @lot == lot and @place == place }
+
 pub spec fn dry_matter(piles: [Pile], lot: Int) -> Int {
   piles.sum(pile => if pile.lot == lot { pile.batch.dry_grams } else { 0 })
 }
