@@ -75,6 +75,15 @@ pub spec fn is_no_better(later: Batch, earlier: Batch) -> Bool {
     and (is_overdue(later) or not is_overdue(earlier))
 }
 
+// The two differ in nothing but how much coffee there is.
+pub spec fn is_undisturbed(later: Batch, earlier: Batch) -> Bool {
+  later.terms == earlier.terms
+    and later.layers == earlier.layers
+    and later.steady_minutes == earlier.steady_minutes
+    and later.damp_minutes == earlier.damp_minutes
+    and later.came_with_warning == earlier.came_with_warning
+}
+
 // Every layer reads as the meter did, and there's no time on either clock and no warning.
 pub spec fn is_fresh(batch: Batch, moisture: Int) -> Bool {
   batch.steady_minutes == 0
@@ -189,7 +198,7 @@ pub fn Batch.scoop(self, dry_grams: Grams, terms: SoundTerms) -> Batch {
 // Takes a share out of every layer, and leaves the rest as it lay.
 pub fn Batch.remove(edit self, dry_grams: Grams) {
   proved require dry_grams < @dry_grams
-  claim @dry_grams == old @dry_grams - dry_grams
+  claim @dry_grams == old @dry_grams - dry_grams and is_undisturbed(self, old self)
 
   @dry_grams -= dry_grams
 }

@@ -7,13 +7,13 @@ part days, forecast, handling, reports
 
 must only panic explicitly
 
-import ./batch { Batch, SoundTerms, Terms, is_fresh, is_no_better, is_overdue }
+import ./batch { Batch, SoundTerms, Terms, is_fresh, is_no_better, is_overdue, is_undisturbed }
 import ./bed { Bed, SoundBed }
 import ./drying { PossibleWeather, Pulls, Weather }
 import ./layer { Grams, Moisture, max_grams }
 import ./pile {
-  Pile, Place, Section, all_dry_matter, dry_matter, has_no_better_clocks, keeps_terms,
-  lies_as_before,
+  Pile, Place, Section, all_dry_matter, dry_matter, dry_matter_at, has_no_better_clocks,
+  keeps_terms, lies_as_before,
 }
 import ./problem { Problem }
 

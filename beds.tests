@@ -116,6 +116,19 @@ test "another lot can use a section only once the last gram has left it" {
   farm.move(part_of(8, :tank, 1), on(1, 0))
 }
 
+test "coffee that's left behind lies as it did" {
+  var farm = busy_farm()
+  farm.pass_time(240, noon)
+  before = farm.pile_at(7, on(1, 0))
+  portion = part_of(7, on(1, 0), 1000)
+  farm.move(portion, :store)
+  farm.split(portion, 9, on(1, 1))
+  farm.blend(portion, 8, :tank)
+  farm.discard(portion)
+  left = farm.pile_at(7, on(1, 0))
+  expect left == PileReport { ..before, dry_grams: 16_000, weight_grams: left.weight_grams }
+}
+
 test "lots keep apart in the store" {
   var farm = busy_farm()
   for lot in [7, 8] { farm.move(part_of(lot, :tank, 27_000), :store) }

@@ -12,6 +12,8 @@ export fn Farm.move(edit self, portion: Portion, to: Place) fails Problem {
   claim if fails { identical(self, old self) }
   claim every id: Int { dry_matter(@piles, id) == dry_matter(old @piles, id) }
   claim if succeeds { carries_clocks(@piles, old @piles, portion, portion.lot, to) }
+  claim if succeeds { goes_to(@piles, old @piles, portion, portion.lot, to) }
+  claim identical(@beds, old @beds)
 
   source = @find_portion(portion)
   if to == portion.from { fail :same_place }
@@ -39,6 +41,9 @@ export fn Farm.split(edit self, portion: Portion, new_lot: Int, to: Place) fails
     }
   }
 
+  claim if succeeds { goes_to(@piles, old @piles, portion, new_lot, to) }
+  claim identical(@beds, old @beds)
+
   source = @find_portion(portion)
   if @has_lot(new_lot) { fail :lot_exists }
   if to == portion.from and portion.dry_grams == @piles[source].batch.dry_grams {
@@ -59,6 +64,9 @@ export fn Farm.blend(edit self, portion: Portion, into_lot: Int, at: Place) fail
     }
   }
 
+  claim if succeeds { goes_to(@piles, old @piles, portion, into_lot, at) }
+  claim identical(@beds, old @beds)
+
   source = @find_portion(portion)
   if into_lot == portion.lot { fail :same_lot }
   target = @find_pile(into_lot, at)
@@ -75,6 +83,8 @@ export fn Farm.deliver(edit self, lot: Int) -> LotReport fails Problem {
     result.dry_grams == dry_matter(old @piles, lot)
       and identical(@piles, (old @piles).filter(pile => pile.lot != lot))
   }
+
+  claim identical(@beds, old @beds)
 
   report = @report(lot)
   if not report.is_ready { fail :not_ready }
@@ -93,6 +103,16 @@ export fn Farm.discard(edit self, portion: Portion) fails Problem {
     }
   }
 
+  // The grams leave the named place, and all the coffee that stays lies as it did.
+  claim identical(@beds, old @beds)
+  claim if succeeds {
+    dry_matter_at(@piles, portion.lot, portion.from)
+        == dry_matter_at(old @piles, portion.lot, portion.from) - portion.dry_grams
+      and leaves_the_rest(@piles, old @piles, portion)
+      and @piles.filter(pile => not pile.is_at(portion.lot, portion.from))
+        == (old @piles).filter(pile => not pile.is_at(portion.lot, portion.from))
+  }
+
   source = @find_portion(portion)
   pile.take_from(edit @piles, source, portion.dry_grams)
 }
@@ -101,6 +121,31 @@ export fn Farm.discard(edit self, portion: Portion) fails Problem {
 spec fn gain(lot: Int, portion: Portion, receiver: Int) -> Int {
   (if lot == receiver { portion.dry_grams } else { 0 })
     - (if lot == portion.lot { portion.dry_grams } else { 0 })
+}
+
+// The portion's grams have left their place and arrived at the other, as part of the given lot.
+// Every other pile is just as it was, and none has appeared or gone.
+spec fn goes_to(piles: [Pile], before: [Pile], portion: Portion, lot: Int, to: Place) -> Bool {
+  dry_matter_at(piles, portion.lot, portion.from)
+      == dry_matter_at(before, portion.lot, portion.from) - portion.dry_grams
+    and dry_matter_at(piles, lot, to) == dry_matter_at(before, lot, to) + portion.dry_grams
+    and leaves_the_rest(piles, before, portion)
+    and bystanders(piles, portion, lot, to) == bystanders(before, portion, lot, to)
+}
+
+spec fn bystanders(piles: [Pile], portion: Portion, lot: Int, to: Place) -> [Pile] {
+  piles.filter(pile => not pile.is_at(portion.lot, portion.from) and not pile.is_at(lot, to))
+}
+
+// What's left of the portion's pile has the layers, the clocks and the warning that it had.
+spec fn leaves_the_rest(piles: [Pile], before: [Pile], portion: Portion) -> Bool {
+  every now in piles {
+    every was in before {
+      if now.is_at(portion.lot, portion.from) and was.is_at(portion.lot, portion.from) {
+        is_undisturbed(now.batch, was.batch)
+      }
+    }
+  }
 }
 
 // After a portion has gone to a lot and a place, no pile has better clocks than any of the coffee
@@ -141,6 +186,7 @@ fn Farm.transfer(edit self, source: Size, dry_grams: Grams, lot: Int, terms: Sou
     fails Problem {
   proved require source < @piles.size and dry_grams <= @piles[source].batch.dry_grams
   proved require every pile in @piles { pile.lot != lot or pile.batch.terms == terms }
+  proved require not @piles[source].is_at(lot, to)
   spec portion = Portion {
     lot: (old @piles)[source].lot,
     from: (old @piles)[source].place,
@@ -153,10 +199,19 @@ fn Farm.transfer(edit self, source: Size, dry_grams: Grams, lot: Int, terms: Sou
     }
   }
 
+  claim if succeeds { goes_to(@piles, old @piles, portion, lot, to) }
+
   if to is :section(section) { @check_room(section, lot, dry_grams) }
   batch = @piles[source].batch.scoop(dry_grams, terms)
   pile.take_from(edit @piles, source, dry_grams)
+  spec between = @piles
+  prove bystanders(between, portion, lot, to) == bystanders(old @piles, portion, lot, to)
+  prove leaves_the_rest(between, old @piles, portion)
+  prove dry_matter_at(between, lot, to) == dry_matter_at(old @piles, lot, to)
   pile.put(edit @piles, Pile { lot, place: to, batch })
+  prove bystanders(@piles, portion, lot, to) == bystanders(between, portion, lot, to)
+  prove dry_matter_at(@piles, lot, to) == dry_matter_at(between, lot, to) + dry_grams
+  prove every now in @piles { now.is_at(lot, to) or between.has(now) }
 }
 
 fn Farm.check_room(self, section: Section, lot: Int, dry_grams: Grams) fails Problem {

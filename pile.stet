@@ -24,6 +24,10 @@ pub spec fn dry_matter(piles: [Pile], lot: Int) -> Int {
   piles.sum(pile => if pile.lot == lot { pile.batch.dry_grams } else { 0 })
 }
 
+pub spec fn dry_matter_at(piles: [Pile], lot: Int, place: Place) -> Int {
+  piles.sum(pile => if pile.is_at(lot, place) { pile.batch.dry_grams } else { 0 })
+}
+
 pub spec fn all_dry_matter(piles: [Pile]) -> Int { piles.sum(pile => pile.batch.dry_grams) }
 
 // Each lot that was there before, and still is, has the same terms.
@@ -49,9 +53,21 @@ pub spec fn has_no_better_clocks(piles: [Pile], before: [Pile]) -> Bool {
     and every at in 0..piles.size { is_no_better(piles[at].batch, before[at].batch) }
 }
 
+// One lot has gained these grams in one place, and no other count of dry matter has changed.
+spec fn gains(piles: [Pile], before: [Pile], lot: Int, place: Place, grams: Int) -> Bool {
+  all_dry_matter(piles) == all_dry_matter(before) + grams and every id: Int {
+    dry_matter(piles, id) == dry_matter(before, id) + (if id == lot { grams } else { 0 })
+      and every each: Place {
+        dry_matter_at(piles, id, each)
+          == dry_matter_at(before, id, each) + if id == lot and each == place { grams } else { 0 }
+      }
+  }
+}
+
 // Stirs coffee into the pile that its lot has in its place, or else starts one.
 pub fn put(edit piles: List<Pile>, more: Pile) {
   proved require all_dry_matter(piles) + more.batch.dry_grams <= max_grams
+  claim gains(piles, old piles, more.lot, more.place, more.batch.dry_grams)
 
   match piles.find_where(pile => pile.lot == more.lot and pile.place == more.place) {
     some(at) => piles[at].batch.add(more.batch)
@@ -62,6 +78,7 @@ pub fn put(edit piles: List<Pile>, more: Pile) {
 // Takes coffee out of a pile, which goes away when none is left.
 pub fn take_from(edit piles: List<Pile>, at: Size, dry_grams: Grams) {
   proved require at < piles.size and dry_grams <= piles[at].batch.dry_grams
+  claim gains(piles, old piles, (old piles)[at].lot, (old piles)[at].place, -dry_grams)
 
   if dry_grams < piles[at].batch.dry_grams {
     piles[at].batch.remove(dry_grams)
