@@ -37,6 +37,9 @@ const square_cm_per_meter = 10_000
 
 // Returns the grams of dry matter that fill one section.
 pub fn capacity(bed: SoundBed) -> Size {
+  // 350 g for each square meter and millimeter, rounded down.
+  claim 0 <= 350 * bed.length_cm * bed.width_cm * bed.depth_mm - 10_000 * result < 10_000
+
   bed.length_cm * bed.width_cm * bed.depth_mm * load_per_mm / square_cm_per_meter
 }
 

@@ -14,6 +14,10 @@ export fn Farm.move(edit self, portion: Portion, to: Place) fails Problem {
   claim if succeeds { carries_clocks(@piles, old @piles, portion, portion.lot, to) }
   claim if succeeds { goes_to(@piles, old @piles, portion, portion.lot, to) }
   claim identical(@beds, old @beds)
+  claim succeeds
+    == (has_portion(old @piles, portion)
+      and to != portion.from
+      and has_room(old self, to, portion.lot, portion.dry_grams))
 
   source = @find_portion(portion)
   if to == portion.from { fail :same_place }
@@ -44,6 +48,15 @@ export fn Farm.split(edit self, portion: Portion, new_lot: Int, to: Place) fails
   claim if succeeds { goes_to(@piles, old @piles, portion, new_lot, to) }
   claim identical(@beds, old @beds)
 
+  spec stays = to == portion.from and any pile in old @piles {
+    pile.is_at(portion.lot, to) and pile.batch.dry_grams == portion.dry_grams
+  }
+
+  claim succeeds
+    == (has_portion(old @piles, portion)
+      and not (old self).has_lot(new_lot)
+      and (stays or has_room(old self, to, new_lot, portion.dry_grams)))
+
   source = @find_portion(portion)
   if @has_lot(new_lot) { fail :lot_exists }
   if to == portion.from and portion.dry_grams == @piles[source].batch.dry_grams {
@@ -66,6 +79,11 @@ export fn Farm.blend(edit self, portion: Portion, into_lot: Int, at: Place) fail
 
   claim if succeeds { goes_to(@piles, old @piles, portion, into_lot, at) }
   claim identical(@beds, old @beds)
+  claim succeeds
+    == (has_portion(old @piles, portion)
+      and into_lot != portion.lot
+      and (any pile in old @piles { pile.is_at(into_lot, at) })
+      and has_room(old self, at, into_lot, portion.dry_grams))
 
   source = @find_portion(portion)
   if into_lot == portion.lot { fail :same_lot }
@@ -103,6 +121,8 @@ export fn Farm.discard(edit self, portion: Portion) fails Problem {
     }
   }
 
+  claim succeeds == has_portion(old @piles, portion)
+
   // The grams leave the named place, and all the coffee that stays lies as it did.
   claim identical(@beds, old @beds)
   claim if succeeds {
@@ -115,6 +135,22 @@ export fn Farm.discard(edit self, portion: Portion) fails Problem {
 
   source = @find_portion(portion)
   pile.take_from(edit @piles, source, portion.dry_grams)
+}
+
+// The portion is at least a gram, and its lot has that much in that place.
+spec fn has_portion(piles: [Pile], portion: Portion) -> Bool {
+  any pile in piles {
+    pile.is_at(portion.lot, portion.from) and 1 <= portion.dry_grams <= pile.batch.dry_grams
+  }
+}
+
+// The place exists, and can take this much more of the lot. Only a section can be taken or full.
+spec fn has_room(farm: Farm, place: Place, lot: Int, dry_grams: Int) -> Bool {
+  fits(farm.beds, place, dry_grams) and every pile in farm.piles {
+    if pile.place == place and place is :section(_) {
+      pile.lot == lot and fits(farm.beds, place, pile.batch.dry_grams + dry_grams)
+    }
+  }
 }
 
 // The dry matter that a lot gains, or loses, when a portion goes to the receiver.
@@ -169,6 +205,8 @@ spec fn carries_clocks(
 
 // Returns the position of the pile that has this portion.
 fn Farm.find_portion(self, portion: Portion) -> Size fails Problem {
+  claim succeeds == has_portion(@piles, portion)
+
   if Grams.of(portion.dry_grams) is none { fail :bad_grams }
   at = @find_pile(portion.lot, portion.from)
   if portion.dry_grams > @piles[at].batch.dry_grams { fail :not_enough }
@@ -200,6 +238,7 @@ fn Farm.transfer(edit self, source: Size, dry_grams: Grams, lot: Int, terms: Sou
   }
 
   claim if succeeds { goes_to(@piles, old @piles, portion, lot, to) }
+  claim succeeds == has_room(old self, to, lot, dry_grams)
 
   if to is :section(section) { @check_room(section, lot, dry_grams) }
   batch = @piles[source].batch.scoop(dry_grams, terms)
@@ -215,6 +254,8 @@ fn Farm.transfer(edit self, source: Size, dry_grams: Grams, lot: Int, terms: Sou
 }
 
 fn Farm.check_room(self, section: Section, lot: Int, dry_grams: Grams) fails Problem {
+  claim succeeds == has_room(self, :section(section), lot, dry_grams)
+
   var room: Int = bed.capacity(@bed_of(section))
   if @pile_on(section) is some(lying) {
     if lying.lot != lot { fail :section_taken }
