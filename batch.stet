@@ -31,6 +31,10 @@ pub fn Terms.is_sound(self) -> Bool {
 
 pub type SoundTerms = Terms where it.is_sound()
 
+pub spec fn includes_range(wider: Terms, terms: Terms) -> Bool {
+  wider.low <= terms.low and terms.high <= wider.high
+}
+
 pub spec fn all_within(layers: Layers, terms: Terms) -> Bool {
   every each in layers { terms.low <= each.moisture() <= terms.high }
 }
@@ -82,6 +86,30 @@ pub spec fn is_undisturbed(later: Batch, earlier: Batch) -> Bool {
     and later.steady_minutes == earlier.steady_minutes
     and later.damp_minutes == earlier.damp_minutes
     and later.came_with_warning == earlier.came_with_warning
+}
+
+// Every layer is the given mix.
+pub spec fn is_evenly(batch: Batch, mix: Layer) -> Bool {
+  every each in batch.layers { each == mix }
+}
+
+// Every layer is the mix of the earlier batch and some grams of other coffee.
+pub spec fn is_stirred_into(later: Batch, earlier: Batch, more: Layer, dry_grams: Int) -> Bool {
+  1 <= dry_grams <= max_grams
+    and is_evenly(
+      later,
+      layer.mixed(layer.stirred(earlier.layers), earlier.dry_grams, more, dry_grams),
+    )
+}
+
+// The layers have been stirred together, and the clocks are as they were, unless rounding took the
+// mix out of range.
+pub spec fn is_raked(later: Batch, earlier: Batch) -> Bool {
+  is_evenly(later, layer.stirred(earlier.layers))
+    and later.damp_minutes == earlier.damp_minutes
+    and is_overdue(later) == is_overdue(earlier)
+    and later.steady_minutes
+      == if all_within(later.layers, later.terms) { earlier.steady_minutes } else { 0 }
 }
 
 // Every layer reads as the meter did, and there's no time on either clock and no warning.
@@ -178,14 +206,19 @@ fn Batch.pass_minute(edit self, pulls: Pulls) {
   if began_damp or @is_damp() { @damp_minutes += 1 }
 }
 
-pub fn Batch.rake(edit self) { @remix(layer.stirred(@layers)) }
+pub fn Batch.rake(edit self) {
+  claim is_raked(self, old self)
+
+  @remix(layer.stirred(@layers))
+}
 
 // Returns a share of every layer, stirred as a shovel leaves it, to be dried on the given terms.
 // Time that was spent in one target range says nothing about another.
 pub fn Batch.scoop(self, dry_grams: Grams, terms: SoundTerms) -> Batch {
   claim result.dry_grams == dry_grams and result.terms == terms
+  claim is_evenly(result, layer.stirred(@layers))
   claim is_no_better(result, self) and result.damp_minutes == @damp_minutes
-  claim result.steady_minutes == 0 or (terms.low <= @terms.low and @terms.high <= terms.high)
+  claim result.steady_minutes == 0 or includes_range(terms, @terms)
 
   is_hold_kept = terms.low <= @terms.low and @terms.high <= terms.high
   steady_minutes = if is_hold_kept { @steady_minutes } else { 0 }
@@ -208,6 +241,7 @@ pub fn Batch.add(edit self, more: Batch) {
   proved require @dry_grams + more.dry_grams <= max_grams
   claim @dry_grams == old @dry_grams + more.dry_grams
   claim is_no_better(self, more)
+  claim is_stirred_into(self, old self, layer.stirred(more.layers), more.dry_grams)
 
   mix = layer.mixed(layer.stirred(@layers), @dry_grams, layer.stirred(more.layers), more.dry_grams)
   @dry_grams += more.dry_grams

@@ -7,7 +7,10 @@ part days, forecast, handling, reports
 
 must only panic explicitly
 
-import ./batch { Batch, SoundTerms, Terms, is_fresh, is_no_better, is_overdue, is_undisturbed }
+import ./batch {
+  Batch, SoundTerms, Terms, includes_range, is_evenly, is_fresh, is_no_better, is_overdue, is_raked,
+  is_stirred_into, is_undisturbed,
+}
 import ./bed { Bed, SoundBed }
 import ./drying { PossibleWeather, Pulls, Weather }
 import ./layer { Grams, Moisture, max_grams }

@@ -45,6 +45,17 @@ export fn Farm.rake(edit self, section: Section) fails Problem {
   claim keeps_terms(@piles, old @piles)
   claim if fails { identical(self, old self) }
   claim lies_as_before(@piles, old @piles) and has_no_better_clocks(@piles, old @piles)
+  claim identical(@beds, old @beds)
+  claim succeeds == fits(old @beds, :section(section), 0)
+  claim if succeeds {
+    every at, was in old @piles {
+      if was.place == :section(section) {
+        is_raked(@piles[at].batch, was.batch)
+      } else {
+        @piles[at] == was
+      }
+    }
+  }
 
   _ = @bed_of(section)
   for edit pile in @piles {
@@ -57,6 +68,15 @@ export fn Farm.rake_lot(edit self, lot: Int) fails Problem {
   claim keeps_terms(@piles, old @piles)
   claim if fails { identical(self, old self) }
   claim lies_as_before(@piles, old @piles) and has_no_better_clocks(@piles, old @piles)
+  claim identical(@beds, old @beds)
+  claim succeeds == (old self).has_lot(lot)
+  claim every at, was in old @piles {
+    if was.lot == lot and was.place is :section(_) {
+      is_raked(@piles[at].batch, was.batch)
+    } else {
+      @piles[at] == was
+    }
+  }
 
   if not @has_lot(lot) { fail :unknown_lot }
   for edit pile in @piles {

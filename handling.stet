@@ -13,6 +13,10 @@ export fn Farm.move(edit self, portion: Portion, to: Place) fails Problem {
   claim every id: Int { dry_matter(@piles, id) == dry_matter(old @piles, id) }
   claim if succeeds { carries_clocks(@piles, old @piles, portion, portion.lot, to) }
   claim if succeeds { goes_to(@piles, old @piles, portion, portion.lot, to) }
+  claim if succeeds {
+    arrives_stirred(@piles, old @piles, portion, portion.lot, to)
+  }
+
   claim identical(@beds, old @beds)
   claim succeeds
     == (has_portion(old @piles, portion)
@@ -57,6 +61,14 @@ export fn Farm.split(edit self, portion: Portion, new_lot: Int, to: Place) fails
       and not (old self).has_lot(new_lot)
       and (stays or has_room(old self, to, new_lot, portion.dry_grams)))
 
+  claim if succeeds {
+    if stays {
+      @piles.map(pile => pile.batch) == (old @piles).map(pile => pile.batch)
+    } else {
+      arrives_stirred(@piles, old @piles, portion, new_lot, to)
+    }
+  }
+
   source = @find_portion(portion)
   if @has_lot(new_lot) { fail :lot_exists }
   if to == portion.from and portion.dry_grams == @piles[source].batch.dry_grams {
@@ -78,6 +90,7 @@ export fn Farm.blend(edit self, portion: Portion, into_lot: Int, at: Place) fail
   }
 
   claim if succeeds { goes_to(@piles, old @piles, portion, into_lot, at) }
+  claim if succeeds { arrives_stirred(@piles, old @piles, portion, into_lot, at) }
   claim identical(@beds, old @beds)
   claim succeeds
     == (has_portion(old @piles, portion)
@@ -184,6 +197,31 @@ spec fn leaves_the_rest(piles: [Pile], before: [Pile], portion: Portion) -> Bool
   }
 }
 
+// Where the portion arrives, every layer is an even mix of it and any coffee that it joined. The
+// pile has time toward its hold only if its range includes the one that the portion was held in.
+spec fn arrives_stirred(
+  piles: [Pile],
+  before: [Pile],
+  portion: Portion,
+  lot: Int,
+  to: Place,
+) -> Bool {
+  every now in piles {
+    every source in before {
+      if now.is_at(lot, to) and source.is_at(portion.lot, portion.from) {
+        came = layer.stirred(source.batch.layers)
+        (now.batch.steady_minutes == 0 or includes_range(now.batch.terms, source.batch.terms))
+          and (is_evenly(now.batch, came) or any there in before { there.is_at(lot, to) })
+          and every there in before {
+            if there.is_at(lot, to) {
+              is_stirred_into(now.batch, there.batch, came, portion.dry_grams)
+            }
+          }
+      }
+    }
+  }
+}
+
 // After a portion has gone to a lot and a place, no pile has better clocks than any of the coffee
 // that's in it had before.
 spec fn carries_clocks(
@@ -238,6 +276,7 @@ fn Farm.transfer(edit self, source: Size, dry_grams: Grams, lot: Int, terms: Sou
   }
 
   claim if succeeds { goes_to(@piles, old @piles, portion, lot, to) }
+  claim if succeeds { arrives_stirred(@piles, old @piles, portion, lot, to) }
   claim succeeds == has_room(old self, to, lot, dry_grams)
 
   if to is :section(section) { @check_room(section, lot, dry_grams) }

@@ -53,6 +53,10 @@ pub fn Layer.moisture(self) -> Moisture { moisture_at(@water()) }
 
 // Returns what each layer becomes when they're all stirred together.
 pub fn stirred(layers: Layers) -> Layer {
+  // It keeps the water in the cores and on the surfaces, apart from rounding down.
+  claim 0 <= layers.sum(each => each.core) - layer_count * result.core < layer_count
+  claim 0 <= layers.sum(each => each.surface) - layer_count * result.surface < layer_count
+
   var core = 0, surface = 0
   for layer in layers {
     core += layer.core
@@ -64,6 +68,12 @@ pub fn stirred(layers: Layers) -> Layer {
 
 // Returns the even mix of two amounts of coffee, which are given in grams of dry matter.
 pub fn mixed(a: Layer, a_grams: Grams, b: Layer, b_grams: Grams) -> Layer {
+  // It keeps the water too, apart from rounding down.
+  spec grams = a_grams + b_grams
+
+  claim 0 <= a.core * a_grams + b.core * b_grams - result.core * grams < grams
+  claim 0 <= a.surface * a_grams + b.surface * b_grams - result.surface * grams < grams
+
   Layer {
     core: weighted_mean(a.core, a_grams, b.core, b_grams),
     surface: weighted_mean(a.surface, a_grams, b.surface, b_grams),
