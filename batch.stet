@@ -154,6 +154,7 @@ pub fn Batch.was_damp_too_long(self) -> Bool {
 }
 
 pub fn Batch.pass_time(edit self, minutes: Size, pulls: Pulls) {
+  claim has_dried(self, old self, pulls, minutes)
   claim @steady_minutes <= old @steady_minutes + minutes
 
   // Every layer really was in range at each of the minutes that the clock has counted.
@@ -162,13 +163,35 @@ pub fn Batch.pass_time(edit self, minutes: Size, pulls: Pulls) {
   }
 
   for done in 0..minutes {
-    invariant @layers == layers_after(old @layers, pulls, done)
+    invariant has_dried(self, old self, pulls, done)
     invariant every minute in max(done - @steady_minutes, 0)..=done {
       @steady_minutes == 0 or all_within(layers_after(old @layers, pulls, minute), @terms)
     }
 
     @pass_minute(pulls)
   }
+}
+
+// Each minute has dried the layers once, and has been counted on the clocks that it should be.
+pub spec fn has_dried(later: Batch, earlier: Batch, pulls: Pulls, minutes: Int) -> Bool {
+  later.layers == layers_after(earlier.layers, pulls, minutes)
+    and later.steady_minutes == steady_after(earlier, pulls, minutes)
+    and later.damp_minutes == damp_after(earlier, pulls, minutes)
+    and later.came_with_warning == earlier.came_with_warning
+}
+
+spec fn steady_after(batch: Batch, pulls: Pulls, minutes: Int) -> Int {
+  if minutes <= 0 { return batch.steady_minutes }
+  is_steady = all_within(layers_after(batch.layers, pulls, minutes - 1), batch.terms)
+    and all_within(layers_after(batch.layers, pulls, minutes), batch.terms)
+  if is_steady { steady_after(batch, pulls, minutes - 1) + 1 } else { 0 }
+}
+
+spec fn damp_after(batch: Batch, pulls: Pulls, minutes: Int) -> Int {
+  if minutes <= 0 { return batch.damp_minutes }
+  is_damp = any_damp(layers_after(batch.layers, pulls, minutes - 1), batch.terms)
+    or any_damp(layers_after(batch.layers, pulls, minutes), batch.terms)
+  damp_after(batch, pulls, minutes - 1) + if is_damp { 1 } else { 0 }
 }
 
 spec fn layers_after(layers: Layers, pulls: Pulls, minutes: Int) -> Layers {

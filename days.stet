@@ -20,6 +20,16 @@ export fn Farm.pass_time(edit self, minutes: Int, weather: Weather) fails Proble
     }
   }
 
+  claim identical(@beds, old @beds)
+  claim succeeds == (0 <= minutes <= max_minutes and weather.is_possible())
+
+  // The whole spell reaches every pile, and no pile's drying depends on any other's.
+  claim if succeeds {
+    every at, was in old @piles {
+      has_dried(@piles[at].batch, was.batch, pulls_due(was, @beds, weather), minutes)
+    }
+  }
+
   duration = Minutes.of(minutes) else fail :bad_minutes
   possible = PossibleWeather.of(weather) else fail :bad_weather
   for edit pile in @piles {
@@ -27,8 +37,19 @@ export fn Farm.pass_time(edit self, minutes: Int, weather: Weather) fails Proble
   }
 }
 
+// A pile dries at its lot's pace, under its own bed's tarp or roof, and by its own depth.
+spec fn pulls_due(pile: Pile, beds: Map<Int, SoundBed>, weather: PossibleWeather) -> Pulls {
+  pace = pile.batch.terms.pace_percent
+  if pile.place is :section(section) and beds.get(section.bed) is some(under) {
+    drying.on_bed(weather, under.shelter(), bed.load(under, pile.batch.dry_grams), pace)
+  } else {
+    drying.shut_in(weather, pace)
+  }
+}
+
 fn pulls_on(pile: Pile, beds: Map<Int, SoundBed>, weather: PossibleWeather) -> Pulls {
   proved require fits(beds, pile.place, pile.batch.dry_grams)
+  claim result == pulls_due(pile, beds, weather)
 
   pace = pile.batch.terms.pace_percent
   match pile.place {
