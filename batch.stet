@@ -155,6 +155,7 @@ pub fn Batch.was_damp_too_long(self) -> Bool {
 
 pub fn Batch.pass_time(edit self, minutes: Size, pulls: Pulls) {
   claim has_dried(self, old self, pulls, minutes)
+  claim if drying.is_airtight(pulls) { has_kept(self, old self) }
   claim @steady_minutes <= old @steady_minutes + minutes
 
   // Every layer really was in range at each of the minutes that the clock has counted.
@@ -164,6 +165,7 @@ pub fn Batch.pass_time(edit self, minutes: Size, pulls: Pulls) {
 
   for done in 0..minutes {
     invariant has_dried(self, old self, pulls, done)
+    invariant if drying.is_airtight(pulls) { has_kept(self, old self) }
     invariant every minute in max(done - @steady_minutes, 0)..=done {
       @steady_minutes == 0 or all_within(layers_after(old @layers, pulls, minute), @terms)
     }
@@ -178,6 +180,12 @@ pub spec fn has_dried(later: Batch, earlier: Batch, pulls: Pulls, minutes: Int) 
     and later.steady_minutes == steady_after(earlier, pulls, minutes)
     and later.damp_minutes == damp_after(earlier, pulls, minutes)
     and later.came_with_warning == earlier.came_with_warning
+}
+
+// No layer has gained or lost water, and coffee that was ready still is.
+pub spec fn has_kept(later: Batch, earlier: Batch) -> Bool {
+  layer.has_same_water(later.layers, earlier.layers)
+    and (later.is_ready() or not earlier.is_ready())
 }
 
 spec fn steady_after(batch: Batch, pulls: Pulls, minutes: Int) -> Int {

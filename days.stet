@@ -30,6 +30,11 @@ export fn Farm.pass_time(edit self, minutes: Int, weather: Weather) fails Proble
     }
   }
 
+  // No weather spoils a promise of coffee that's in the store, or changes what's in a tank.
+  claim every at, was in old @piles {
+    was.place is :section(_) or has_kept(@piles[at].batch, was.batch)
+  }
+
   duration = Minutes.of(minutes) else fail :bad_minutes
   possible = PossibleWeather.of(weather) else fail :bad_weather
   for edit pile in @piles {

@@ -62,8 +62,14 @@ pub type Pull {
 
 pub type Pulls = [Pull; layer_count]
 
+pub spec fn is_airtight(pulls: Pulls) -> Bool {
+  every pull in pulls { pull.air_rate == 0 and pull.rain == 0 }
+}
+
 // In a tank or a sack, water only evens out within each bean.
 pub fn shut_in(weather: PossibleWeather, pace: Pace) -> Pulls {
+  claim is_airtight(result)
+
   [Pull { core_rate: core_rate(weather.celsius, pace) }; layer_count]
 }
 
@@ -137,6 +143,8 @@ fn equilibrium(humidity: Permille) -> Water {
 const soaked = 1_200_000_000
 
 pub fn dried_for_a_minute(layers: Layers, pulls: Pulls) -> Layers {
+  claim if is_airtight(pulls) { layer.has_same_water(result, layers) }
+
   var later = copy layers
   for depth in 0..layer_count { later[depth] = a_minute_later(layers[depth], pulls[depth]) }
   later
