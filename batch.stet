@@ -131,6 +131,7 @@ pub fn Batch.water(self) -> layer.Water { layer.stirred(@layers).water() }
 // Returns what a scale would show, to the nearest gram.
 pub fn Batch.weight_grams(self) -> Int {
   claim @dry_grams <= result <= 5 * @dry_grams
+  claim 2 * ((result - @dry_grams) * layer.billion - @dry_grams * @water()).abs() <= layer.billion
 
   @dry_grams + (@dry_grams * @water() + layer.billion / 2) / layer.billion
 }

@@ -310,6 +310,17 @@ test "a warning follows the coffee through moving, raking and drying" {
   expect warning.place == on(2, 1) and warning.damp_minutes > 601 and not warning.is_still_damp
 }
 
+test "coffee is still damp while its bottom layer is, though its top has dried" {
+  var farm = empty_farm()
+  _ = farm.receive(1, 40_000, 3500, terms)
+  farm.move(part_of(1, :tank, 26_000), on(1, 0))
+  farm.pass_time(720, noon)
+  layers = farm.pile_at(1, on(1, 0)).layers
+  expect layers[0] < terms.damp_above < layers[4]
+  expect farm.warnings()
+    == [Warning { lot: 1, place: on(1, 0), damp_minutes: 720, is_still_damp: true }]
+}
+
 test "a split shares out a lot's dry matter exactly" {
   var farm = busy_farm()
   farm.split(part_of(7, on(1, 0), 6667), 9, on(1, 1))

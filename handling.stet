@@ -115,6 +115,7 @@ export fn Farm.deliver(edit self, lot: Int) -> LotReport fails Problem {
       and identical(@piles, (old @piles).filter(pile => pile.lot != lot))
   }
 
+  claim if succeeds { result == (old self).report(lot) }
   claim identical(@beds, old @beds)
 
   report = @report(lot)

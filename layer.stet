@@ -35,6 +35,9 @@ pub fn water_at(moisture: Moisture) -> Water { moisture * billion / (10_000 - mo
 
 // Rounds to the nearest hundredth of a percent.
 pub fn moisture_at(water: Water) -> Moisture {
+  // It's within half a step of the water's true share of the whole weight.
+  claim 2 * (result * (billion + water) - 10_000 * water).abs() <= billion + water
+
   whole = billion + water
   (10_000 * water + whole / 2) / whole
 }

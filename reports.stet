@@ -23,11 +23,17 @@ export fn Farm.report(self, lot: Int) -> LotReport fails Problem {
       and result.has_warning == any pile in @piles { pile.lot == lot and is_overdue(pile.batch) }
   }
 
+  claim if succeeds { result.weight_grams == weight_of(@piles, lot) }
+  claim if succeeds {
+    result.moisture == layer.moisture_at(water_of(@piles, lot) / dry_matter(@piles, lot))
+  }
+
   if not @has_lot(lot) { fail :unknown_lot }
 
   var dry_grams = 0, weight_grams = 0, water = 0
   for at, pile in @piles {
     invariant dry_grams == dry_matter(@piles[..at], lot)
+    invariant weight_grams == weight_of(@piles[..at], lot) and water == water_of(@piles[..at], lot)
     invariant dry_grams <= all_dry_matter(@piles[..at])
     invariant 0 <= weight_grams <= 5 * dry_grams and 0 <= water <= 4 * layer.billion * dry_grams
 
@@ -44,6 +50,15 @@ export fn Farm.report(self, lot: Int) -> LotReport fails Problem {
     is_ready: @is_ready(lot),
     has_warning: @has_warning(lot),
   }
+}
+
+spec fn weight_of(piles: [Pile], lot: Int) -> Int {
+  piles.sum(pile => if pile.lot == lot { pile.batch.weight_grams() } else { 0 })
+}
+
+// A lot's water, in billionths of a gram.
+spec fn water_of(piles: [Pile], lot: Int) -> Int {
+  piles.sum(pile => if pile.lot == lot { pile.batch.dry_grams * pile.batch.water() } else { 0 })
 }
 
 fn Farm.is_ready(self, lot: Int) -> Bool {
@@ -82,6 +97,16 @@ export fn Farm.warnings(self) -> List<Warning> {
     }
   }
 
+  // Each warning is about such a pile, and is still damp if any of that pile's layers is.
+  claim every each in result {
+    any pile in @piles {
+      pile.is_at(each.lot, each.place)
+        and is_overdue(pile.batch)
+        and each.damp_minutes == pile.batch.damp_minutes
+        and each.is_still_damp == batch.any_damp(pile.batch.layers, pile.batch.terms)
+    }
+  }
+
   @piles.filter(pile => pile.batch.was_damp_too_long()).map(warn_about)
 }
 
@@ -111,11 +136,30 @@ pub data PileReport {
 
 // Lists the places where a lot has coffee, in the order that it came to them.
 export fn Farm.piles_of(self, lot: Int) -> List<PileReport> fails Problem {
+  spec own = @piles.filter(pile => pile.lot == lot)
+
+  claim succeeds == @has_lot(lot)
+  claim if succeeds {
+    result.size == own.size and every at, pile in own { describes(result[at], pile) }
+  }
+
   if not @has_lot(lot) { fail :unknown_lot }
   @piles.filter(pile => pile.lot == lot).map(describe)
 }
 
+spec fn describes(report: PileReport, pile: Pile) -> Bool {
+  report.place == pile.place
+    and report.dry_grams == pile.batch.dry_grams
+    and report.weight_grams == pile.batch.weight_grams()
+    and report.steady_minutes == pile.batch.steady_minutes
+    and report.damp_minutes == pile.batch.damp_minutes
+    and report.is_ready == pile.batch.is_ready()
+    and every depth, each in pile.batch.layers { report.layers[depth] == each.moisture() }
+}
+
 fn describe(pile: Pile) -> PileReport {
+  claim describes(result, pile)
+
   batch = pile.batch
   var layers = [0; layer.layer_count]
   for depth, each in batch.layers { layers[depth] = each.moisture() }
