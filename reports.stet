@@ -186,9 +186,20 @@ pub data Space {
 
 // Lists each section that isn't full, bed by bed in the order that they were added.
 export fn Farm.free_space(self) -> List<Space> {
+  claim every space in result { is_true_space(self, space) }
+  claim every id, each in @beds {
+    every number in 0..each.sections {
+      is_listed_or_full(self, result, Section { bed: id, number })
+    }
+  }
+
   var spaces = List<Space>()
   for id, each in @beds {
+    invariant every space in spaces { is_true_space(self, space) }
+
     for number in 0..each.sections {
+      invariant every space in spaces { is_true_space(self, space) }
+
       section = Section { bed: id, number }
       lying = @pile_on(section)
       room_dry_grams = bed.capacity(each) - (lying?.batch.dry_grams else 0)
@@ -199,4 +210,18 @@ export fn Farm.free_space(self) -> List<Space> {
   }
 
   spaces
+}
+
+// A move of just that much would be accepted, from that lot alone or from any if it names none.
+spec fn is_true_space(farm: Farm, space: Space) -> Bool {
+  space.room_dry_grams > 0 and every lot: Int {
+    has_room(farm, :section(space.section), lot, space.room_dry_grams)
+        == (space.lot is none or space.lot == lot)
+      and not has_room(farm, :section(space.section), lot, space.room_dry_grams + 1)
+  }
+}
+
+spec fn is_listed_or_full(farm: Farm, spaces: [Space], section: Section) -> Bool {
+  (any space in spaces { space.section == section })
+    or every lot: Int { not has_room(farm, :section(section), lot, 1) }
 }
