@@ -1,3 +1,5 @@
+import random
+
 const night = Weather { celsius: 16, humidity_percent: 90, wind_kmh: 2 }
 
 // Eight hours of sun with a raking every two, and then sixteen under the tarp.
@@ -123,4 +125,123 @@ fn foretold(forecast: Forecast, minute: Int, report: LotReport) -> Bool {
   report.is_ready == windows.any(each => each.first_minute <= minute <= each.last_minute)
     and windows.all(each => each.first_minute != minute or each.weight_grams == report.weight_grams)
     and report.has_warning == (forecast.warning_minute is some(first) and first <= minute)
+}
+
+fn pick<T: Copy>(edit rng: random.Rng, choices: [T]) -> T { choices[rng.below(choices.size)] }
+
+// Lots 1 and 2 are near their range, so that a short plan opens and closes windows. Each has its
+// own terms, and may be on an open bed, a roofed one and one that's under its tarp, and in the
+// store.
+fn scattered_farm(edit rng: random.Rng) -> Farm {
+  var farm = empty_farm()
+  farm.add_bed(3, Bed { ..open_bed, width_cm: 60, has_roof: rng.below(2) == 0, is_covered: true })
+  for lot in [1, 2] {
+    own_terms = Terms {
+      ..terms,
+      hold_minutes: pick(edit rng, [0, 1, 45, 90]),
+      damp_above: pick(edit rng, [1150, 1300]),
+      damp_limit_minutes: pick(edit rng, [0, 45, 200]),
+      pace_percent: pick(edit rng, [60, 100, 400]),
+    }
+
+    var left = farm.receive(lot, 18_000, pick(edit rng, [1020, 1130, 1190, 1210]), own_terms)
+    var places: List<Place> = [on(1, lot - 1), on(2, lot - 1), on(3, lot - 1), :store]
+    rng.shuffle(edit places)
+    for place in places[..1 + rng.below(4)] {
+      amount = pick(edit rng, [500, 2000, 3900])
+      farm.move(part_of(lot, :tank, amount), place)
+      left -= amount
+    }
+
+    // Coffee that stays in its tank out of range would keep the lot from ever being ready.
+    if rng.below(5) > 0 { farm.discard(part_of(lot, :tank, left)) }
+  }
+
+  farm.pass_time(rng.below(40), noon)
+  farm
+}
+
+fn random_stage(edit rng: random.Rng) -> Stage {
+  Stage {
+    stores_ready: rng.below(4) == 0,
+    rakes: rng.below(2) == 0,
+    is_covered: rng.below(3) == 0,
+    minutes: pick(edit rng, [0, 1, 20, 45, 90]),
+    weather: pick(edit rng, [noon, noon, noon, night, Weather { ..shower, rain_tenths: 2 }]),
+  }
+}
+
+// Does a stage's chores for lot 1, as its comments describe them, by the exports alone.
+fn Farm.work_on_first_lot(edit self, stage: Stage) {
+  for pile in @piles_of(1) {
+    if stage.stores_ready and pile.is_ready and pile.place is :section(_) {
+      @move(part_of(1, pile.place, pile.dry_grams), :store)
+    }
+  }
+
+  for pile in @piles_of(1) {
+    :section(section) = pile.place else continue
+    if stage.rakes { @rake(section) }
+    @set_covered(section.bed, stage.is_covered)
+  }
+}
+
+// Does some work that the forecast wasn't told about, and that doesn't touch lot 1 or its tarps.
+fn Farm.work_elsewhere(edit self, edit rng: random.Rng, new_lot: Int) {
+  @rake_lot(2)
+  _ = @receive(new_lot, 1000, 5300, terms)
+  @blend(part_of(new_lot, :tank, 100), 2, pick(edit rng, @piles_of(2)).place)
+  for bed_id in 1..=3 {
+    if @piles_of(1).all(pile => pile.place != on(bed_id, 0)) {
+      @set_covered(bed_id, rng.below(2) == 0)
+    }
+  }
+}
+
+// Carries out a random plan, and compares the whole forecast with what a worker wrote down.
+fn lived_forecast(seed: u64) -> Forecast {
+  var rng = random.new(seed)
+  var farm = scattered_farm(edit rng), plan = List<Stage>()
+  for _ in 0..8 { plan.push(random_stage(edit rng)) }
+  forecast = farm.forecast(1, plan)
+
+  var reports: List<LotReport> = [farm.report(1)]
+  for at, stage in plan {
+    farm.work_on_first_lot(stage)
+    farm.work_elsewhere(edit rng, 10 + at)
+    var in_one_spell = farm.draft()
+    in_one_spell.pass_time(stage.minutes, stage.weather)
+    for _ in 0..stage.minutes {
+      farm.pass_time(1, stage.weather)
+      reports.push(farm.report(1))
+    }
+
+    expect in_one_spell.piles == farm.piles
+  }
+
+  var windows = List<Window>(), first_minute = 0
+  for run in reports.chunks_by(report => report.is_ready) {
+    last_minute = first_minute + run.size - 1
+    if run[0].is_ready {
+      windows.push(Window { first_minute, last_minute, weight_grams: run[0].weight_grams })
+    }
+
+    first_minute += run.size
+  }
+
+  expect forecast.windows == windows
+  expect forecast.warning_minute == reports.find_where(report => report.has_warning)
+  forecast
+}
+
+test "a forecast comes true across roofs and tarps, whatever is done to other lots" (seed: u64) {
+  _ = lived_forecast(seed)
+}
+
+// If a change made every forecast empty, the test above would pass and show nothing.
+test "those plans open and close windows, and bring warnings" {
+  forecasts = List.filled_by(60, seed => lived_forecast(u64(seed)))
+  expect forecasts.count(each => each.windows.any(window => window.first_minute > 0)) >= 20
+  expect forecasts.count(each => each.windows.size > 1) >= 5
+  expect forecasts.count(each => each.warning_minute is some(minute) and minute > 0) >= 10
 }
