@@ -35,17 +35,31 @@ pub data Forecast {
 // judged before that minute's chores. Coffee that's in a tank stays there, so to ask what would
 // happen if it were spread, do that on a draft.
 export fn Farm.forecast(self, lot: Int, plan: [Stage]) -> Forecast fails Problem {
+  // Windows are in order, with a gap between them, and none goes past the end of the plan.
+  claim if succeeds {
+    is_in_order(result.windows, plan.sum(stage => stage.minutes))
+  }
+
+  // What it says about this minute is true.
+  claim if succeeds { tells_the_present(result, self, lot) }
+
   if not @has_lot(lot) { fail :unknown_lot }
 
   // Lots don't affect each other, so the others can be left out.
   var future = Farm { beds: @beds, piles: @piles.filter(pile => pile.lot == lot) }
   var forecast = Forecast {}, minute = 0
   forecast.observe(future, lot, minute)
-  for stage in plan {
+  for at, stage in plan {
+    invariant minute == plan[..at].sum(each => each.minutes)
+    invariant is_in_order(forecast.windows, minute) and tells_the_present(forecast, self, lot)
+
     minutes = Minutes.of(stage.minutes) else fail :bad_minutes
     if not stage.weather.is_possible() { fail :bad_weather }
     do_chores(edit future, lot, stage)
-    for _ in 0..minutes {
+    for done in 0..minutes {
+      invariant minute == plan[..at].sum(each => each.minutes) + done
+      invariant is_in_order(forecast.windows, minute) and tells_the_present(forecast, self, lot)
+
       future.pass_time(1, stage.weather)
       minute += 1
       forecast.observe(future, lot, minute)
@@ -53,6 +67,16 @@ export fn Farm.forecast(self, lot: Int, plan: [Stage]) -> Forecast fails Problem
   }
 
   forecast
+}
+
+spec fn is_in_order(windows: [Window], end: Int) -> Bool {
+  (every window in windows { 0 <= window.first_minute <= window.last_minute <= end })
+    and every at in 1..windows.size { windows[at - 1].last_minute + 1 < windows[at].first_minute }
+}
+
+spec fn tells_the_present(forecast: Forecast, farm: Farm, lot: Int) -> Bool {
+  (forecast.windows.size > 0 and forecast.windows[0].first_minute == 0) == has_held(farm.piles, lot)
+    and (forecast.warning_minute == 0) == farm.has_warning(lot)
 }
 
 // Returns a separate copy of the farm, on which to try a layout or a blend before doing it.
@@ -76,6 +100,7 @@ fn do_chores(edit future: Farm, lot: Int, stage: Stage) fails Problem {
 
 fn Forecast.observe(edit self, farm: Farm, lot: Int, minute: Int) fails Problem {
   require minute >= 0
+  claim if is_in_order(old @windows, minute - 1) { is_in_order(@windows, minute) }
 
   if @warning_minute is none and farm.has_warning(lot) { @warning_minute = minute }
   if not farm.is_ready(lot) { return }
