@@ -85,3 +85,12 @@ test "a hold carries over to a range that includes the old one, and to no other"
   expect ready.scoop(1, Terms { ..terms, low: 1050 }).steady_minutes == 0
   expect ready.scoop(1, Terms { ..terms, high: 1150 }).steady_minutes == 0
 }
+
+test "each term is accepted up to the ends of its range, and no further" {
+  n = each(-1, 0, 1, 400, 401, 8000, 8001, Int.max_value())
+  expect Terms { ..terms, low: n, high: n }.is_sound() == (0 <= n <= 8000)
+  expect Terms { ..terms, hold_minutes: n }.is_sound() == (n >= 0)
+  expect Terms { ..terms, damp_above: n }.is_sound() == (0 <= n <= 8000)
+  expect Terms { ..terms, damp_limit_minutes: n }.is_sound() == (n >= 0)
+  expect Terms { ..terms, pace_percent: n }.is_sound() == (1 <= n <= 400)
+}

@@ -12,3 +12,11 @@ test "a tarp counts for more than a roof" {
   expect small.shelter() == :open_sky and Bed { ..small, has_roof: true }.shelter() == :clear_roof
   expect Bed { ..small, has_roof: each(false, true), is_covered: true }.shelter() == :tarp
 }
+
+test "each size is accepted up to the ends of its range, and no further" {
+  n = each(0, 1, 1000, 1001, 10_000, 10_001)
+  expect Bed { ..small, sections: n }.is_sound() == (1 <= n <= 1000)
+  expect Bed { ..small, length_cm: n }.is_sound() == (1 <= n <= 10_000)
+  expect Bed { ..small, width_cm: n }.is_sound() == (1 <= n <= 10_000)
+  expect Bed { ..small, depth_mm: n }.is_sound() == (1 <= n <= 1000)
+}

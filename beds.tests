@@ -256,6 +256,16 @@ test "time can't run backward, and work needs something to work on" {
   expect farm.set_covered(3, true) fails :unknown_bed
 }
 
+test "a spell can last a leap year" {
+  var farm = empty_farm()
+  expect farm.pass_time(527_040, noon) succeeds
+  expect farm.pass_time(527_041, noon) fails :bad_minutes
+}
+
+test "each problem has its own message" {
+  expect Set.of(Problem.all.map(each => "{each.message()}")).size == Problem.all.size
+}
+
 test "a lot's report adds up its piles, and no other lot's" {
   var farm = busy_farm()
   expect farm.report(7) == LotReport {
@@ -369,6 +379,18 @@ test "blending into a lot with a longer damp limit doesn't clear a warning" {
   farm.pass_time(601, noon)
   farm.blend(part_of(8, :tank, 47_000), 9, :tank)
   expect farm.report(9).has_warning
+}
+
+test "blended coffee is held for as long as the lot that it joins asks" {
+  var farm = Farm()
+  _ = farm.receive(1, 10_000, 1100, terms)
+  _ = farm.receive(2, 10_000, 1100, Terms { ..terms, hold_minutes: 600 })
+  farm.pass_time(60, noon)
+  farm.blend(part_of(2, :tank, 100), 1, :tank)
+  expect farm.report(1).is_ready
+
+  farm.blend(part_of(1, :tank, 100), 2, :tank)
+  expect not farm.report(2).is_ready
 }
 
 test "a blend is ready only if all its coffee had held" {

@@ -125,3 +125,20 @@ test "the pace scales the core's rate and the air's alike, and nothing else" (
     expect quick.equilibrium == usual[depth].equilibrium and quick.rain == usual[depth].rain
   }
 }
+
+test "in a sack, cores give up water as they would in the shade" (
+  weather: PossibleWeather,
+  pace: Pace,
+) {
+  shaded = on_bed(Weather { ..weather, sun_watts: 0 }, :open_sky, three_cm, pace)
+  for depth, pull in shut_in(weather, pace) { expect pull.core_rate == shaded[depth].core_rate }
+}
+
+test "each reading is accepted up to the ends of its range, and no further" {
+  n = each(-21, -20, -1, 0, 60, 61, 100, 101, 300, 301, 1500, 1501, 5000, 5001)
+  expect Weather { ..noon, celsius: n }.is_possible() == (-20 <= n <= 60)
+  expect Weather { ..noon, humidity_percent: n }.is_possible() == (0 <= n <= 100)
+  expect Weather { ..noon, sun_watts: n }.is_possible() == (0 <= n <= 1500)
+  expect Weather { ..noon, wind_kmh: n }.is_possible() == (0 <= n <= 300)
+  expect Weather { ..noon, rain_tenths: n }.is_possible() == (0 <= n <= 5000)
+}

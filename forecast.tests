@@ -207,7 +207,12 @@ fn lived_forecast(seed: u64) -> Forecast {
 
   var reports: List<LotReport> = [farm.report(1)]
   for at, stage in plan {
+    // The order of the chores only shows in the last digits of the water, so compare those.
+    var foreseen = farm.draft()
+    do_chores(edit foreseen, 1, stage)
     farm.work_on_first_lot(stage)
+    expect foreseen.piles == farm.piles
+
     farm.work_elsewhere(edit rng, 10 + at)
     var in_one_spell = farm.draft()
     in_one_spell.pass_time(stage.minutes, stage.weather)
