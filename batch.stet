@@ -167,6 +167,8 @@ pub fn Batch.pass_time(edit self, minutes: Size, pulls: Pulls) {
   for done in 0..minutes {
     invariant has_dried(self, old self, pulls, done)
     invariant if drying.is_airtight(pulls) { has_kept(self, old self) }
+
+    // The hold's count always reaches back over minutes that were all in range.
     invariant every minute in max(done - @steady_minutes, 0)..=done {
       @steady_minutes == 0 or all_within(layers_after(old @layers, pulls, minute), @terms)
     }

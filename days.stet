@@ -30,7 +30,7 @@ export fn Farm.pass_time(edit self, minutes: Int, weather: Weather) fails Proble
     }
   }
 
-  // No weather spoils a promise of coffee that's in the store, or changes what's in a tank.
+  // In a tank or the store, no weather changes a layer's water or makes ready coffee unready.
   claim every at, was in old @piles {
     was.place is :section(_) or has_kept(@piles[at].batch, was.batch)
   }
@@ -42,7 +42,8 @@ export fn Farm.pass_time(edit self, minutes: Int, weather: Weather) fails Proble
   }
 }
 
-// A pile dries at its lot's pace, under its own bed's tarp or roof, and by its own depth.
+// A pile dries at its lot's pace, under its own bed's tarp or roof, and by its own depth. This is
+// kept apart from `pulls_on`, so that one slip can't change both.
 spec fn pulls_due(pile: Pile, beds: Map<Int, SoundBed>, weather: PossibleWeather) -> Pulls {
   pace = pile.batch.terms.pace_percent
   if pile.place is :section(section) and beds.get(section.bed) is some(under) {

@@ -283,6 +283,8 @@ fn Farm.transfer(edit self, source: Size, dry_grams: Grams, lot: Int, terms: Sou
   if to is :section(section) { @check_room(section, lot, dry_grams) }
   batch = @piles[source].batch.scoop(dry_grams, terms)
   pile.take_from(edit @piles, source, dry_grams)
+
+  // Taking touches only the source, and putting only the destination.
   spec between = @piles
   prove bystanders(between, portion, lot, to) == bystanders(old @piles, portion, lot, to)
   prove leaves_the_rest(between, old @piles, portion)

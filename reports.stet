@@ -195,11 +195,7 @@ export fn Farm.free_space(self) -> List<Space> {
 
   var spaces = List<Space>()
   for id, each in @beds {
-    invariant every space in spaces { is_true_space(self, space) }
-
     for number in 0..each.sections {
-      invariant every space in spaces { is_true_space(self, space) }
-
       section = Section { bed: id, number }
       lying = @pile_on(section)
       room_dry_grams = bed.capacity(each) - (lying?.batch.dry_grams else 0)
