@@ -7,6 +7,9 @@
 - **What is "damp too long"?** Here the planner gives each lot a moisture and a number of minutes.
   Damp time adds up over the coffee's whole stay, and the warning stays after it has dried, since
   drying doesn't undo mold.
+- **Should a blend into a lot with easier terms be allowed?** Here it is, and the coffee is judged
+  by its new lot's terms. So it can be delivered after that lot's shorter hold, though its count of
+  minutes never rises. Its damp time isn't counted again against the new lot's damp moisture either.
 - **Should the state outlive the planner's process?** SPEC.md doesn't say so, and nothing is saved.
   The same calls always give the same answers, so the planner can replay its own records.
 

@@ -83,16 +83,37 @@ A 30-day forecast for a lot on five sections takes about 25 ms. Running 200 lots
 for 30 days takes about 2 s.
 
 ## What's proved
-- Moving, raking, covering and weather keep each lot's dry matter exactly. A split or a blend takes
-  exactly the stated grams from one lot and gives them to the other, and changes no third lot's.
-- A lot is reported ready, and can be delivered, exactly when every layer in every place is in the
-  target range and has been counted there for the set time. A minute counts only if it begins and
-  ends with all of that place's layers in range, and any other minute starts the count again.
-  Raking, moving, splitting and blending never raise the count, and a lot's terms never change.
-- A section never has two lots on it, or more dry matter than its capacity.
-- Coffee whose count of damp minutes is past its limit is in the warnings. Weather, raking, moving,
-  splitting and blending never lower that count or clear a warning.
-- A call that's refused changes nothing.
+A *pile* is the coffee that one lot has in one place.
+
+- **Dry matter.** Moving, raking, covering and weather keep each lot's exactly. A move, a split, a
+  blend or a discard takes exactly the stated grams from the named pile, and the first three put
+  them in the named lot and place.
+- **Other coffee.** What's left of that pile keeps its layers, clocks and warning, and every other
+  pile is just as it was. Adding a bed, covering one, and receiving or delivering a lot disturb no
+  other coffee. A tarp changes nothing else about its bed, and no other call changes a bed.
+- **Stirring.** Raking evens out the layers of just the sections that it's asked to. Coffee that's
+  moved is mixed with what it joins, in proportion to their dry matter. Each mix keeps the water in
+  the cores and on the surfaces, rounded down to a billionth of the dry matter.
+- **Weather.** Every minute of a spell is applied to every pile, with its own lot's pace and its own
+  bed. In a tank or the store, each layer keeps its water, and ready coffee stays ready.
+- **Readiness.** A lot is reported ready, and can be delivered, exactly when every layer in every
+  place is in the target range and has been counted there for the set time. A minute counts only if
+  it begins and ends with all of that place's layers in range, and any other minute starts the count
+  again. A new lot's count is 0. Raking, moving, splitting and blending never raise it, and a blend
+  keeps it only if the new range includes the old one. A lot's terms never change.
+- **Sections.** A section never has two lots on it, or more dry matter than its size allows. The
+  free space has every section with room, and gives just the room that a move there would find.
+- **Warnings.** Each minute that begins or ends with a layer damp is counted. A pile is in the
+  warnings exactly when its count is past its limit, or some of it came with a warning. Weather,
+  raking, moving, splitting and blending never lower that count or clear a warning. A warning says
+  "still damp" exactly when some layer is.
+- **Reports.** A lot's report and its list of piles give the dry matter, weight, moisture and clocks
+  of the coffee that's there. Weight is rounded to the nearest gram for each pile, and moisture to
+  the nearest hundredth of a percent.
+- **Forecasts.** The windows are in order, apart, and within the plan. What a forecast says about
+  the present minute is true.
+- **Refusals.** Each call that changes a farm is accepted exactly when its numbers are in range and
+  the rules allow it. A call that's refused changes nothing.
 - No index is out of range and no arithmetic overflows, apart from counts of minutes, which are
   checked at run time.
 
@@ -103,10 +124,17 @@ once, though a release fails if one is false. So each call that changes a farm r
 the header lists them as proved there.
 
 ## What's only tested
-- The drying itself, including that top layers dry faster, and that mixing keeps the water.
-- That a spell of weather reaches every place, and that all its damp minutes are counted.
-- Turning water into moisture and weight, working out a section's capacity, and listing free space.
-- That forecasts come true. Generated plans are carried out and compared minute by minute.
-- That each allowed action is accepted. Random days of work are compared with a plain ledger, which
-  also reads every layer each minute and keeps its own clocks.
+The proofs take the first three of these as they are, so a slip in one would leave every claim true.
+- What a minute on a bed does to a layer: that top layers dry faster, how the pace scales the rates,
+  what a roof or a tarp lets through, and how thickly a pile is spread. One test records a few days'
+  figures, so that any change to a constant is noticed. None compares them with real coffee.
+- That a layer's water is three parts core to one part surface, and a pile's is its layers' mean.
+- The ends of the ranges for beds, terms, weather and spells.
+- That forecasts come true after the present minute, and which plans are refused. Generated plans
+  are carried out on open, roofed and covered beds while other lots are worked on, and compared
+  minute by minute. So is one long spell with many short ones.
+- That moved coffee loses no more of its hold than it has to, and gains no damp time or warning
+  that the rules don't give it. Random days of work are compared with a plain ledger, which also
+  reads every layer each minute and keeps its own clocks.
+- Which problem a refusal names, and the order of the free space.
 - The C interface and the planner, which test/hosts.sh builds and runs.
