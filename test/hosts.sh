@@ -12,8 +12,24 @@ compile() {
 compile api_test
 dist/api_test
 
+# With this hold, all four lots are delivered just when they were promised, at the promised weight.
+expect_promises_kept() {
+  status=0
+  dist/planner "$1" > dist/season.txt || status=$?
+  promised=$(awk '/ promised [0-9]/ { print $4, $10, $14, $15 }' dist/season.txt | sort)
+  delivered=$(awk '/ delivered: / { print $4, $6, $2, $3 }' dist/season.txt | sort)
+  if [ "$status" -ne 0 ] || [ "$promised" != "$delivered" ] ||
+    [ "$(echo "$delivered" | wc -l)" -ne 4 ]; then
+    cat dist/season.txt
+    echo "FAILED: with a hold of $1 minutes, the planner didn't keep four promises"
+    exit 1
+  fi
+}
+
 compile planner
 dist/planner
+expect_promises_kept 320  # Geisha's first window opens and closes within one hour.
+expect_promises_kept 0    # Caturra is ready in the sun, and getting lighter by the minute.
 
 compile scale_test
 dist/scale_test

@@ -1,5 +1,7 @@
 // A small planner. Four lots compete for six sections, and each is promised to its roaster as soon
 // as all of it is on the beds. It exits with 1 if a promise isn't kept.
+//
+// Usage: planner [HOLD_MINUTES]
 #include <stdio.h>
 #include <stdlib.h>
 
@@ -39,10 +41,10 @@ static Order orders[] = {
 };
 enum { LOTS = sizeof orders / sizeof *orders };
 
-// Each lot has to hold 10% to 12% for 8 hours, and may be above 30% for 6 days.
-static const beds_Terms terms = {.low = 1000, .high = 1200, .hold_minutes = 8 * 60,
-                                 .damp_above = 3000, .damp_limit_minutes = 6 * 24 * 60,
-                                 .pace_percent = 100};
+// Each lot has to hold 10% to 12%, for 8 hours by default, and may be above 30% for 6 days.
+static beds_Terms terms = {.low = 1000, .high = 1200, .hold_minutes = 8 * 60,
+                           .damp_above = 3000, .damp_limit_minutes = 6 * 24 * 60,
+                           .pace_percent = 100};
 
 // Sunny days with a shower every fourth afternoon. Workers rake hourly by day, and cover the beds
 // at night and in the rain.
@@ -155,7 +157,16 @@ static void tend(beds_Farm *farm, int lot, int hour, beds_Stage stage) {
   if (stage.rakes) MUST(beds_Farm_rake_lot(farm, lot));
 }
 
-int main(void) {
+int main(int argc, char **argv) {
+  if (argc > 1) {
+    char *end;
+    terms.hold_minutes = strtoll(argv[1], &end, 10);
+    if (argc > 2 || end == argv[1] || *end != '\0') {
+      fputs("Usage: planner [HOLD_MINUTES]\n", stderr);
+      return 2;
+    }
+  }
+
   beds_Farm farm;
   beds_Farm_new(&farm);
   beds_Bed bed = {.sections = 3, .length_cm = 200, .width_cm = 100, .depth_mm = 30};
