@@ -31,5 +31,8 @@ dist/planner
 expect_promises_kept 320  # Geisha's first window opens and closes within one hour.
 expect_promises_kept 0    # Caturra is ready in the sun, and getting lighter by the minute.
 
+# These holds make the lots ready at all times of the day and night, and all through the hour.
+for hold in $(seq 7 37 1440); do expect_promises_kept "$hold"; done
+
 compile scale_test
 dist/scale_test

@@ -30,6 +30,7 @@ typedef struct {
   int64_t weight_grams;
   enum { ON_THE_TREE, WAITING, DRYING, DELIVERED } state;
   int promised_hour;
+  int64_t promised_grams;
   bool was_warned;
 } Order;
 
@@ -105,6 +106,7 @@ static void promise(const beds_Farm *farm, int lot, int hour) {
   } else {
     beds_Window window = forecast.windows.data[0];
     int due = orders[lot].promised_hour = hour + (window.first_minute + 59) / 60;
+    orders[lot].promised_grams = window.weight_grams;
     printf("is on the beds: promised %.1f kg for day %d %02d:00\n", window.weight_grams / 1000.0,
            due / 24 + 1, due % 24);
   }
@@ -149,7 +151,7 @@ static void tend(beds_Farm *farm, int lot, int hour, beds_Stage stage) {
     order->state = DELIVERED;
     announce(hour, lot);
     printf("delivered: %.1f kg at %.1f%%\n", report.weight_grams / 1000.0, report.moisture / 100.0);
-    if (hour != order->promised_hour) exit(1);
+    if (hour != order->promised_hour || report.weight_grams != order->promised_grams) exit(1);
     return;
   }
 
