@@ -19,7 +19,7 @@ Day  1 07:00  Caturra   is on the beds: promised 69.1 kg for day 7 22:00
 ...
 Day  7 22:00  Caturra   delivered: 69.1 kg at 11.5%
 Day  8 07:00  Castillo  is on the beds: promised 63.2 kg for day 15 18:00
-Day 10 08:00  Castillo  WARNING: damp too long, and now at 34.5%
+Day 10 07:01  Castillo  WARNING: damp too long, and now at 35.1%
 ```
 
 ## Call it
@@ -69,6 +69,9 @@ impossible action is refused with a `beds_Problem`, which `beds_Problem_message`
 `kind` that isn't one of the header's constants aborts the program, as running out of memory does.
 Free each list, forecast and farm with its `beds_drop_` function. While a call changes a farm, no
 other thread may use it.
+
+A forecast's window may be only minutes long, and its weight is for its first minute. So if you
+round a promise to the hour, check that it's still inside the window, and expect another weight.
 
 ## How coffee dries
 A lot's coffee lies in its tank, on bed sections or in the store. In each place it's five layers of
@@ -137,4 +140,5 @@ The proofs take the first three of these as they are, so a slip in one would lea
   that the rules don't give it. Random days of work are compared with a plain ledger, which also
   reads every layer each minute and keeps its own clocks.
 - Which problem a refusal names, and the order of the free space.
-- The C interface and the planner, which test/hosts.sh builds and runs.
+- The C interface and the planner, which test/hosts.sh builds and runs. The planner has to keep each
+  promise to the minute and the gram, with about 40 different holds.

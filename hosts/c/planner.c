@@ -29,7 +29,7 @@ typedef struct {
   int picked_hour;
   int64_t weight_grams;
   enum { ON_THE_TREE, WAITING, DRYING, DELIVERED } state;
-  int promised_hour;
+  int promised_minute;
   int64_t promised_grams;
   bool was_warned;
 } Order;
@@ -67,8 +67,9 @@ static beds_Stage stage_at(int hour) {
                       .minutes = 60, .weather = weather};
 }
 
-static void announce(int hour, int lot) {
-  printf("Day %2d %02d:00  %-8s  ", hour / 24 + 1, hour % 24, orders[lot].name);
+static void announce(int minute, int lot) {
+  printf("Day %2d %02d:%02d  %-8s  ", minute / 1440 + 1, minute / 60 % 24, minute % 60,
+         orders[lot].name);
 }
 
 // Fills empty sections from the lot's tank, and returns whether the tank is now empty.
@@ -94,21 +95,23 @@ static bool spread(beds_Farm *farm, int lot) {
   return waiting == 0;
 }
 
+// Promises the first minute of the lot's first window. Don't round that up: a window may close
+// within minutes, and its weight is only for that minute.
 static void promise(const beds_Farm *farm, int lot, int hour) {
   static beds_Stage plan[HOURS];
   size_t stages = HOURS - hour;
   for (size_t i = 0; i < stages; i++) plan[i] = stage_at(hour + i);
 
   beds_Forecast forecast = MUST(beds_Farm_forecast(farm, lot, (beds_StageSlice){plan, stages})).ok;
-  announce(hour, lot);
+  announce(60 * hour, lot);
   if (forecast.windows.size == 0) {
     puts("is on the beds, but can't be promised yet");
   } else {
     beds_Window window = forecast.windows.data[0];
-    int due = orders[lot].promised_hour = hour + (window.first_minute + 59) / 60;
+    int due = orders[lot].promised_minute = 60 * hour + window.first_minute;
     orders[lot].promised_grams = window.weight_grams;
-    printf("is on the beds: promised %.1f kg for day %d %02d:00\n", window.weight_grams / 1000.0,
-           due / 24 + 1, due % 24);
+    printf("is on the beds: promised %.1f kg for day %d %02d:%02d\n", window.weight_grams / 1000.0,
+           due / 1440 + 1, due / 60 % 24, due % 60);
   }
   beds_drop_Forecast(&forecast);
 }
@@ -124,37 +127,40 @@ static void store_ready_sections(beds_Farm *farm, int lot) {
   beds_drop_PileReportList(&piles);
 }
 
-static void tend(beds_Farm *farm, int lot, int hour, beds_Stage stage) {
+// The chores are done on the hour, but a lot is delivered as soon as it's ready.
+static void tend(beds_Farm *farm, int lot, int minute, beds_Stage stage) {
   Order *order = &orders[lot];
-  if (hour == order->picked_hour) {
+  bool is_on_the_hour = minute % 60 == 0;
+  if (minute == 60 * order->picked_hour) {
     MUST(beds_Farm_receive(farm, lot, order->weight_grams, 5300, &terms));
     order->state = WAITING;
-    announce(hour, lot);
+    announce(minute, lot);
     printf("came in at %.1f kg\n", order->weight_grams / 1000.0);
   }
   if (order->state == ON_THE_TREE || order->state == DELIVERED) return;
 
-  if (order->state == WAITING && stage.rakes && spread(farm, lot)) {
+  if (order->state == WAITING && is_on_the_hour && stage.rakes && spread(farm, lot)) {
     order->state = DRYING;
-    promise(farm, lot, hour);
+    promise(farm, lot, minute / 60);
   }
 
   beds_LotReport report = MUST(beds_Farm_report(farm, lot)).ok;
   if (report.has_warning && !order->was_warned) {
     order->was_warned = true;
-    announce(hour, lot);
+    announce(minute, lot);
     printf("WARNING: damp too long, and now at %.1f%%\n", report.moisture / 100.0);
   }
 
   if (report.is_ready) {
     MUST(beds_Farm_deliver(farm, lot));
     order->state = DELIVERED;
-    announce(hour, lot);
+    announce(minute, lot);
     printf("delivered: %.1f kg at %.1f%%\n", report.weight_grams / 1000.0, report.moisture / 100.0);
-    if (hour != order->promised_hour || report.weight_grams != order->promised_grams) exit(1);
+    if (minute != order->promised_minute || report.weight_grams != order->promised_grams) exit(1);
     return;
   }
 
+  if (!is_on_the_hour) return;
   if (stage.stores_ready) store_ready_sections(farm, lot);
   if (stage.rakes) MUST(beds_Farm_rake_lot(farm, lot));
 }
@@ -176,12 +182,12 @@ int main(int argc, char **argv) {
   bed.has_roof = true;
   MUST(beds_Farm_add_bed(&farm, ROOFED_BED, &bed));
 
-  for (int hour = 0; hour < HOURS; hour++) {
-    beds_Stage stage = stage_at(hour);
-    for (int lot = 0; lot < LOTS; lot++) tend(&farm, lot, hour, stage);
+  for (int minute = 0; minute <= 60 * HOURS; minute++) {
+    beds_Stage stage = stage_at(minute / 60);
+    for (int lot = 0; lot < LOTS; lot++) tend(&farm, lot, minute, stage);
     MUST(beds_Farm_set_covered(&farm, OPEN_BED, stage.is_covered));
     MUST(beds_Farm_set_covered(&farm, ROOFED_BED, stage.is_covered));
-    MUST(beds_Farm_pass_time(&farm, stage.minutes, &stage.weather));
+    MUST(beds_Farm_pass_time(&farm, 1, &stage.weather));
   }
   beds_drop_Farm(&farm);
 
