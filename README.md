@@ -113,8 +113,9 @@ A *pile* is the coffee that one lot has in one place.
 - **Reports.** A lot's report and its list of piles give the dry matter, weight, moisture and clocks
   of the coffee that's there. Weight is rounded to the nearest gram for each pile, and moisture to
   the nearest hundredth of a percent.
-- **Forecasts.** The windows are in order, apart, and within the plan. What a forecast says about
-  the present minute is true.
+- **Forecasts.** Any plan for a lot on the farm gets an answer, unless one of its numbers is out of
+  range. The windows are in order, apart, and within the plan. What a forecast says about the present
+  minute is true: whether the lot is ready, its weight if so, and whether it has a warning.
 - **Refusals.** Each call that changes a farm is accepted exactly when its numbers are in range and
   the rules allow it. A call that's refused changes nothing.
 - No index is out of range and no arithmetic overflows, apart from counts of minutes, which are
@@ -133,9 +134,9 @@ The proofs take the first three of these as they are, so a slip in one would lea
   figures, so that any change to a constant is noticed. None compares them with real coffee.
 - That a layer's water is three parts core to one part surface, and a pile's is its layers' mean.
 - The ends of the ranges for beds, terms, weather and spells.
-- That forecasts come true after the present minute, and which plans are refused. Generated plans
-  are carried out on open, roofed and covered beds while other lots are worked on, and compared
-  minute by minute. So is one long spell with many short ones.
+- That forecasts come true after the present minute. Generated plans are carried out on open, roofed
+  and covered beds while other lots are worked on, and compared minute by minute. So is one long
+  spell with many short ones.
 - That moved coffee loses no more of its hold than it has to, and gains no damp time or warning
   that the rules don't give it. Random days of work are compared with a plain ledger, which also
   reads every layer each minute and keeps its own clocks.

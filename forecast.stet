@@ -35,6 +35,9 @@ pub data Forecast {
 // judged before that minute's chores. Coffee that's in a tank stays there, so to ask what would
 // happen if it were spread, do that on a draft.
 export fn Farm.forecast(self, lot: Int, plan: [Stage]) -> Forecast fails Problem {
+  // Any plan gets an answer, unless one of its numbers is out of range.
+  claim succeeds == (@has_lot(lot) and every stage in plan { is_possible(stage) })
+
   // Windows are in order, with a gap between them, and none goes past the end of the plan.
   claim if succeeds {
     is_in_order(result.windows, plan.sum(stage => stage.minutes))
@@ -69,6 +72,10 @@ export fn Farm.forecast(self, lot: Int, plan: [Stage]) -> Forecast fails Problem
   forecast
 }
 
+spec fn is_possible(stage: Stage) -> Bool {
+  0 <= stage.minutes <= max_minutes and stage.weather.is_possible()
+}
+
 spec fn is_in_order(windows: [Window], end: Int) -> Bool {
   (every window in windows { 0 <= window.first_minute <= window.last_minute <= end })
     and every at in 1..windows.size { windows[at - 1].last_minute + 1 < windows[at].first_minute }
@@ -77,6 +84,9 @@ spec fn is_in_order(windows: [Window], end: Int) -> Bool {
 spec fn tells_the_present(forecast: Forecast, farm: Farm, lot: Int) -> Bool {
   (forecast.windows.size > 0 and forecast.windows[0].first_minute == 0) == has_held(farm.piles, lot)
     and (forecast.warning_minute == 0) == farm.has_warning(lot)
+    and if forecast.windows.size > 0 and forecast.windows[0].first_minute == 0 {
+      forecast.windows[0].weight_grams == weight_of(farm.piles, lot)
+    }
 }
 
 // Returns a separate copy of the farm, on which to try a layout or a blend before doing it.
@@ -87,7 +97,18 @@ export fn Farm.draft(self) -> Farm {
 }
 
 fn do_chores(edit future: Farm, lot: Int, stage: Stage) fails Problem {
-  for pile in future.piles_of(lot) {
+  claim if (old future).has_lot(lot) { succeeds and future.has_lot(lot) }
+
+  piles = future.piles_of(lot)
+  for at, pile in piles {
+    // Storing one section leaves the coffee on the later ones where it was.
+    invariant future.has_lot(lot)
+    invariant every later in at..piles.size {
+      piles[later].place is not :section(_) or any each in future.piles {
+        each.is_at(lot, piles[later].place) and each.batch.dry_grams == piles[later].dry_grams
+      }
+    }
+
     :section(section) = pile.place else continue
     future.set_covered(section.bed, stage.is_covered)
     if stage.stores_ready and pile.is_ready {

@@ -143,6 +143,13 @@ export fn Farm.piles_of(self, lot: Int) -> List<PileReport> fails Problem {
     result.size == own.size and every at, pile in own { describes(result[at], pile) }
   }
 
+  // No place is listed twice.
+  claim if succeeds {
+    every i in 0..result.size {
+      every j in 0..i { result[i].place != result[j].place }
+    }
+  }
+
   if not @has_lot(lot) { fail :unknown_lot }
   @piles.filter(pile => pile.lot == lot).map(describe)
 }
