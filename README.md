@@ -104,6 +104,9 @@ A *pile* is the coffee that one lot has in one place.
   it begins and ends with all of that place's layers in range, and any other minute starts the count
   again. A new lot's count is 0. Raking, moving, splitting and blending never raise it, and a blend
   keeps it only if the new range includes the old one. A lot's terms never change.
+- **Mixed clocks.** Moved coffee and what it joins get exactly the shorter hold and the longer damp
+  time of the two, unless a new range or rounding starts the hold again. They have a warning only if
+  one of them had, or that damp time is past their lot's limit.
 - **Sections.** A section never has two lots on it, or more dry matter than its size allows. The
   free space has every section with room, and gives just the room that a move there would find.
 - **Warnings.** Each minute that begins or ends with a layer damp is counted. A pile is in the
@@ -137,9 +140,8 @@ The proofs take the first three of these as they are, so a slip in one would lea
 - That forecasts come true after the present minute. Generated plans are carried out on open, roofed
   and covered beds while other lots are worked on, and compared minute by minute. So is one long
   spell with many short ones.
-- That moved coffee loses no more of its hold than it has to, and gains no damp time or warning
-  that the rules don't give it. Random days of work are compared with a plain ledger, which also
-  reads every layer each minute and keeps its own clocks.
+- Whole days of work. Random ones are compared with a plain ledger, which reads every layer each
+  minute and keeps its own clocks.
 - Which problem a refusal names, and the order of the free space.
 - The C interface and the planner, which test/hosts.sh builds and runs. The planner has to keep each
   promise to the minute and the gram, with about 40 different holds.

@@ -102,6 +102,19 @@ pub spec fn is_stirred_into(later: Batch, earlier: Batch, more: Layer, dry_grams
     )
 }
 
+// The mix has the worse of each clock and no worse, and a warning only if a part had one or its
+// damp time is past its own limit. The hold is lost only to a narrower range, or to rounding.
+pub spec fn has_clocks_of(mix: Batch, came: Batch, there: Batch) -> Bool {
+  is_hold_kept = includes_range(mix.terms, came.terms)
+    and mix.terms.low <= layer.stirred(came.layers).moisture() <= mix.terms.high
+    and all_within(mix.layers, mix.terms)
+  mix.steady_minutes
+      == (if is_hold_kept { min(came.steady_minutes, there.steady_minutes) } else { 0 })
+    and mix.damp_minutes == max(came.damp_minutes, there.damp_minutes)
+    and is_overdue(mix)
+      == (is_overdue(came) or is_overdue(there) or mix.damp_minutes > mix.terms.damp_limit_minutes)
+}
+
 // The layers have been stirred together, and the clocks are as they were, unless rounding took the
 // mix out of range.
 pub spec fn is_raked(later: Batch, earlier: Batch) -> Bool {
@@ -253,6 +266,7 @@ pub fn Batch.scoop(self, dry_grams: Grams, terms: SoundTerms) -> Batch {
   claim is_evenly(result, layer.stirred(@layers))
   claim is_no_better(result, self) and result.damp_minutes == @damp_minutes
   claim result.steady_minutes == 0 or includes_range(terms, @terms)
+  claim has_clocks_of(result, self, self)
 
   is_hold_kept = terms.low <= @terms.low and @terms.high <= terms.high
   steady_minutes = if is_hold_kept { @steady_minutes } else { 0 }

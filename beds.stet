@@ -8,8 +8,8 @@ part days, forecast, handling, reports
 must only panic explicitly
 
 import ./batch {
-  Batch, SoundTerms, Terms, has_dried, has_kept, includes_range, is_evenly, is_fresh, is_no_better,
-  is_overdue, is_raked, is_stirred_into, is_undisturbed,
+  Batch, SoundTerms, Terms, has_clocks_of, has_dried, has_kept, includes_range, is_evenly, is_fresh,
+  is_no_better, is_overdue, is_raked, is_stirred_into, is_undisturbed,
 }
 import ./bed { Bed, SoundBed }
 import ./drying { PossibleWeather, Pulls, Weather }

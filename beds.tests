@@ -405,6 +405,19 @@ test "a blend is ready only if all its coffee had held" {
   expect not farm.report(1).is_ready and farm.report(2).is_ready
 }
 
+test "coffee that has held for a week is still ready after it's moved, split and blended" {
+  var farm = Farm()
+  for lot in [1, 2] {
+    _ = farm.receive(lot, 10_000, 1100, Terms { ..terms, hold_minutes: 7 * 1440 })
+  }
+
+  farm.pass_time(7 * 1440, noon)
+  farm.move(part_of(1, :tank, 5000), :store)
+  farm.split(part_of(1, :store, 1000), 3, :store)
+  farm.blend(part_of(3, :store, 500), 2, :tank)
+  expect [1, 2, 3].all(lot => farm.report(lot).is_ready)
+}
+
 test "only a ready lot is delivered, and that frees its section and its id" {
   var farm = busy_farm()
   _ = farm.receive(1, 10_000, 1100, terms)

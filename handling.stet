@@ -17,6 +17,10 @@ export fn Farm.move(edit self, portion: Portion, to: Place) fails Problem {
     arrives_stirred(@piles, old @piles, portion, portion.lot, to)
   }
 
+  claim if succeeds {
+    arrives_with_clocks(@piles, old @piles, portion, portion.lot, to)
+  }
+
   claim identical(@beds, old @beds)
   claim succeeds
     == (has_portion(old @piles, portion)
@@ -66,6 +70,7 @@ export fn Farm.split(edit self, portion: Portion, new_lot: Int, to: Place) fails
       @piles.map(pile => pile.batch) == (old @piles).map(pile => pile.batch)
     } else {
       arrives_stirred(@piles, old @piles, portion, new_lot, to)
+        and arrives_with_clocks(@piles, old @piles, portion, new_lot, to)
     }
   }
 
@@ -91,6 +96,10 @@ export fn Farm.blend(edit self, portion: Portion, into_lot: Int, at: Place) fail
 
   claim if succeeds { goes_to(@piles, old @piles, portion, into_lot, at) }
   claim if succeeds { arrives_stirred(@piles, old @piles, portion, into_lot, at) }
+  claim if succeeds {
+    arrives_with_clocks(@piles, old @piles, portion, into_lot, at)
+  }
+
   claim identical(@beds, old @beds)
   claim succeeds
     == (has_portion(old @piles, portion)
@@ -223,6 +232,27 @@ spec fn arrives_stirred(
   }
 }
 
+// Where the portion arrives, the pile has just the clocks that it and any coffee there brought.
+spec fn arrives_with_clocks(
+  piles: [Pile],
+  before: [Pile],
+  portion: Portion,
+  lot: Int,
+  to: Place,
+) -> Bool {
+  every now in piles {
+    every source in before {
+      if now.is_at(lot, to) and source.is_at(portion.lot, portion.from) {
+        (has_clocks_of(now.batch, source.batch, source.batch)
+            or any there in before { there.is_at(lot, to) })
+          and every there in before {
+            if there.is_at(lot, to) { has_clocks_of(now.batch, source.batch, there.batch) }
+          }
+      }
+    }
+  }
+}
+
 // After a portion has gone to a lot and a place, no pile has better clocks than any of the coffee
 // that's in it had before.
 spec fn carries_clocks(
@@ -278,6 +308,7 @@ fn Farm.transfer(edit self, source: Size, dry_grams: Grams, lot: Int, terms: Sou
 
   claim if succeeds { goes_to(@piles, old @piles, portion, lot, to) }
   claim if succeeds { arrives_stirred(@piles, old @piles, portion, lot, to) }
+  claim if succeeds { arrives_with_clocks(@piles, old @piles, portion, lot, to) }
   claim succeeds == has_room(old self, to, lot, dry_grams)
 
   if to is :section(section) { @check_room(section, lot, dry_grams) }
@@ -293,6 +324,15 @@ fn Farm.transfer(edit self, source: Size, dry_grams: Grams, lot: Int, terms: Sou
   prove bystanders(@piles, portion, lot, to) == bystanders(between, portion, lot, to)
   prove dry_matter_at(@piles, lot, to) == dry_matter_at(between, lot, to) + dry_grams
   prove every now in @piles { now.is_at(lot, to) or between.has(now) }
+
+  // The clocks come from those two piles alone. Without these steps, that takes a long search.
+  prove every there in old @piles {
+    there.is_at(lot, to) == (between.has(there) and there.is_at(lot, to))
+  }
+
+  prove every was in old @piles {
+    not was.is_at(portion.lot, portion.from) or was == (old @piles)[source]
+  }
 }
 
 fn Farm.check_room(self, section: Section, lot: Int, dry_grams: Grams) fails Problem {
