@@ -114,8 +114,8 @@ A *pile* is the coffee that one lot has in one place.
   raking, moving, splitting and blending never lower that count or clear a warning. A warning says
   "still damp" exactly when some layer is.
 - **Reports.** A lot's report and its list of piles give the dry matter, weight, moisture and clocks
-  of the coffee that's there. Weight is rounded to the nearest gram for each pile, and moisture to
-  the nearest hundredth of a percent.
+  of the coffee that's there. A pile's water is its layers' mean. Weight is rounded to the nearest
+  gram for each pile, and moisture to the nearest hundredth of a percent.
 - **Forecasts.** Any plan for a lot on the farm gets an answer, unless one of its numbers is out of
   range. The windows are in order, apart, and within the plan. What a forecast says about the present
   minute is true: whether the lot is ready, its weight if so, and whether it has a warning.
@@ -135,7 +135,7 @@ The proofs take the first three of these as they are, so a slip in one would lea
 - What a minute on a bed does to a layer: that top layers dry faster, how the pace scales the rates,
   what a roof or a tarp lets through, and how thickly a pile is spread. One test records a few days'
   figures, so that any change to a constant is noticed. None compares them with real coffee.
-- That a layer's water is three parts core to one part surface, and a pile's is its layers' mean.
+- That a layer's water is three parts core to one part surface.
 - The ends of the ranges for beds, terms, weather and spells.
 - That forecasts come true after the present minute. Generated plans are carried out on open, roofed
   and covered beds while other lots are worked on, and compared minute by minute. So is one long

@@ -141,6 +141,13 @@ pub fn Batch.new(terms: SoundTerms, dry_grams: Grams, moisture: Moisture) -> Bat
 
 pub fn Batch.water(self) -> layer.Water { layer.stirred(@layers).water() }
 
+// A batch's weight rests on its water, which is its layers' mean, to two parts in a billion.
+pub proof fn water_is_the_mean(batch: Batch) {
+  spec total = batch.layers.sum(each => each.water())
+
+  claim (total - layer_count * batch.water()).abs() < 2 * layer_count
+}
+
 // Returns what a scale would show, to the nearest gram.
 pub fn Batch.weight_grams(self) -> Int {
   claim @dry_grams <= result <= 5 * @dry_grams

@@ -54,6 +54,13 @@ pub fn Layer.water(self) -> Water { (3 * @core + @surface) / 4 }
 
 pub fn Layer.moisture(self) -> Moisture { moisture_at(@water()) }
 
+// Readiness and warnings rest on a layer's reading, so it has to be true to all of its water.
+pub proof fn reading_is_true(layer: Layer) {
+  spec whole = billion + layer.water()
+
+  claim 2 * (layer.moisture() * whole - 10_000 * layer.water()).abs() <= whole
+}
+
 pub spec fn has_same_water(later: Layers, earlier: Layers) -> Bool {
   every depth in 0..layer_count { later[depth].water() == earlier[depth].water() }
 }
