@@ -142,6 +142,6 @@ The proofs take the first three of these as they are, so a slip in one would lea
   spell with many short ones.
 - Whole days of work. Random ones are compared with a plain ledger, which reads every layer each
   minute and keeps its own clocks.
-- Which problem a refusal names, and the order of the free space.
+- Which problem a refusal names, and that the free space lists each section once, in order.
 - The C interface and the planner, which test/hosts.sh builds and runs. The planner has to keep each
   promise to the minute and the gram, with about 40 different holds.

@@ -157,6 +157,17 @@ test "free space lists empty and part-filled sections, and not full ones" {
   expect spaces[1..].all(space => space.lot is none and space.room_dry_grams == 28_000)
 }
 
+test "free space lists each section once, in the order that the beds were added" (sizes: List<u8>) {
+  var farm = Farm(), sections = List<Section>()
+  for at, size in sizes {
+    id = if at % 2 == 0 { at } else { -at }
+    farm.add_bed(id, Bed { ..open_bed, sections: Int(size) + 1 })
+    for number in 0..=Int(size) { sections.push(Section { bed: id, number }) }
+  }
+
+  expect farm.free_space().map(space => space.section) == sections
+}
+
 const noon = Weather { celsius: 27, humidity_percent: 55, sun_watts: 800, wind_kmh: 6 }
 const shower = Weather { celsius: 19, humidity_percent: 98, rain_tenths: 40 }
 

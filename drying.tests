@@ -18,6 +18,33 @@ test "each layer dries faster than the one below it, and its surface before its 
   expect layers.all(each => each.surface < each.core < layer.water_at(5000))
 }
 
+// From a dusting to a meter deep, which is the most that a bed holds.
+type Millimeters = Int where 1 <= it <= 1000
+
+test "without rain, wet coffee dries from the top down, in any weather and at any depth" (
+  weather: PossibleWeather,
+  shelter: Shelter,
+  depth_mm: Millimeters,
+  pace: Pace,
+) {
+  pulls = on_bed(Weather { ..weather, rain_tenths: 0 }, shelter, 350 * depth_mm, pace)
+  layers = after(each(1, 240), 5300, pulls)
+  for depth in 1..layer_count { expect layers[depth - 1].water() <= layers[depth].water() }
+  expect layers[layer_count - 1].water() <= layer.water_at(5300)
+}
+
+test "no layer of wet coffee dries faster for being spread deeper" (
+  weather: PossibleWeather,
+  shelter: Shelter,
+  one: Millimeters,
+  other: Millimeters,
+) {
+  no_rain = Weather { ..weather, rain_tenths: 0 }
+  thin = after(240, 5300, on_bed(no_rain, shelter, 350 * min(one, other), 100))
+  deep = after(240, 5300, on_bed(no_rain, shelter, 350 * max(one, other), 100))
+  for depth in 0..layer_count { expect thin[depth].water() <= deep[depth].water() }
+}
+
 test "sun, wind, warmth, dry air, a thin spread and a quick pace each speed drying" {
   usual = water_after(240, 4000, on_bed(noon, :open_sky, three_cm, 100))
   better = each(
@@ -54,6 +81,13 @@ test "coffee gains no more water than falls on it" {
   drizzle = Weather { celsius: 19, humidity_percent: 100, rain_tenths: 10 }
   gain = water_after(60, 2537, on_bed(drizzle, :open_sky, three_cm, 100)) - layer.water_at(2537)
   expect 700 < gain * three_cm / billion < 1000
+}
+
+test "no spread catches more rain than falls on it" (weather: PossibleWeather, load: Load) {
+  // A tenth of a millimeter is 100 g on a square meter, and each surface is a twentieth of the
+  // load.
+  caught_per_minute = on_bed(weather, :open_sky, load, 100).sum(pull => pull.rain) * load / 20
+  expect 60 * caught_per_minute <= 100 * weather.rain_tenths * billion
 }
 
 test "wet or parched coffee settles where the air leaves it" {
