@@ -7,9 +7,17 @@
 - **What is "damp too long"?** Here the planner gives each lot a moisture and a number of minutes.
   Damp time adds up over the coffee's whole stay, and the warning stays after it has dried, since
   drying doesn't undo mold.
+- **Should wet coffee dry in fog and rain?** Here it does, since the air draws a wet surface toward
+  25% even when it's saturated. In 12 hours at 20 °C with a breeze and no sun, 45 kg at 53% loses
+  2.8 kg at 100% humidity, and 3.6 kg at 50%. In a downpour, 60 kg at 65% loses 5.3 kg. So forecasts
+  for a wet spell are probably early, and no pace corrects that. The alternative is to slow drying to
+  nothing as the air saturates, which would change every forecast and each calibrated pace.
 - **Should a blend into a lot with easier terms be allowed?** Here it is, and the coffee is judged
-  by its new lot's terms. So it can be delivered after that lot's shorter hold, though its count of
-  minutes never rises. Its damp time isn't counted again against the new lot's damp moisture either.
+  by its new lot's terms, even if that lot was one gram. So 100 kg that still needs its 8 hours is
+  ready at once in a lot with no hold, and coffee that's a minute from a warning gets its new lot's
+  longer limit. Its damp time isn't counted again against the new lot's damp moisture either. The
+  alternatives are to refuse such a blend, which rules out downgrading a lot, or to have the coffee
+  carry its stricter terms along.
 - **Should the state outlive the planner's process?** SPEC.md doesn't say so, and nothing is saved.
   The same calls always give the same answers, so the planner can replay its own records.
 
@@ -17,10 +25,12 @@
 1. **No coffee appears or vanishes.** Splitting, raking, moving, blending and drying keep dry
    matter exactly, in grams, and touch no other lot's.
 2. **A lot is ready only when every layer has stayed within the target range for the set time.**
-   No raking, moving, splitting or blending shortens that wait.
+   No raking, moving, splitting or blending adds to the time that it has stayed there. Only a blend
+   changes the range or the time that's asked of it.
 3. **Different lots never share a bed section** unless they were deliberately blended into one.
 4. **No section is given more than it holds.**
-5. **A lot that was left damp too long is warned about,** and no handling hides it.
+5. **A lot that was left damp too long is warned about,** by that lot's terms, and no handling
+   clears a warning or takes back damp time.
 6. **A forecast comes true** if the weather and the work go as it was told.
 7. **A call that's refused changes nothing.**
 
@@ -31,6 +41,8 @@
 - The hold and the damp time are counted for each place where a lot has coffee, in tanks and the
   store too. A lot is ready when all its places are, and stops being ready if any leaves the range.
 - Mixed coffee has the shortest hold and the longest damp time of its parts, however small a part.
+- Mixing evens out the water at once. So a little wet coffee that's stirred into dry coffee reads as
+  their mean, and gains no more damp time unless that mean is damp.
 - Blended coffee takes the terms and the pace of the lot that it joins. It keeps its hold only if
   the new range includes the old one. The library keeps no record of what went into a blend.
 - A warning doesn't stop a lot from being ready or delivered. It ends when the coffee leaves.

@@ -80,7 +80,8 @@ between the surfaces and the air. Sun, wind and rain reach the top layer most, s
 dries slowly and unevenly. Raking or moving mixes the layers. Tanks and the store keep out the air.
 
 **The drying rates are estimates, and haven't been compared with real coffee.** Set each lot's
-`pace_percent` against a moisture meter before you promise a date. NOTES.md has the finer rules.
+`pace_percent` against a moisture meter before you promise a date. Even then, wet coffee dries here
+in fog and rain, so forecasts for a wet spell are probably early. NOTES.md has the finer rules.
 
 A 30-day forecast for a lot on five sections takes about 25 ms. Running 200 lots on 1,000 sections
 for 30 days takes about 2 s.
@@ -103,7 +104,8 @@ A *pile* is the coffee that one lot has in one place.
   place is in the target range and has been counted there for the set time. A minute counts only if
   it begins and ends with all of that place's layers in range, and any other minute starts the count
   again. A new lot's count is 0. Raking, moving, splitting and blending never raise it, and a blend
-  keeps it only if the new range includes the old one. A lot's terms never change.
+  keeps it only if the new range includes the old one. A lot's terms never change, but blended
+  coffee takes those of the lot that it joins, even a shorter hold or a longer damp limit.
 - **Mixed clocks.** Moved coffee and what it joins get exactly the shorter hold and the longer damp
   time of the two, unless a new range or rounding starts the hold again. They have a warning only if
   one of them had, or that damp time is past their lot's limit.
@@ -134,7 +136,7 @@ the header lists them as proved there.
 The proofs take the first three of these as they are, so a slip in one would leave every claim true.
 - What a minute on a bed does to a layer: that top layers dry faster, how the pace scales the rates,
   what a roof or a tarp lets through, and how thickly a pile is spread. One test records a few days'
-  figures, so that any change to a constant is noticed. None compares them with real coffee.
+  figures, so that a change to the drying is noticed. None compares them with real coffee.
 - That a layer's water is three parts core to one part surface.
 - The ends of the ranges for beds, terms, weather and spells.
 - That forecasts come true after the present minute. Generated plans are carried out on open, roofed

@@ -41,9 +41,9 @@ pub type Farm { beds: Map<Int, SoundBed>, piles: List<Pile> }
   // Coffee lies only on sections that exist and can hold it.
   claim every pile in @piles { fits(@beds, pile.place, pile.batch.dry_grams) }
 
-  // A lot's terms never change, so nothing can shorten its hold or widen its range. This is proved,
-  // but the C header lists any `every method` claim as not proved. So each export that changes a
-  // farm repeats it, and the header gives the true verdict there.
+  // A lot's terms never change, though coffee that's blended into another lot takes that one's.
+  // This is proved, but the C header lists any `every method` claim as not proved. So each export
+  // that changes a farm repeats it, and the header gives the true verdict there.
   claim every method { keeps_terms(@piles, old @piles) }
 
   // A call that's refused changes nothing. This is proved too, and each such export repeats it.

@@ -392,6 +392,18 @@ test "blending into a lot with a longer damp limit doesn't clear a warning" {
   expect farm.report(9).has_warning
 }
 
+// NOTES.md asks the owner whether this should be so.
+test "coffee that has no warning yet is judged by the damp limit of the lot that it joins" {
+  var farm = busy_farm()
+  _ = farm.receive(9, 1, 1100, Terms { ..terms, damp_limit_minutes: 6000 })
+  farm.pass_time(600, noon)
+  farm.blend(part_of(8, :tank, 47_000), 9, :tank)
+  farm.pass_time(5400, noon)
+  expect not farm.report(9).has_warning
+  farm.pass_time(1, noon)
+  expect farm.report(9).has_warning
+}
+
 test "blended coffee is held for as long as the lot that it joins asks" {
   var farm = Farm()
   _ = farm.receive(1, 10_000, 1100, terms)
