@@ -8,14 +8,14 @@ import ./layer { Grams, Layer, Layers, Moisture, layer_count, max_grams, max_moi
 
 // How a lot has to be dried. Moisture is in hundredths of a percent, so 1150 is 11.5%.
 pub data Terms {
-  // The target range, including both ends.
+  // The target range, including both ends. Each is from 0 to 8,000, and low is at most high.
   low: Int,
   high: Int,
-  // How long every layer has to stay in that range, without a break.
+  // How long every layer has to stay in that range, without a break. It may be 0.
   hold_minutes: Int,
-  // Coffee is damp while any layer's moisture is above this.
+  // Coffee is damp while any layer's moisture is above this, which is from 0 to 8,000.
   damp_above: Int,
-  // How long it may be damp, in all, before there's a warning.
+  // How long it may be damp, in all, before there's a warning. It may be 0.
   damp_limit_minutes: Int,
   // How fast these beans dry, from 1 to 400. Washed parchment is 100, and whole cherries are less.
   pace_percent: Int = 100,

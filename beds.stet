@@ -61,12 +61,14 @@ spec fn keeps_other_beds(beds: Map<Int, SoundBed>, before: Map<Int, SoundBed>, i
   every other: Int { other == id or beds.get(other) == before.get(other) }
 }
 
+// Returns a farm with no beds and no coffee.
 export fn Farm.new() -> Farm {
   claim result.beds.is_empty() and result.piles.is_empty()
 
   Farm { beds: Map(), piles: [] }
 }
 
+// Adds an empty bed, under an id that no other bed has.
 export fn Farm.add_bed(edit self, id: Int, bed: Bed) fails Problem {
   claim keeps_terms(@piles, old @piles)
   claim if fails { identical(self, old self) }

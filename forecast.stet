@@ -11,6 +11,7 @@ pub data Stage {
   rakes: Bool = false,
   // Whether its beds are under their tarps for this stage.
   is_covered: Bool = false,
+  // From 0 to max_minutes.
   minutes: Int,
   weather: Weather,
 }

@@ -15,6 +15,7 @@ pub data LotReport {
   has_warning: Bool,
 }
 
+// Returns a lot's weight and moisture, and whether it's ready or has a warning.
 export fn Farm.report(self, lot: Int) -> LotReport fails Problem {
   claim fails == not @has_lot(lot)
   claim if succeeds {
