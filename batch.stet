@@ -186,6 +186,8 @@ pub fn Batch.pass_time(edit self, minutes: Size, pulls: Pulls) {
 
   for done in 0..minutes {
     invariant has_dried(self, old self, pulls, done)
+
+    // With no air, each minute keeps each layer's water, so it can't end a hold.
     invariant if drying.is_airtight(pulls) { has_kept(self, old self) }
 
     // The hold's count always reaches back over minutes that were all in range.
