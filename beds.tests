@@ -510,21 +510,85 @@ test "in a tank or the store, a lot at twice the pace evens out in half the time
   expect is_as_dry(usual, quick)
 }
 
-// These figures came from the library itself, so they don't show that it's right. They show that it
-// has changed, which spoils each pace that a farm has calibrated and each record that it replays.
-test "the same days dry coffee just as they always have" {
+// Lot 1 has had two days on an open bed, with a tarp at night, and lot 2 has had them under a roof.
+fn after_two_days(evening: Weather, overnight: Weather) -> Farm {
   var farm = spread_at_pace(85, 1)
   _ = farm.receive(2, 20_000, 3000, Terms { ..terms, pace_percent: 130 })
   farm.move(part_of(2, :tank, 14_000), on(2, 0))
   for _ in 0..2 {
     farm.pass_time(300, noon)
     farm.rake_lot(1)
-    farm.pass_time(30, shower)
+    farm.pass_time(30, evening)
     farm.set_covered(1, true)
-    farm.pass_time(600, Weather { celsius: 16, humidity_percent: 85, wind_kmh: 2 })
+    farm.pass_time(600, overnight)
     farm.set_covered(1, false)
   }
 
+  farm
+}
+
+// The next two tests' figures came from the library itself, so they don't show that it's right.
+// They show that it has changed, which spoils each pace that a farm has calibrated and each record
+// that it replays.
+test "dry days dry coffee just as was recorded" {
+  farm = after_two_days(noon, Weather { celsius: 16, humidity_percent: 60, wind_kmh: 2 })
+  expect farm.pile_at(1, on(1, 0)).layers == [4116, 4138, 4153, 4163, 4171]
+  expect farm.pile_at(2, on(2, 0)).layers == [1835, 1955, 2062, 2156, 2240]
+}
+
+test "showers and damp nights dry coffee just as was recorded" {
+  farm = after_two_days(shower, Weather { celsius: 16, humidity_percent: 85, wind_kmh: 2 })
   expect farm.pile_at(1, on(1, 0)).layers == [4913, 4919, 4864, 4782, 4718]
   expect farm.pile_at(2, on(2, 0)).layers == [2025, 2122, 2210, 2288, 2358]
+}
+
+const usual_terms = Terms {
+  low: 1000,
+  high: 1200,
+  hold_minutes: 480,
+  damp_above: 3000,
+  damp_limit_minutes: 8640,
+}
+
+const fog = Weather { celsius: 20, humidity_percent: 100, wind_kmh: 6 }
+
+// All of lot 1 has lain on an open section for 12 hours.
+fn after_half_a_day(weight_grams: Int, moisture: Int, weather: Weather) -> Farm {
+  var farm = empty_farm()
+  dry_grams = farm.receive(1, weight_grams, moisture, usual_terms)
+  farm.move(part_of(1, :tank, dry_grams), on(1, 0))
+  farm.pass_time(720, weather)
+  farm
+}
+
+test "wet coffee loses no water in fog" {
+  pile = after_half_a_day(45_000, 5300, fog).pile_at(1, on(1, 0))
+  expect pile.weight_grams == 45_000 and pile.layers == [5300; 5]
+}
+
+test "wet coffee dries slowly in damp air" {
+  (humidity_percent, least, most) = each((90, 300, 1500), (99, 1, 300))
+  farm = after_half_a_day(45_000, 5300, Weather { ..fog, humidity_percent })
+  expect least <= 45_000 - farm.report(1).weight_grams <= most
+}
+
+test "soaked coffee loses no water in a downpour" {
+  downpour = Weather { ..fog, humidity_percent: each(100, 90), rain_tenths: 100 }
+  expect after_half_a_day(60_000, 6500, downpour).report(1).weight_grams >= 60_000
+}
+
+test "wet coffee dries at the full rate up to 60% humidity" {
+  (humidity_percent, weight_grams) = each((50, 41_394), (60, 41_457))
+  farm = after_half_a_day(45_000, 5300, Weather { ..fog, humidity_percent })
+  expect farm.report(1).weight_grams == weight_grams
+}
+
+test "dry coffee takes up water from fog" {
+  expect after_half_a_day(24_000, 1100, fog).report(1).weight_grams == 24_765
+}
+
+test "sun dries coffee even in saturated air, and more sun dries it more" {
+  skies = [10, 100, 800].map(sun_watts => Weather { ..fog, sun_watts })
+  weights = skies.map(sky => after_half_a_day(45_000, 5300, sky).report(1).weight_grams)
+  expect 45_000 > weights[0] > weights[1] > weights[2]
 }
