@@ -35,11 +35,22 @@ export fn Farm.pass_time(edit self, minutes: Int, weather: Weather) fails Proble
     was.place is :section(_) or has_kept(@piles[at].batch, was.batch)
   }
 
+  // Without sun, coffee never loses water to saturated air.
+  claim every at, was in old @piles {
+    if weather.humidity_percent == 100 and (weather.sun_watts == 0 or is_under_tarp(was, @beds)) {
+      layer.has_lost_no_water(@piles[at].batch.layers, was.batch.layers)
+    }
+  }
+
   duration = Minutes.of(minutes) else fail :bad_minutes
   possible = PossibleWeather.of(weather) else fail :bad_weather
   for edit pile in @piles {
     pile.batch.pass_time(duration, pulls_on(pile, @beds, possible))
   }
+}
+
+spec fn is_under_tarp(pile: Pile, beds: Map<Int, SoundBed>) -> Bool {
+  pile.place is :section(section) and beds.get(section.bed) is some(under) and under.is_covered
 }
 
 // A pile dries at its lot's pace, under its own bed's tarp or roof, and by its own depth. This is

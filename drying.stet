@@ -161,6 +161,15 @@ fn a_minute_later(before: Layer, pull: Pull) -> Layer {
   Layer { core: before.core - outflow, surface: aired + min(pull.rain, max(soaked - aired, 0)) }
 }
 
+// However wet a layer is, it loses water only once all the rain that it caught has been used up.
+pub proof fn rain_makes_up_for_the_air(before: Layer, pull: Pull) {
+  spec later = a_minute_later(before, pull)
+  spec rainless = a_minute_later(before, Pull { ..pull, rain: 0 })
+
+  claim later.water() >= before.water()
+    or (later.core == rainless.core and later.surface == rainless.surface + pull.rain)
+}
+
 fn part_of(difference: Int, rate: Rate) -> Int {
   require difference.abs() <= 4 * billion
   claim min(difference, 0) <= 4 * result <= max(difference, 0)

@@ -59,6 +59,46 @@ test "sun, wind, warmth, dry air, a thin spread and a quick pace each speed dryi
   expect water_after(240, 4000, better) < usual
 }
 
+test "damper air never leaves a layer drier" (
+  weather: PossibleWeather,
+  shelter: Shelter,
+  depth_mm: Millimeters,
+  pace: Pace,
+  moisture: layer.Moisture,
+) {
+  by_humidity = List.filled_by(101, humidity_percent => {
+    pulls = on_bed(Weather { ..weather, humidity_percent }, shelter, 350 * depth_mm, pace)
+    after(60, moisture, pulls)
+  })
+
+  for percent in 1..=100 {
+    for depth, damper in by_humidity[percent] {
+      expect damper.water() >= by_humidity[percent - 1][depth].water()
+    }
+  }
+}
+
+test "in the shade, drying falls off in small steps from 60% humidity to nothing at 100%" (
+  weather: PossibleWeather,
+  shelter: Shelter,
+  depth_mm: Millimeters,
+  pace: Pace,
+) {
+  depth = each(0..layer_count)
+  losses = List.filled_by(101, humidity_percent => {
+    shade = Weather { ..weather, humidity_percent, sun_watts: 0, rain_tenths: 0 }
+    layers = after(1, 5300, on_bed(shade, shelter, 350 * depth_mm, pace))
+    layer.water_at(5300) - layers[depth].water()
+  })
+
+  // Forty even steps would each be a fortieth. None is less than half of that, or more than twice.
+  for percent in 61..=100 {
+    expect losses[60] / 80 <= losses[percent - 1] - losses[percent] <= losses[60] / 20
+  }
+
+  expect losses[100] == 0
+}
+
 test "a roof slows drying, and a tarp slows it more" {
   waters = Shelter.all.map(shelter => water_after(240, 4000, on_bed(noon, shelter, three_cm, 100)))
   expect waters[0] < waters[1] < waters[2] < layer.water_at(4000)
@@ -73,6 +113,15 @@ test "rain wets the top most, and a roof or a tarp keeps it off" {
   no_rain = Weather { ..shower, rain_tenths: 0 }
   expect after(20, 1200, on_bed(shower, shelter, three_cm, 100))
     == after(20, 1200, on_bed(no_rain, shelter, three_cm, 100))
+}
+
+test "no layer loses water in a downpour, however wet it is and however dry the air" (
+  moisture: layer.Moisture,
+  humidity_percent: Percent,
+) {
+  downpour = Weather { ..noon, humidity_percent, rain_tenths: 500 }
+  layers = after(each(1, 240), moisture, on_bed(downpour, :open_sky, three_cm, 100))
+  expect layers.all(each => each.water() >= layer.water_at(moisture))
 }
 
 test "coffee gains no more water than falls on it" {

@@ -65,6 +65,10 @@ pub spec fn has_same_water(later: Layers, earlier: Layers) -> Bool {
   every depth in 0..layer_count { later[depth].water() == earlier[depth].water() }
 }
 
+pub spec fn has_lost_no_water(later: Layers, earlier: Layers) -> Bool {
+  every depth in 0..layer_count { later[depth].water() >= earlier[depth].water() }
+}
+
 // Returns what each layer becomes when they're all stirred together.
 pub fn stirred(layers: Layers) -> Layer {
   // It keeps the water in the cores and on the surfaces, apart from rounding down.
