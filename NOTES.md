@@ -7,11 +7,6 @@
 - **What is "damp too long"?** Here the planner gives each lot a moisture and a number of minutes.
   Damp time adds up over the coffee's whole stay, and the warning stays after it has dried, since
   drying doesn't undo mold.
-- **Should wet coffee dry in fog and rain?** Here it does, since the air draws a wet surface toward
-  25% even when it's saturated. In 12 hours at 20 °C with a breeze and no sun, 45 kg at 53% loses
-  2.8 kg at 100% humidity, and 3.6 kg at 50%. In a downpour, 60 kg at 65% loses 5.3 kg. So forecasts
-  for a wet spell are probably early, and no pace corrects that. The alternative is to slow drying to
-  nothing as the air saturates, which would change every forecast and each calibrated pace.
 - **Should a blend into a lot with easier terms be allowed?** Here it is, and the coffee is judged
   by its new lot's terms, even if that lot was one gram. So 100 kg that still needs its 8 hours is
   ready at once in a lot with no hold, and coffee that's a minute from a warning gets its new lot's
@@ -33,6 +28,7 @@
    clears a warning or takes back damp time.
 6. **A forecast comes true** if the weather and the work go as it was told.
 7. **A call that's refused changes nothing.**
+8. **Without sun, coffee never loses water to saturated air,** and damper air never dries it faster.
 
 ## Other rules
 - A new lot's dry matter is rounded to the nearest gram, so its reported weight can differ from the
@@ -50,5 +46,9 @@
 - A section holds 350 g of dry matter for each square meter and millimeter of depth, wet or dry.
   Coffee is spread evenly over its whole section.
 - A roof passes 70% of the sun and air, and a tarp no sun and 10% of the air. Neither passes rain.
+- The humidity that slows drying is that among a layer's beans, which is lower where the sun warms
+  them. Sun that warms a layer by less than 0.1 °C counts as none: under 7 W/m² on bare beans.
+- A layer catches a quarter of the rain that comes down to it, and the rest drips through. Only what
+  it catches makes up for the air. Past about 55% moisture, a surface keeps no more rain than that.
 - A tarp covers a whole bed. Beds can't be removed or resized.
 - A forecast stores ready sections in the order that `piles_of` lists them.

@@ -15,11 +15,11 @@ dist/planner
 ```
 ```text
 Day  1 07:00  Caturra   came in at 130.0 kg
-Day  1 07:00  Caturra   is on the beds: promised 69.1 kg for day 7 22:00
+Day  1 07:00  Caturra   is on the beds: promised 69.1 kg for day 7 22:32
 ...
-Day  7 22:00  Caturra   delivered: 69.1 kg at 11.5%
-Day  8 07:00  Castillo  is on the beds: promised 63.2 kg for day 15 18:00
-Day 10 07:01  Castillo  WARNING: damp too long, and now at 35.1%
+Day  7 22:32  Caturra   delivered: 69.1 kg at 11.6%
+Day  8 07:00  Castillo  is on the beds: promised 63.3 kg for day 15 18:03
+Day 10 07:01  Castillo  WARNING: damp too long, and now at 35.5%
 ```
 
 ## Call it
@@ -79,9 +79,12 @@ equal dry matter. Every minute, water moves between each layer's bean cores and 
 between the surfaces and the air. Sun, wind and rain reach the top layer most, so a deep spread
 dries slowly and unevenly. Raking or moving mixes the layers. Tanks and the store keep out the air.
 
+Above 60% humidity, drying falls off steadily, until at 100% only the sun dries coffee. Dry coffee
+takes up water from damp air. The rain that a layer catches makes up for what the air takes from it,
+as far as there's enough, however wet the layer is.
+
 **The drying rates are estimates, and haven't been compared with real coffee.** Set each lot's
-`pace_percent` against a moisture meter before you promise a date. Even then, wet coffee dries here
-in fog and rain, so forecasts for a wet spell are probably early. NOTES.md has the finer rules.
+`pace_percent` against a moisture meter before you promise a date. NOTES.md has the finer rules.
 
 A 30-day forecast for a lot on five sections takes about 25 ms. Running 200 lots on 1,000 sections
 for 30 days takes about 2 s.
@@ -100,6 +103,8 @@ A *pile* is the coffee that one lot has in one place.
   the cores and on the surfaces, rounded down to a billionth of the dry matter.
 - **Weather.** Every minute of a spell is applied to every pile, with its own lot's pace and its own
   bed. In a tank or the store, each layer keeps its water, and ready coffee stays ready.
+- **Fog and rain.** At 100% humidity, with no sun or under a tarp, no layer loses any water. In any
+  weather, a layer loses water in a minute only if the air took more than the rain that it caught.
 - **Readiness.** A lot is reported ready, and can be delivered, exactly when every layer in every
   place is in the target range and has been counted there for the set time. A minute counts only if
   it begins and ends with all of that place's layers in range, and any other minute starts the count
@@ -134,9 +139,11 @@ the header lists them as proved there.
 
 ## What's only tested
 The proofs take the first three of these as they are, so a slip in one would leave every claim true.
-- What a minute on a bed does to a layer: that top layers dry faster, how the pace scales the rates,
-  what a roof or a tarp lets through, and how thickly a pile is spread. One test records a few days'
-  figures, so that a change to the drying is noticed. None compares them with real coffee.
+- The rest of what a minute on a bed does to a layer: that top layers dry faster, that drying falls
+  off steadily as the air gets damper, that sun dries coffee even in saturated air, how much rain a
+  layer catches, how the pace scales the rates, what a roof or a tarp lets through, and how thickly
+  a pile is spread. Some tests record a few days' figures, so that a change to the drying is
+  noticed. None compares them with real coffee.
 - That a layer's water is three parts core to one part surface.
 - The ends of the ranges for beds, terms, weather and spells.
 - That forecasts come true after the present minute. Generated plans are carried out on open, roofed

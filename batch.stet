@@ -177,6 +177,7 @@ pub fn Batch.was_damp_too_long(self) -> Bool {
 pub fn Batch.pass_time(edit self, minutes: Size, pulls: Pulls) {
   claim has_dried(self, old self, pulls, minutes)
   claim if drying.is_airtight(pulls) { has_kept(self, old self) }
+  claim if drying.takes_no_water(pulls) { layer.has_lost_no_water(@layers, old @layers) }
   claim @steady_minutes <= old @steady_minutes + minutes
 
   // Every layer really was in range at each of the minutes that the clock has counted.
@@ -186,6 +187,7 @@ pub fn Batch.pass_time(edit self, minutes: Size, pulls: Pulls) {
 
   for done in 0..minutes {
     invariant has_dried(self, old self, pulls, done)
+    invariant if drying.takes_no_water(pulls) { layer.has_lost_no_water(@layers, old @layers) }
 
     // With no air, each minute keeps each layer's water, so it can't end a hold.
     invariant if drying.is_airtight(pulls) { has_kept(self, old self) }

@@ -538,8 +538,8 @@ test "dry days dry coffee just as was recorded" {
 
 test "showers and damp nights dry coffee just as was recorded" {
   farm = after_two_days(shower, Weather { celsius: 16, humidity_percent: 85, wind_kmh: 2 })
-  expect farm.pile_at(1, on(1, 0)).layers == [4913, 4919, 4864, 4782, 4718]
-  expect farm.pile_at(2, on(2, 0)).layers == [2025, 2122, 2210, 2288, 2358]
+  expect farm.pile_at(1, on(1, 0)).layers == [4945, 4945, 4894, 4808, 4741]
+  expect farm.pile_at(2, on(2, 0)).layers == [2077, 2181, 2271, 2349, 2418]
 }
 
 const usual_terms = Terms {

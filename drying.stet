@@ -50,13 +50,20 @@ const million = 1_000_000
 // exchange between core and surface would overshoot.
 type Rate = Int where 0 <= it <= million / 4
 
+// How far the air is from saturation, in tenths of a percent of humidity. Air at 60% or less dries
+// coffee at the full rate, and damper air in proportion to its thirst.
+const full_thirst = 400
+
+type Thirst = Int where 0 <= it <= full_thirst
+
 // What one spell of weather does to one layer in each minute.
 pub type Pull {
   core_rate: Rate,
   air_rate: Rate = 0,
   // The water that the surface would end up with in this air.
   equilibrium: Water = 0,
-  // What the rain adds to a surface that isn't soaked yet.
+  thirst: Thirst = 0,
+  // The rain that the surface catches.
   rain: Size = 0,
 }
 
@@ -66,9 +73,13 @@ pub spec fn is_airtight(pulls: Pulls) -> Bool {
   every pull in pulls { pull.air_rate == 0 and pull.rain == 0 }
 }
 
+pub spec fn takes_no_water(pulls: Pulls) -> Bool {
+  every pull in pulls { pull.thirst == 0 }
+}
+
 // In a tank or a sack, water only evens out within each bean.
 pub fn shut_in(weather: PossibleWeather, pace: Pace) -> Pulls {
-  claim is_airtight(result)
+  claim is_airtight(result) and takes_no_water(result)
 
   [Pull { core_rate: core_rate(weather.celsius, pace) }; layer_count]
 }
@@ -78,6 +89,10 @@ const rain_caught_one_in = 4
 
 // On a bed, each layer gets the sun, air and rain that the layers above it let through.
 pub fn on_bed(weather: PossibleWeather, shelter: Shelter, load: Load, pace: Pace) -> Pulls {
+  claim if weather.humidity_percent == 100 and (weather.sun_watts == 0 or shelter == :tarp) {
+    takes_no_water(result)
+  }
+
   sun = weather.sun_watts * shelter.sun / 100
   top_air_rate = (1200 + 150 * weather.wind_kmh + 8 * sun) * shelter.air * pace / 10_000
 
@@ -89,12 +104,14 @@ pub fn on_bed(weather: PossibleWeather, shelter: Shelter, load: Load, pace: Pace
   for depth in 0..layer_count {
     reach = exposure(load * (2 * depth + 1) / (2 * layer_count))
     warming_tenths = sun * reach * 15 / (100 * million)  // A clear noon warms bare beans by 15 °C.
+    humidity = warmed_humidity(weather.humidity_percent, warming_tenths)
     rain = dripping / rain_caught_one_in
     dripping -= rain
     pulls[depth] = Pull {
       core_rate: core_rate(weather.celsius + warming_tenths / 10, pace),
       air_rate: top_air_rate * reach / million,
-      equilibrium: equilibrium(warmed_humidity(weather.humidity_percent, warming_tenths)),
+      equilibrium: equilibrium(humidity),
+      thirst: min(1000 - humidity, full_thirst),
       rain,
     }
   }
@@ -139,11 +156,12 @@ fn equilibrium(humidity: Permille) -> Water {
   (Int(isotherm[step]) * (100 - past) + Int(isotherm[step + 1]) * past) * (billion / 100_000)
 }
 
-// A surface with this much water sheds any more rain.
+// A surface with this much water keeps only the rain that makes up for what the air takes.
 const soaked = 1_200_000_000
 
 pub fn dried_for_a_minute(layers: Layers, pulls: Pulls) -> Layers {
   claim if is_airtight(pulls) { layer.has_same_water(result, layers) }
+  claim if takes_no_water(pulls) { layer.has_lost_no_water(result, layers) }
 
   var later = copy layers
   for depth in 0..layer_count { later[depth] = a_minute_later(layers[depth], pulls[depth]) }
@@ -153,12 +171,21 @@ pub fn dried_for_a_minute(layers: Layers, pulls: Pulls) -> Layers {
 fn a_minute_later(before: Layer, pull: Pull) -> Layer {
   // With no air and no rain, a layer keeps exactly the water that it has.
   claim if pull.air_rate == 0 and pull.rain == 0 { result.water() == before.water() }
+  claim if pull.thirst == 0 { result.water() >= before.water() }
 
   // What leaves the core goes into a third as much dry matter.
   outflow = part_of(before.core - before.surface, pull.core_rate)
   fed = before.surface + 3 * outflow
-  aired = fed - part_of(fed - pull.equilibrium, pull.air_rate)
-  Layer { core: before.core - outflow, surface: aired + min(pull.rain, max(soaked - aired, 0)) }
+  aired = fed - lost_to_air(fed, pull)
+  room = max(max(soaked, fed) - aired, 0)
+  Layer { core: before.core - outflow, surface: aired + min(pull.rain, room) }
+}
+
+// This is negative if the surface takes up water. Damp air is slow to take it, but not to give it.
+fn lost_to_air(surface: Water, pull: Pull) -> Int {
+  excess = surface - pull.equilibrium
+  share = if excess > 0 { pull.thirst } else { full_thirst }
+  excess * (pull.air_rate * share) / (million * full_thirst)
 }
 
 // However wet a layer is, it loses water only once all the rain that it caught has been used up.
