@@ -592,3 +592,59 @@ test "sun dries coffee even in saturated air, and more sun dries it more" {
   weights = skies.map(sky => after_half_a_day(45_000, 5300, sky).report(1).weight_grams)
   expect 45_000 > weights[0] > weights[1] > weights[2]
 }
+
+// Lot 1 is 100 kg on the usual terms, and lot 2 is a little that's as moist. Both are in tanks.
+fn two_lots(moisture: Int, other_grams: Int, other_terms: Terms) -> Farm {
+  var farm = empty_farm()
+  _ = farm.receive(1, 100_000, moisture, usual_terms)
+  _ = farm.receive(2, other_grams, moisture, other_terms)
+  farm
+}
+
+test "coffee can join a lot with a shorter hold only once it's ready" {
+  var farm = two_lots(1100, 1, Terms { ..usual_terms, hold_minutes: 0 })
+  for minutes in [0, 479] {
+    farm.pass_time(minutes, fog)
+    before = farm.draft()
+    expect farm.blend(part_of(1, :tank, 89_000), 2, :tank) fails :easier_terms
+    expect farm.blend(part_of(1, :tank, 89_001), 2, :tank) fails :not_enough
+    expect farm == before
+  }
+
+  farm.pass_time(1, fog)
+  farm.blend(part_of(1, :tank, 89_000), 2, :tank)
+  expect farm.report(2).is_ready and farm.report(2).dry_grams == 89_001
+}
+
+test "damp coffee can join a lot with easier damp terms only once it has its warning" {
+  easier = each(
+    Terms { ..usual_terms, damp_limit_minutes: 43_200 },
+    Terms { ..usual_terms, damp_above: 6000 },
+  )
+
+  var farm = two_lots(5300, 1000, easier)
+  farm.pass_time(8640, fog)
+  expect farm.blend(part_of(1, :tank, 47_000), 2, :tank) fails :easier_terms
+
+  farm.pass_time(1, fog)
+  expect farm.report(1).has_warning and not farm.report(2).has_warning
+  farm.blend(part_of(1, :tank, 47_000), 2, :tank)
+  expect farm.report(2).has_warning
+}
+
+test "coffee that's neither ready nor damp can be downgraded, and still has to hold" {
+  var farm = two_lots(1300, 1000, Terms {
+    ..usual_terms,
+    high: 1400,
+    damp_above: 6000,
+    damp_limit_minutes: 43_200,
+    pace_percent: 70,
+  })
+
+  farm.blend(part_of(1, :tank, 87_000), 2, :tank)
+  expect farm.report(2).dry_grams == 87_870
+  farm.pass_time(479, fog)
+  expect not farm.report(2).is_ready
+  farm.pass_time(1, fog)
+  expect farm.report(2).is_ready
+}

@@ -23,6 +23,7 @@ pub type Problem =
   | no_room
   | not_ready
   | farm_full
+  | easier_terms
 
 // Returns a sentence about the problem, which lasts as long as the program.
 export fn Problem.message(self) -> Str {
@@ -46,5 +47,6 @@ export fn Problem.message(self) -> Str {
     :no_room => "the section doesn't hold that much"
     :not_ready => "the lot isn't ready"
     :farm_full => "the farm would hold more than a thousand tonnes of dry matter"
+    :easier_terms => "that lot's terms would cut this coffee's hold short or put off its warning"
   }
 }
