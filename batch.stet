@@ -72,11 +72,29 @@ pub spec fn is_overdue(batch: Batch) -> Bool {
   batch.came_with_warning or batch.damp_minutes > batch.terms.damp_limit_minutes
 }
 
-// The later batch has gained no time toward its hold, and lost no damp time or warning.
+// The later batch has gained no time toward its hold, and lost no damp time or warning. Nor have
+// new terms done that for it.
 pub spec fn is_no_better(later: Batch, earlier: Batch) -> Bool {
   later.steady_minutes <= earlier.steady_minutes
     and later.damp_minutes >= earlier.damp_minutes
     and (is_overdue(later) or not is_overdue(earlier))
+    and owes_as_long(later, earlier)
+    and is_warned_as_soon(later, earlier)
+}
+
+// Coffee that wasn't ready has at least as many minutes still to hold.
+spec fn owes_as_long(later: Batch, earlier: Batch) -> Bool {
+  earlier.is_ready()
+    or later.terms.hold_minutes - later.steady_minutes
+      >= earlier.terms.hold_minutes - earlier.steady_minutes
+}
+
+// Coffee that was damp has its warning, or else would get it no later by staying as wet as it was.
+spec fn is_warned_as_soon(later: Batch, earlier: Batch) -> Bool {
+  if is_overdue(later) or not any_damp(earlier.layers, earlier.terms) { return true }
+  any_damp(earlier.layers, later.terms)
+    and later.terms.damp_limit_minutes - later.damp_minutes
+      <= earlier.terms.damp_limit_minutes - earlier.damp_minutes
 }
 
 // The two differ in nothing but how much coffee there is.
@@ -297,7 +315,7 @@ pub fn Batch.remove(edit self, dry_grams: Grams) {
 
 // Stirs more coffee in. The mix has the worse of each clock, however little coffee had it.
 pub fn Batch.add(edit self, more: Batch) {
-  proved require @dry_grams + more.dry_grams <= max_grams
+  proved require @dry_grams + more.dry_grams <= max_grams and more.terms == @terms
   claim @dry_grams == old @dry_grams + more.dry_grams
   claim is_no_better(self, more)
   claim is_stirred_into(self, old self, layer.stirred(more.layers), more.dry_grams)

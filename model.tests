@@ -26,6 +26,11 @@ const small_bed = Bed { sections: 3, length_cm: 100, width_cm: 100, depth_mm: 20
 const all_terms = [
   Terms { low: 1000, high: 1200, hold_minutes: 30, damp_above: 1500, damp_limit_minutes: 40 },
   Terms { low: 1050, high: 1150, hold_minutes: 0, damp_above: 2500, damp_limit_minutes: 400 },
+  // Each of these is easier than the first in just one way.
+  Terms { low: 1000, high: 1200, hold_minutes: 29, damp_above: 1500, damp_limit_minutes: 40 },
+  Terms { low: 1000, high: 1200, hold_minutes: 30, damp_above: 1501, damp_limit_minutes: 40 },
+  Terms { low: 1000, high: 1200, hold_minutes: 30, damp_above: 1500, damp_limit_minutes: 41 },
+  Terms { low: 1000, high: 1400, hold_minutes: 30, damp_above: 1500, damp_limit_minutes: 40 },
 ]
 
 const skies = [
@@ -90,6 +95,24 @@ fn meter(farm: Farm, entry: Entry) -> List<Int> {
 
 fn is_in_range(readings: [Int], terms: Terms) -> Bool {
   readings.all(moisture => terms.low <= moisture <= terms.high)
+}
+
+// Whether the portion's coffee may join another lot's, if there's enough of it and room.
+fn Ledger.may_blend(self, farm: Farm, portion: Portion, lot: Int, place: Place) -> Bool {
+  source = @find(portion.lot, portion.from) else return false
+  target = @find(lot, place) else return false
+  entry = @entries[source]
+  own = entry.terms
+  other = @entries[target].terms
+  readings = meter(farm, entry)
+  is_ready = entry.steady >= own.hold_minutes and is_in_range(readings, own)
+  if not is_ready and other.hold_minutes < own.hold_minutes { return false }
+  if not entry.is_warned and readings.any(moisture => moisture > own.damp_above) {
+    if other.damp_limit_minutes > own.damp_limit_minutes { return false }
+    if other.damp_above > own.damp_above { return false }
+  }
+
+  lot != portion.lot
 }
 
 fn Ledger.watch_minute(edit self, edit farm: Farm, weather: Weather) {
@@ -196,8 +219,7 @@ test "the farm agrees with a ledger and a meter" (seed: u64) {
         expect works(() => farm.split(portion, lot, to)) == is_allowed
       }
       :blend => {
-        is_allowed = other.lot != portion.lot
-          and ledger.find(other.lot, other.from) is not none
+        is_allowed = ledger.may_blend(farm, portion, other.lot, other.from)
           and ledger.give(portion, other.lot, other.from)
         expect works(() => farm.blend(portion, other.lot, other.from)) == is_allowed
       }

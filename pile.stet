@@ -47,7 +47,7 @@ pub spec fn lies_as_before(piles: [Pile], before: [Pile]) -> Bool {
   }
 }
 
-// No pile has gained time toward its hold, or lost any damp time or warning.
+// No pile has less of its hold to wait, or has lost or put off a warning.
 pub spec fn has_no_better_clocks(piles: [Pile], before: [Pile]) -> Bool {
   piles.size == before.size
     and every at in 0..piles.size { is_no_better(piles[at].batch, before[at].batch) }
@@ -67,6 +67,10 @@ spec fn gains(piles: [Pile], before: [Pile], lot: Int, place: Place, grams: Int)
 // Stirs coffee into the pile that its lot has in its place, or else starts one.
 pub fn put(edit piles: List<Pile>, more: Pile) {
   proved require all_dry_matter(piles) + more.batch.dry_grams <= max_grams
+  proved require every pile in piles {
+    pile.lot != more.lot or pile.batch.terms == more.batch.terms
+  }
+
   claim gains(piles, old piles, more.lot, more.place, more.batch.dry_grams)
 
   match piles.find_where(pile => pile.lot == more.lot and pile.place == more.place) {
