@@ -1,31 +1,23 @@
 # Notes
 
 ## Open questions
-- **How fast does this farm's coffee really dry?** SPEC.md gives no measurements. The constants are
-  estimates that dry 3 cm of washed parchment in one to two weeks. Each lot has a `pace_percent`
-  to set against a moisture meter before anyone promises a date.
-- **What is "damp too long"?** Here the planner gives each lot a moisture and a number of minutes.
-  Damp time adds up over the coffee's whole stay, and the warning stays after it has dried, since
-  drying doesn't undo mold.
-- **Should a blend into a lot with easier terms be allowed?** Here it is, and the coffee is judged
-  by its new lot's terms, even if that lot was one gram. So 100 kg that still needs its 8 hours is
-  ready at once in a lot with no hold, and coffee that's a minute from a warning gets its new lot's
-  longer limit. Its damp time isn't counted again against the new lot's damp moisture either. The
-  alternatives are to refuse such a blend, which rules out downgrading a lot, or to have the coffee
-  carry its stricter terms along.
-- **Should the state outlive the planner's process?** SPEC.md doesn't say so, and nothing is saved.
-  The same calls always give the same answers, so the planner can replay its own records.
+- **Should stirring stop the damp clock?** Here mixing evens out the water at once. So a damp bottom
+  layer that's raked, or a little wet coffee that's stirred into dry, is no longer damp unless the
+  mean is, and a warning that was a minute away doesn't come. Rule 5 is read as allowing that, since
+  the coffee keeps its damp time and its limit. The alternative is for a mix to count as damp for a
+  while, which needs a figure for how long.
 
 ## Rules that must always hold
 1. **No coffee appears or vanishes.** Splitting, raking, moving, blending and drying keep dry
    matter exactly, in grams, and touch no other lot's.
 2. **A lot is ready only when every layer has stayed within the target range for the set time.**
-   No raking, moving, splitting or blending adds to the time that it has stayed there. Only a blend
-   changes the range or the time that's asked of it.
+   No raking, moving, splitting or blending shortens the hold that coffee still owes. So no blend
+   gives coffee that isn't ready a shorter hold.
 3. **Different lots never share a bed section** unless they were deliberately blended into one.
 4. **No section is given more than it holds.**
-5. **A lot that was left damp too long is warned about,** by that lot's terms, and no handling
-   clears a warning or takes back damp time.
+5. **A lot that was left damp too long is warned about,** and no handling clears a warning, takes
+   back damp time, or hides or puts off the warning of coffee that's damp. So no blend gives damp
+   coffee easier damp terms before it has been warned about.
 6. **A forecast comes true** if the weather and the work go as it was told.
 7. **A call that's refused changes nothing.**
 8. **Without sun, coffee never loses water to saturated air,** and damper air never dries it faster.
@@ -37,8 +29,8 @@
 - The hold and the damp time are counted for each place where a lot has coffee, in tanks and the
   store too. A lot is ready when all its places are, and stops being ready if any leaves the range.
 - Mixed coffee has the shortest hold and the longest damp time of its parts, however small a part.
-- Mixing evens out the water at once. So a little wet coffee that's stirred into dry coffee reads as
-  their mean, and gains no more damp time unless that mean is damp.
+- Damp time is the total of the minutes above the lot's damp moisture, over the coffee's whole stay.
+  A warning stays after the coffee has dried, since drying doesn't undo mold.
 - Blended coffee takes the terms and the pace of the lot that it joins. It keeps its hold only if
   the new range includes the old one. The library keeps no record of what went into a blend.
 - A warning doesn't stop a lot from being ready or delivered. It ends when the coffee leaves.
@@ -52,3 +44,6 @@
   it catches makes up for the air. Past about 55% moisture, a surface keeps no more rain than that.
 - A tarp covers a whole bed. Beds can't be removed or resized.
 - A forecast stores ready sections in the order that `piles_of` lists them.
+- Nothing is saved between runs. The same calls always give the same answers, so a planner can
+  replay its own records.
+- Each problem keeps its number in C, and a new one goes last.

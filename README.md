@@ -89,6 +89,15 @@ as far as there's enough, however wet the layer is.
 A 30-day forecast for a lot on five sections takes about 25 ms. Running 200 lots on 1,000 sections
 for 30 days takes about 2 s.
 
+## Blending
+Blended coffee takes the terms of the lot that it joins. So a blend that's otherwise sound is
+refused with `easier_terms` if the coffee, by its own lot's terms in the place it's taken from:
+- isn't ready, and the other lot's hold is shorter, or
+- is damp with no warning yet, and the other lot has a longer damp limit or a higher damp moisture.
+
+A different range or pace is no reason to refuse, so you can downgrade a lot. **The coffee is judged
+only as it is at the blend.** After that its new lot's terms apply, even if it's wetted again.
+
 ## What's proved
 A *pile* is the coffee that one lot has in one place.
 
@@ -110,7 +119,10 @@ A *pile* is the coffee that one lot has in one place.
   it begins and ends with all of that place's layers in range, and any other minute starts the count
   again. A new lot's count is 0. Raking, moving, splitting and blending never raise it, and a blend
   keeps it only if the new range includes the old one. A lot's terms never change, but blended
-  coffee takes those of the lot that it joins, even a shorter hold or a longer damp limit.
+  coffee takes those of the lot that it joins.
+- **No easier terms.** No raking, move, split or blend leaves coffee that isn't ready with fewer
+  minutes to hold. None leaves damp coffee that has no warning with more minutes to its limit, or a
+  higher damp moisture. Stirring it into drier coffee can still make it no longer damp.
 - **Mixed clocks.** Moved coffee and what it joins get exactly the shorter hold and the longer damp
   time of the two, unless a new range or rounding starts the hold again. They have a warning only if
   one of them had, or that damp time is past their lot's limit.

@@ -192,6 +192,15 @@ pub fn Batch.was_damp_too_long(self) -> Bool {
   @came_with_warning or @damp_minutes > @terms.damp_limit_minutes
 }
 
+// Whether these terms would shorten a hold that it still owes, or put off a warning that it's
+// heading for.
+pub fn Batch.is_let_off_by(self, terms: Terms) -> Bool {
+  cuts_hold = terms.hold_minutes < @terms.hold_minutes
+  allows_more_damp =
+    terms.damp_limit_minutes > @terms.damp_limit_minutes or terms.damp_above > @terms.damp_above
+  (cuts_hold and not @is_ready()) or (allows_more_damp and @is_damp() and not @was_damp_too_long())
+}
+
 pub fn Batch.pass_time(edit self, minutes: Size, pulls: Pulls) {
   claim has_dried(self, old self, pulls, minutes)
   claim if drying.is_airtight(pulls) { has_kept(self, old self) }
@@ -291,6 +300,7 @@ pub fn Batch.rake(edit self) {
 // Returns a share of every layer, stirred as a shovel leaves it, to be dried on the given terms.
 // Time that was spent in one target range says nothing about another.
 pub fn Batch.scoop(self, dry_grams: Grams, terms: SoundTerms) -> Batch {
+  proved require not @is_let_off_by(terms)
   claim result.dry_grams == dry_grams and result.terms == terms
   claim is_evenly(result, layer.stirred(@layers))
   claim is_no_better(result, self) and result.damp_minutes == @damp_minutes

@@ -392,22 +392,23 @@ test "blending into a lot with a longer damp limit doesn't clear a warning" {
   expect farm.report(9).has_warning
 }
 
-// NOTES.md asks the owner whether this should be so.
-test "coffee that has no warning yet is judged by the damp limit of the lot that it joins" {
-  var farm = busy_farm()
-  _ = farm.receive(9, 1, 1100, Terms { ..terms, damp_limit_minutes: 6000 })
-  farm.pass_time(600, noon)
-  farm.blend(part_of(8, :tank, 47_000), 9, :tank)
-  farm.pass_time(5400, noon)
+test "coffee that's wetted after a blend is judged by the damp limit of the lot that it joined" {
+  var farm = empty_farm()
+  _ = farm.receive(8, 10_000, 2500, terms)
+  _ = farm.receive(9, 4, 2500, Terms { ..terms, damp_limit_minutes: 6000 })
+  farm.move(part_of(9, :tank, 3), on(1, 0))
+  farm.blend(part_of(8, :tank, 7500), 9, on(1, 0))
+  farm.pass_time(6000, shower)
   expect not farm.report(9).has_warning
-  farm.pass_time(1, noon)
+  farm.pass_time(1, shower)
   expect farm.report(9).has_warning
 }
 
 test "blended coffee is held for as long as the lot that it joins asks" {
   var farm = Farm()
-  _ = farm.receive(1, 10_000, 1100, terms)
   _ = farm.receive(2, 10_000, 1100, Terms { ..terms, hold_minutes: 600 })
+  farm.pass_time(540, noon)
+  _ = farm.receive(1, 10_000, 1100, terms)
   farm.pass_time(60, noon)
   farm.blend(part_of(2, :tank, 100), 1, :tank)
   expect farm.report(1).is_ready
@@ -647,4 +648,31 @@ test "coffee that's neither ready nor damp can be downgraded, and still has to h
   expect not farm.report(2).is_ready
   farm.pass_time(1, fog)
   expect farm.report(2).is_ready
+}
+
+test "a blend is judged by the place that it takes from, and not by the rest of that lot" {
+  var farm = two_lots(1100, 1, Terms { ..usual_terms, hold_minutes: 0, damp_above: 6000 })
+  farm.move(part_of(1, :tank, 20_000), on(1, 0))
+  farm.pass_time(480, shower)
+  expect farm.blend(part_of(1, on(1, 0), 1), 2, :tank) fails :easier_terms
+  expect farm.blend(part_of(1, :tank, 1), 2, :tank) succeeds
+}
+
+test "one damp layer is enough to refuse a blend, though stirring would hide it" {
+  var farm = two_lots(3500, 1000, Terms { ..usual_terms, damp_limit_minutes: 8641 })
+  farm.move(part_of(1, :tank, 26_000), on(1, 0))
+  farm.pass_time(480, noon)
+  layers = farm.pile_at(1, on(1, 0)).layers
+  expect layers.sum() / 5 < usual_terms.damp_above < layers[4]
+  expect farm.blend(part_of(1, on(1, 0), 1), 2, :tank) fails :easier_terms
+}
+
+test "any other reason to refuse a blend comes before its terms" {
+  var farm = two_lots(1100, 1, Terms { ..usual_terms, hold_minutes: 0 })
+  farm.move(part_of(2, :tank, 1), on(1, 0))
+  expect farm.blend(part_of(1, :tank, 0), 2, on(1, 0)) fails :bad_grams
+  expect farm.blend(part_of(1, :tank, 1), 2, :tank) fails :not_there
+  expect farm.blend(part_of(1, :tank, 1), 2, on(3, 0)) fails :unknown_bed
+  expect farm.blend(part_of(1, :tank, 28_000), 2, on(1, 0)) fails :no_room
+  expect farm.blend(part_of(1, :tank, 27_999), 2, on(1, 0)) fails :easier_terms
 }

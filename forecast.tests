@@ -189,7 +189,9 @@ fn Farm.work_on_first_lot(edit self, stage: Stage) {
 // Does some work that the forecast wasn't told about, and that doesn't touch lot 1 or its tarps.
 fn Farm.work_elsewhere(edit self, edit rng: random.Rng, new_lot: Int) {
   @rake_lot(2)
-  _ = @receive(new_lot, 1000, 5300, terms)
+
+  // It owes no hold, so it can join lot 2 however short that one's is.
+  _ = @receive(new_lot, 1000, 5300, Terms { ..terms, hold_minutes: 0 })
   @blend(part_of(new_lot, :tank, 100), 2, pick(edit rng, @piles_of(2)).place)
   for bed_id in 1..=3 {
     if @piles_of(1).all(pile => pile.place != on(bed_id, 0)) {

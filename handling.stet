@@ -85,6 +85,10 @@ export fn Farm.split(edit self, portion: Portion, new_lot: Int, to: Place) fails
 
 // Deliberately stirs some of one lot into the coffee that another lot has in a place. It becomes
 // part of that lot, on that lot's terms. Nothing else ever mixes two lots.
+//
+// If nothing else is wrong, it's refused with easier_terms when the coffee isn't ready where it
+// lies and the other lot's hold is shorter, or when it's damp there with no warning yet and the
+// other lot has a longer damp limit or a higher damp moisture.
 export fn Farm.blend(edit self, portion: Portion, into_lot: Int, at: Place) fails Problem {
   claim keeps_terms(@piles, old @piles)
   claim if fails { identical(self, old self) }
@@ -105,7 +109,8 @@ export fn Farm.blend(edit self, portion: Portion, into_lot: Int, at: Place) fail
     == (has_portion(old @piles, portion)
       and into_lot != portion.lot
       and (any pile in old @piles { pile.is_at(into_lot, at) })
-      and has_room(old self, at, into_lot, portion.dry_grams))
+      and has_room(old self, at, into_lot, portion.dry_grams)
+      and not eases_terms(old @piles, portion, into_lot))
 
   source = @find_portion(portion)
   if into_lot == portion.lot { fail :same_lot }
@@ -172,6 +177,23 @@ spec fn has_room(farm: Farm, place: Place, lot: Int, dry_grams: Int) -> Bool {
   fits(farm.beds, place, dry_grams) and every pile in farm.piles {
     if pile.place == place and place is :section(_) {
       pile.lot == lot and fits(farm.beds, place, pile.batch.dry_grams + dry_grams)
+    }
+  }
+}
+
+// The lot would give a shorter hold to a portion that isn't ready, or easier damp terms to a damp
+// one with no warning. This is kept apart from `is_let_off_by`, so that one slip can't change both.
+spec fn eases_terms(piles: [Pile], portion: Portion, lot: Int) -> Bool {
+  any source in piles {
+    any other in piles {
+      own = source.batch.terms
+      new = other.batch.terms
+      is_unwarned = batch.any_damp(source.batch.layers, own) and not is_overdue(source.batch)
+      source.is_at(portion.lot, portion.from)
+        and other.lot == lot
+        and ((not source.batch.is_ready() and new.hold_minutes < own.hold_minutes)
+          or (is_unwarned and new.damp_limit_minutes > own.damp_limit_minutes)
+          or (is_unwarned and new.damp_above > own.damp_above))
     }
   }
 }
@@ -309,9 +331,12 @@ fn Farm.transfer(edit self, source: Size, dry_grams: Grams, lot: Int, terms: Sou
   claim if succeeds { goes_to(@piles, old @piles, portion, lot, to) }
   claim if succeeds { arrives_stirred(@piles, old @piles, portion, lot, to) }
   claim if succeeds { arrives_with_clocks(@piles, old @piles, portion, lot, to) }
-  claim succeeds == has_room(old self, to, lot, dry_grams)
+  claim succeeds
+    == (has_room(old self, to, lot, dry_grams)
+      and not (old @piles)[source].batch.is_let_off_by(terms))
 
   if to is :section(section) { @check_room(section, lot, dry_grams) }
+  if @piles[source].batch.is_let_off_by(terms) { fail :easier_terms }
   batch = @piles[source].batch.scoop(dry_grams, terms)
   pile.take_from(edit @piles, source, dry_grams)
 

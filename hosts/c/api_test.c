@@ -86,6 +86,21 @@ static void test_splitting_and_blending(beds_Farm *farm) {
   EXPECT(beds_Farm_report(farm, 8).ok.dry_grams == 20002);
 }
 
+static void test_blending_into_easier_terms(beds_Farm *farm) {
+  beds_Terms no_hold = terms;
+  no_hold.hold_minutes = 0;
+  EXPECT_OK(beds_Farm_receive(farm, 8, 1, 1100, &no_hold));
+  beds_Portion portion = {.lot = 7, .from = tank, .dry_grams = 47000};
+  EXPECT_REFUSED(beds_Farm_blend(farm, &portion, 8, &tank), easier_terms);
+
+  const char *expected = "that lot's terms would cut this coffee's hold short or put off its warning";
+  beds_Str message = beds_Problem_message(beds_Problem_easier_terms);
+  EXPECT(message.size == strlen(expected) && memcmp(message.data, expected, message.size) == 0);
+
+  // Planners rely on the problems' numbers, so a new one goes last.
+  EXPECT(beds_Problem_bad_bed == 0 && beds_Problem_farm_full == 18 && beds_Problem_easier_terms == 19);
+}
+
 static void test_leaving_the_farm(beds_Farm *farm) {
   EXPECT_OK(beds_Farm_receive(farm, 8, 10000, 1100, &terms));
   EXPECT_OK(beds_Farm_pass_time(farm, 60, &noon));
@@ -130,6 +145,7 @@ int main(void) {
   run(test_drying);
   run(test_warnings);
   run(test_splitting_and_blending);
+  run(test_blending_into_easier_terms);
   run(test_leaving_the_farm);
   run(test_forecasting_on_a_draft);
   puts("The C tests passed.");
