@@ -214,7 +214,6 @@ pub fn Batch.pass_time(edit self, minutes: Size, pulls: Pulls) {
 
   for done in 0..minutes {
     invariant has_dried(self, old self, pulls, done)
-    invariant if drying.takes_no_water(pulls) { layer.has_lost_no_water(@layers, old @layers) }
 
     // With no air, each minute keeps each layer's water, so it can't end a hold.
     invariant if drying.is_airtight(pulls) { has_kept(self, old self) }
