@@ -1,11 +1,7 @@
 # Notes
 
 ## Open questions
-- **Should stirring stop the damp clock?** Here mixing evens out the water at once. So a damp bottom
-  layer that's raked, or a little wet coffee that's stirred into dry, is no longer damp unless the
-  mean is, and a warning that was a minute away doesn't come. Rule 5 is read as allowing that, since
-  the coffee keeps its damp time and its limit. The alternative is for a mix to count as damp for a
-  while, which needs a figure for how long.
+None.
 
 ## Rules that must always hold
 1. **No coffee appears or vanishes.** Splitting, raking, moving, blending and drying keep dry
@@ -18,9 +14,15 @@
 5. **A lot that was left damp too long is warned about,** and no handling clears a warning, takes
    back damp time, or hides or puts off the warning of coffee that's damp. So no blend gives damp
    coffee easier damp terms before it has been warned about.
-6. **A forecast comes true** if the weather and the work go as it was told.
+6. **A forecast comes true** if the weather and the work go as it was told, and no reading or new
+   pace corrects the lot meanwhile.
 7. **A call that's refused changes nothing.**
 8. **Without sun, coffee never loses water to saturated air,** and damper air never dries it faster.
+9. **After a reading, that pile has just that moisture** and the same dry matter, and no other pile
+   has changed.
+10. **No reading or change of pace adds to a hold's count,** takes back damp time or clears a
+    warning.
+11. **Of a lot's terms, only the pace ever changes,** and only by `set_pace`.
 
 ## Other rules
 - A new lot's dry matter is rounded to the nearest gram, so its reported weight can differ from the
@@ -31,6 +33,21 @@
 - Mixed coffee has the shortest hold and the longest damp time of its parts, however small a part.
 - Damp time is the total of the minutes above the lot's damp moisture, over the coffee's whole stay.
   A warning stays after the coffee has dried, since drying doesn't undo mold.
+- Stirring evens out the water at once, so it can stop the damp clock, as a low reading can.
+- A reading multiplies the water in each of a pile's cores and surfaces by one factor. The pile
+  takes it evenly if it had no water at all, or if any of them would pass 80% by however little. A
+  reading that equals `expected` leaves the water alone, but is still a reading.
+- A reading keeps the hold's count only if it's within 0.50 points of `expected`, and leaves every
+  layer in range.
+- A damp reading of a pile with no damp layer makes each minute since its last reading damp time,
+  once. A mix gets the longest that any of its parts would have.
+- The suggested pace is the lot's, times the water lost since the last reading after the correction,
+  over that loss before it. It's rounded with halves up, and kept from 1 to 400.
+- The last reading goes with the coffee, and `receive` gives the first. Its water is what the pile
+  was left with, so after a reading that equals `expected`, it's the pile's own unrounded water. A
+  mix has its parts' mean, by dry matter.
+- Every minute on a section counts as one on a bed at that pace, even under a tarp. A pace that
+  coffee had only in a tank or the store, or for no time, doesn't stop a suggestion.
 - Blended coffee takes the terms and the pace of the lot that it joins. It keeps its hold only if
   the new range includes the old one. The library keeps no record of what went into a blend.
 - A warning doesn't stop a lot from being ready or delivered. It ends when the coffee leaves.
