@@ -3,7 +3,7 @@
 
 must only panic explicitly
 
-import ./drying { Pulls }
+import ./drying { Pace, Pulls }
 import ./layer { Grams, Layer, Layers, Moisture, layer_count, max_grams, max_moisture }
 
 // How a lot has to be dried. Moisture is in hundredths of a percent, so 1150 is 11.5%.
@@ -64,9 +64,10 @@ pub type Batch {
   claim @steady_minutes == 0 or all_within(@layers, @terms)
   // Only time brings coffee closer to being ready, and nothing takes back its damp time.
   claim every method except [pass_minute, pass_time] { @steady_minutes <= old @steady_minutes }
-  claim every method { @damp_minutes >= old @damp_minutes and @terms == old @terms }
+  claim every method { @damp_minutes >= old @damp_minutes }
   claim every method { is_overdue(self) or not is_overdue(old self) }
   claim every method except [add, remove] { @dry_grams == old @dry_grams }
+  claim every method except [set_pace] { @terms == old @terms }
 
 pub spec fn is_overdue(batch: Batch) -> Bool {
   batch.came_with_warning or batch.damp_minutes > batch.terms.damp_limit_minutes
@@ -288,6 +289,17 @@ fn Batch.pass_minute(edit self, pulls: Pulls) {
   }
 
   if began_damp or @is_damp() { @damp_minutes += 1 }
+}
+
+pub fn Batch.set_pace(edit self, pace_percent: Pace) {
+  claim has_new_pace(self, old self, pace_percent)
+
+  @terms = Terms { ..@terms, pace_percent }
+}
+
+// The two differ in nothing but the pace.
+pub spec fn has_new_pace(later: Batch, earlier: Batch, pace_percent: Pace) -> Bool {
+  later == Batch { ..earlier, terms: Terms { ..earlier.terms, pace_percent } }
 }
 
 pub fn Batch.rake(edit self) {
