@@ -160,6 +160,8 @@ pub fn Batch.new(terms: SoundTerms, dry_grams: Grams, moisture: Moisture) -> Bat
 
 pub fn Batch.water(self) -> layer.Water { layer.stirred(@layers).water() }
 
+pub fn Batch.moisture(self) -> Moisture { layer.moisture_at(@water()) }
+
 // A batch's weight rests on its water, which is its layers' mean, to two parts in a billion.
 pub proof fn water_is_the_mean(batch: Batch) {
   spec total = batch.layers.sum(each => each.water())
@@ -289,6 +291,33 @@ fn Batch.pass_minute(edit self, pulls: Pulls) {
   }
 
   if began_damp or @is_damp() { @damp_minutes += 1 }
+}
+
+// A reading that's within half a point of what was expected bears out the minutes of a hold.
+const meter_tolerance = 50
+
+// Corrects the coffee from the meter's reading of a sample of its whole depth.
+pub fn Batch.measure(edit self, reading: Moisture) {
+  claim is_measured(self, old self, reading)
+
+  expected = @moisture()
+  if reading != expected { @layers = layer.corrected(@layers, reading) }
+  if (reading - expected).abs() > meter_tolerance or not is_on_target(@layers, @terms) {
+    @steady_minutes = 0
+  }
+}
+
+// The batch has the reading's moisture, and has kept its hold only if that was no surprise.
+pub spec fn is_measured(later: Batch, earlier: Batch, reading: Moisture) -> Bool {
+  surprise = (reading - earlier.moisture()).abs()
+  is_hold_kept = surprise <= 50 and all_within(later.layers, later.terms)
+  later.moisture() == reading
+    and later.steady_minutes == (if is_hold_kept { earlier.steady_minutes } else { 0 })
+    and if surprise == 0 {
+      later.layers == earlier.layers
+    } else {
+      layer.is_corrected(later.layers, earlier.layers, reading)
+    }
 }
 
 pub fn Batch.set_pace(edit self, pace_percent: Pace) {

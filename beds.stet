@@ -9,7 +9,7 @@ must only panic explicitly
 
 import ./batch {
   Batch, SoundTerms, Terms, has_clocks_of, has_dried, has_kept, includes_range, is_evenly, is_fresh,
-  is_no_better, is_overdue, is_raked, is_stirred_into, is_undisturbed,
+  is_measured, is_no_better, is_overdue, is_raked, is_stirred_into, is_undisturbed,
 }
 import ./bed { Bed, SoundBed }
 import ./drying { Pace, PossibleWeather, Pulls, Weather }

@@ -103,3 +103,51 @@ fn weighted_mean(a: Water, a_grams: Grams, b: Water, b_grams: Grams) -> Water {
 
   (a * a_grams + b * b_grams) / (a_grams + b_grams)
 }
+
+// Multiplies the water in every core and surface by one factor, so that the layers together have
+// this moisture. If they have no water, or any would pass 80%, they all take it evenly.
+pub fn corrected(layers: Layers, moisture: Moisture) -> Layers {
+  claim is_corrected(result, layers, moisture)
+  claim stirred(result).moisture() == moisture
+
+  // These are totals, since rounding a mean would spoil the factor for coffee that's bone dry.
+  had = layers.sum(each => 3 * each.core + each.surface)
+  wanted = 4 * layer_count * water_at(moisture)
+  even = [Layer.at(moisture); layer_count]
+  if had == 0 { return even }
+
+  var later = copy layers
+  for depth in 0..layer_count {
+    core = scaled(layers[depth].core, wanted, had) else return even
+    surface = scaled(layers[depth].surface, wanted, had) else return even
+    later[depth] = Layer { core, surface }
+  }
+
+  later
+}
+
+// This rounds up, because a pile's water is then rounded down. It's none past 80%.
+fn scaled(water: Water, wanted: Size, had: Size) -> Water? {
+  require had > 0
+
+  product = (i128(water) * wanted + had - 1) / had
+  if product > 4 * billion { none } else { Int(product) }
+}
+
+// Every core and surface has been scaled by one factor, or else they're even because none would do.
+pub spec fn is_corrected(later: Layers, earlier: Layers, moisture: Moisture) -> Bool {
+  had = earlier.sum(each => 3 * each.core + each.surface)
+  wanted = 4 * layer_count * water_at(moisture)
+  would_overflow = any each in earlier {
+    max(each.core, each.surface) * wanted > water_at(8000) * had
+  }
+
+  every depth in 0..layer_count {
+    if had == 0 or would_overflow {
+      later[depth] == Layer.at(moisture)
+    } else {
+      0 <= later[depth].core * had - earlier[depth].core * wanted < had
+        and 0 <= later[depth].surface * had - earlier[depth].surface * wanted < had
+    }
+  }
+}

@@ -2,6 +2,56 @@
 
 part of beds
 
+// What a meter's reading showed.
+pub data Measurement {
+  // The moisture that the pile as a whole had just before.
+  expected: Int,
+}
+
+// Corrects the coffee that a lot has in one place, from the moisture of a sample of its whole
+// depth, which is from 0 to 8,000. Its water is scaled to match, and its weight follows.
+//
+// Its hold starts again, unless the reading is within 50 of what was expected and every layer is
+// still in range.
+export fn Farm.measure(edit self, lot: Int, place: Place, moisture: Int) -> Measurement
+    fails Problem {
+  claim keeps_terms(@piles, old @piles)
+  claim if fails { identical(self, old self) }
+  claim succeeds
+    == (0 <= moisture <= layer.max_moisture and any pile in old @piles { pile.is_at(lot, place) })
+
+  // That pile has just that moisture and the same dry matter, and no other pile has changed.
+  claim identical(@beds, old @beds) and lies_as_before(@piles, old @piles)
+  claim if succeeds {
+    every at, was in old @piles {
+      if was.is_at(lot, place) {
+        is_measured(@piles[at].batch, was.batch, moisture)
+          and result.expected == was.batch.moisture()
+      } else {
+        @piles[at] == was
+      }
+    }
+  }
+
+  claim forgives_nothing(@piles, old @piles)
+
+  reading = Moisture.of(moisture) else fail :bad_moisture
+  at = @find_pile(lot, place)
+  edit sampled = @piles[at].batch
+  answer = Measurement { expected: sampled.moisture() }
+  sampled.measure(reading)
+  answer
+}
+
+// No pile has gained time toward its hold, or lost damp time or a warning.
+spec fn forgives_nothing(piles: [Pile], before: [Pile]) -> Bool {
+  piles.size == before.size and every at, was in before {
+    piles[at].batch.steady_minutes <= was.batch.steady_minutes
+      and piles[at].batch.damp_minutes >= was.batch.damp_minutes
+      and (is_overdue(piles[at].batch) or not is_overdue(was.batch))
+  }
+}
+
 // Has all of a lot's coffee dry at this pace from now on, which is from 1 to 400. A lot that was
 // split from it earlier keeps its own.
 export fn Farm.set_pace(edit self, lot: Int, pace_percent: Int) fails Problem {
@@ -20,6 +70,8 @@ export fn Farm.set_pace(edit self, lot: Int, pace_percent: Int) fails Problem {
       }
     }
   }
+
+  claim forgives_nothing(@piles, old @piles)
 
   pace = Pace.of(pace_percent) else fail :bad_terms
   if not @has_lot(lot) { fail :unknown_lot }

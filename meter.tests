@@ -65,3 +65,98 @@ test "a bad pace is refused, and then an unknown lot" {
   expect farm == spread_lot()
   expect farm.set_pace(1, each(1, 400)) succeeds
 }
+
+// Lot 1 is 100 kg, and has lain in its tank.
+fn rested_lot(moisture: Int, minutes: Int) -> Farm {
+  var farm = tank_lot(100_000, moisture)
+  farm.pass_time(minutes, mild)
+  farm
+}
+
+test "a reading scales each layer's water, and the weight follows" {
+  var farm = spread_lot()
+  expect farm.pile_at(1, on(1, 0)).layers == [4712, 4824, 4908, 4973, 5024]
+  expect farm.measure(1, on(1, 0), 5000).expected == 4891
+  report = farm.report(1)
+  expect report.weight_grams == 42_300 and report.moisture == 5000 and report.dry_grams == 21_150
+  for depth, moisture in [4821, 4933, 5017, 5082, 5133] {
+    expect (farm.pile_at(1, on(1, 0)).layers[depth] - moisture).abs() <= 1
+  }
+}
+
+test "a pile weighs what its reading says" {
+  (reading, weight_grams) = each((4700, 39_906), (4891, 41_394), (8000, 105_750), (0, 21_150))
+  var farm = spread_lot()
+  _ = farm.measure(1, on(1, 0), reading)
+  expect farm.report(1).weight_grams == weight_grams and farm.report(1).moisture == reading
+}
+
+test "a reading that was expected leaves the water exactly as it is" {
+  var farm = spread_lot()
+  _ = farm.measure(1, on(1, 0), 4891)
+  expect farm.piles[0].batch.layers == spread_lot().piles[0].batch.layers
+}
+
+test "coffee takes a reading evenly if some would pass 80%, or it had no water" {
+  var farm = spread_lot()
+  _ = farm.measure(1, on(1, 0), 8000)
+  expect farm.pile_at(1, on(1, 0)).layers == [8000; 5]
+
+  farm = spread_lot()
+  for reading in [0, 1100] { _ = farm.measure(1, on(1, 0), reading) }
+  expect farm.pile_at(1, on(1, 0)).layers == [1100; 5] and farm.report(1).weight_grams == 23_764
+}
+
+test "a reading changes no other pile, of its lot or in its place" {
+  var farm = halved_lot()
+  _ = farm.measure(1, on(1, 0), 5000)
+  expect farm.pile_at(1, on(1, 1)).weight_grams == 41_394
+
+  for lot in [2, 3] { _ = farm.receive(lot, 1000, 5000, usual_terms) }
+  _ = farm.measure(3, :tank, 2000)
+  expect farm.report(2).weight_grams == 1000 and farm.report(3).weight_grams == 625
+}
+
+test "a reading within half a point keeps the hold" {
+  (reading, weight_grams) = each((1150, 100_565), (1050, 99_441))
+  var farm = rested_lot(1100, 480)
+  _ = farm.measure(1, :tank, reading)
+  expect farm.report(1).is_ready and farm.report(1).weight_grams == weight_grams
+}
+
+test "a reading that's further off starts the hold again" {
+  (reading, weight_grams) = each((1151, 100_576), (1049, 99_430))
+  var farm = rested_lot(1100, 480)
+  _ = farm.measure(1, :tank, reading)
+  expect farm.report(1).weight_grams == weight_grams
+  expect farm.deliver(1) fails :not_ready
+  expect farm.forecast(1, [Stage { minutes: 600, weather: mild }]).windows
+    == [Window { first_minute: 480, last_minute: 600, weight_grams }]
+}
+
+test "a close reading that's out of range starts the hold again" {
+  var farm = rested_lot(1180, 480)
+  _ = farm.measure(1, :tank, 1201)
+  expect farm.pile_at(1, :tank).steady_minutes == 0 and not farm.report(1).is_ready
+}
+
+test "a close reading in range starts the hold again if it takes one layer out" {
+  var farm = tank_lot(24_000, 1190)
+  farm.move(part_of(1, :tank, 21_144), on(1, 0))
+  farm.pass_time(480, mild)
+  expect farm.report(1).is_ready
+  expect farm.measure(1, on(1, 0), 1200).expected >= 1150
+  pile = farm.pile_at(1, on(1, 0))
+  expect pile.layers[0] < 1200 < pile.layers[4] and pile.steady_minutes == 0
+}
+
+test "a reading is refused for the first thing that's wrong with it" {
+  var farm = spread_lot()
+  bad = each(Int.min_value(), -1, 8001)
+  expect farm.measure(each(1, 9), on(each(1, 7), 0), bad) fails :bad_moisture
+  expect farm.measure(9, on(7, 2), 5000) fails :unknown_lot
+  expect farm.measure(1, on(7, 2), 5000) fails :unknown_bed
+  expect farm.measure(1, on(1, 2), 5000) fails :unknown_section
+  expect farm.measure(1, :store, 5000) fails :not_there
+  expect farm == spread_lot()
+}
