@@ -57,11 +57,14 @@ pub type Batch {
   pub readonly steady_minutes: Size = 0,
   // How long some layer has been damp, in all.
   pub readonly damp_minutes: Size = 0,
+  // What that would be if it had been damp at every minute since its last reading.
+  pub readonly worst_damp_minutes: Size = 0,
   // Whether some of it came with a warning. Blending it into a lot with a longer limit would
   // otherwise clear that.
   pub readonly came_with_warning: Bool = false,
 }
   claim @steady_minutes == 0 or all_within(@layers, @terms)
+  claim @damp_minutes <= @worst_damp_minutes
   // Only time brings coffee closer to being ready, and nothing takes back its damp time.
   claim every method except [pass_minute, pass_time] { @steady_minutes <= old @steady_minutes }
   claim every method { @damp_minutes >= old @damp_minutes }
@@ -104,6 +107,7 @@ pub spec fn is_undisturbed(later: Batch, earlier: Batch) -> Bool {
     and later.layers == earlier.layers
     and later.steady_minutes == earlier.steady_minutes
     and later.damp_minutes == earlier.damp_minutes
+    and later.worst_damp_minutes == earlier.worst_damp_minutes
     and later.came_with_warning == earlier.came_with_warning
 }
 
@@ -130,6 +134,7 @@ pub spec fn has_clocks_of(mix: Batch, came: Batch, there: Batch) -> Bool {
   mix.steady_minutes
       == (if is_hold_kept { min(came.steady_minutes, there.steady_minutes) } else { 0 })
     and mix.damp_minutes == max(came.damp_minutes, there.damp_minutes)
+    and mix.worst_damp_minutes == max(came.worst_damp_minutes, there.worst_damp_minutes)
     and is_overdue(mix)
       == (is_overdue(came) or is_overdue(there) or mix.damp_minutes > mix.terms.damp_limit_minutes)
 }
@@ -139,6 +144,7 @@ pub spec fn has_clocks_of(mix: Batch, came: Batch, there: Batch) -> Bool {
 pub spec fn is_raked(later: Batch, earlier: Batch) -> Bool {
   is_evenly(later, layer.stirred(earlier.layers))
     and later.damp_minutes == earlier.damp_minutes
+    and later.worst_damp_minutes == earlier.worst_damp_minutes
     and is_overdue(later) == is_overdue(earlier)
     and later.steady_minutes
       == if all_within(later.layers, later.terms) { earlier.steady_minutes } else { 0 }
@@ -148,6 +154,7 @@ pub spec fn is_raked(later: Batch, earlier: Batch) -> Bool {
 pub spec fn is_fresh(batch: Batch, moisture: Int) -> Bool {
   batch.steady_minutes == 0
     and batch.damp_minutes == 0
+    and batch.worst_damp_minutes == 0
     and not is_overdue(batch)
     and every each in batch.layers { each.moisture() == moisture }
 }
@@ -235,6 +242,7 @@ pub spec fn has_dried(later: Batch, earlier: Batch, pulls: Pulls, minutes: Int) 
   later.layers == layers_after(earlier.layers, pulls, minutes)
     and later.steady_minutes == steady_after(earlier, pulls, minutes)
     and later.damp_minutes == damp_after(earlier, pulls, minutes)
+    and later.worst_damp_minutes == earlier.worst_damp_minutes + minutes
     and later.came_with_warning == earlier.came_with_warning
 }
 
@@ -291,6 +299,7 @@ fn Batch.pass_minute(edit self, pulls: Pulls) {
   }
 
   if began_damp or @is_damp() { @damp_minutes += 1 }
+  @worst_damp_minutes += 1
 }
 
 // A reading that's within half a point of what was expected bears out the minutes of a hold.
@@ -300,6 +309,10 @@ const meter_tolerance = 50
 pub fn Batch.measure(edit self, reading: Moisture) {
   claim is_measured(self, old self, reading)
 
+  // Coffee that's found damp unawares may have been so ever since it was last read.
+  if reading > @terms.damp_above and not @is_damp() { @damp_minutes = @worst_damp_minutes }
+  @worst_damp_minutes = @damp_minutes
+
   expected = @moisture()
   if reading != expected { @layers = layer.corrected(@layers, reading) }
   if (reading - expected).abs() > meter_tolerance or not is_on_target(@layers, @terms) {
@@ -307,11 +320,17 @@ pub fn Batch.measure(edit self, reading: Moisture) {
   }
 }
 
-// The batch has the reading's moisture, and has kept its hold only if that was no surprise.
+// The batch has the reading's moisture, and has kept its hold only if that was no surprise. It has
+// more damp time only if the reading is damp and no layer was.
 pub spec fn is_measured(later: Batch, earlier: Batch, reading: Moisture) -> Bool {
   surprise = (reading - earlier.moisture()).abs()
   is_hold_kept = surprise <= 50 and all_within(later.layers, later.terms)
+  is_found_damp = reading > earlier.terms.damp_above and not any_damp(earlier.layers, earlier.terms)
   later.moisture() == reading
+    and later.damp_minutes
+      == (if is_found_damp { earlier.worst_damp_minutes } else { earlier.damp_minutes })
+    and later.worst_damp_minutes == later.damp_minutes
+    and later.came_with_warning == earlier.came_with_warning
     and later.steady_minutes == (if is_hold_kept { earlier.steady_minutes } else { 0 })
     and if surprise == 0 {
       later.layers == earlier.layers
@@ -374,6 +393,7 @@ pub fn Batch.add(edit self, more: Batch) {
   @dry_grams += more.dry_grams
   @steady_minutes = min(@steady_minutes, more.steady_minutes)
   @damp_minutes = max(@damp_minutes, more.damp_minutes)
+  @worst_damp_minutes = max(@worst_damp_minutes, more.worst_damp_minutes)
   if more.was_damp_too_long() { @came_with_warning = true }
   @remix(mix)
 }

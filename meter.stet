@@ -12,7 +12,8 @@ pub data Measurement {
 // depth, which is from 0 to 8,000. Its water is scaled to match, and its weight follows.
 //
 // Its hold starts again, unless the reading is within 50 of what was expected and every layer is
-// still in range.
+// still in range. If the reading is damp and no layer was, every minute since the coffee's last
+// reading becomes damp time, which can bring a warning at once. Neither can be undone.
 export fn Farm.measure(edit self, lot: Int, place: Place, moisture: Int) -> Measurement
     fails Problem {
   claim keeps_terms(@piles, old @piles)

@@ -160,3 +160,75 @@ test "a reading is refused for the first thing that's wrong with it" {
   expect farm.measure(1, :store, 5000) fails :not_there
   expect farm == spread_lot()
 }
+
+test "coffee that's found damp was damp since it came, and a later reading doesn't undo that" {
+  var farm = rested_lot(2900, 9000)
+  for reading in [3001, 1100] {
+    _ = farm.measure(1, :tank, reading)
+    expect farm.warnings()
+      == [Warning { lot: 1, place: :tank, damp_minutes: 9000, is_still_damp: reading == 3001 }]
+  }
+}
+
+test "a reading of just the damp moisture adds no damp time" {
+  var farm = rested_lot(2900, 9000)
+  _ = farm.measure(1, :tank, 3000)
+  expect farm.pile_at(1, :tank).damp_minutes == 0 and not farm.report(1).has_warning
+}
+
+test "damp time reaches back only to the last reading, even one that was expected" {
+  var farm = rested_lot(2900, 1000)
+  _ = farm.measure(1, :tank, 2900)
+  farm.pass_time(8000, mild)
+  _ = farm.measure(1, :tank, 3001)
+  expect farm.pile_at(1, :tank).damp_minutes == 8000
+  expect farm.forecast(1, [Stage { minutes: 700, weather: mild }]).warning_minute == 641
+}
+
+test "minutes that were already damp time aren't counted twice" {
+  var farm = spread_lot(720, Terms { ..usual_terms, damp_above: 5200 })
+  expect farm.pile_at(1, on(1, 0)).damp_minutes == 249
+  for reading in [5250, 4000, 5250] {
+    _ = farm.measure(1, on(1, 0), reading)
+    expect farm.pile_at(1, on(1, 0)).damp_minutes == 720
+  }
+}
+
+test "a reading adds no damp time if it only makes a layer damp, or one already was" {
+  var farm = spread_lot(720, Terms { ..usual_terms, damp_above: 5200 })
+  _ = farm.measure(1, on(1, 0), 5200)
+  pile = farm.pile_at(1, on(1, 0))
+  expect pile.layers[4] > 5200 and pile.damp_minutes == 249
+
+  farm = spread_lot(720, Terms { ..usual_terms, damp_above: 5100 })
+  _ = farm.receive(2, 20_000, 7000, Terms { ..usual_terms, damp_above: 5100 })
+  farm.blend(part_of(2, :tank, 6000), 1, on(1, 0))
+  wetted = farm.pile_at(1, on(1, 0))
+  expect wetted.layers[0] > 5100 and wetted.damp_minutes < 720
+  _ = farm.measure(1, on(1, 0), 6000)
+  expect farm.pile_at(1, on(1, 0)).damp_minutes == wetted.damp_minutes
+}
+
+test "one gram that went unread for longer gives a mix its damp time" {
+  (dry_grams, damp_minutes) = each((1, 2000), (0, 1000))
+  var farm = tank_lot(100_000, 2900)
+  farm.move(part_of(1, :tank, 35_500), :store)
+  farm.pass_time(1000, mild)
+  _ = farm.measure(1, :store, 2900)
+  farm.pass_time(1000, mild)
+  if dry_grams > 0 { farm.move(part_of(1, :tank, dry_grams), :store) }
+  _ = farm.measure(1, :store, 3100)
+  expect farm.pile_at(1, :store).damp_minutes == damp_minutes
+  expect farm.pile_at(1, :tank).damp_minutes == 0
+}
+
+test "a mix doesn't add one part's damp time to another's unread minutes" {
+  var farm = rested_lot(3100, 600)
+  _ = farm.receive(2, 1000, 2900, usual_terms)
+  farm.pass_time(400, mild)
+  _ = farm.measure(1, :tank, 2900)
+  farm.pass_time(50, mild)
+  farm.blend(part_of(2, :tank, 710), 1, :tank)
+  _ = farm.measure(1, :tank, 3100)
+  expect farm.pile_at(1, :tank).damp_minutes == 1050
+}
