@@ -5,6 +5,7 @@ must only panic explicitly
 
 import ./drying { Pace, Pulls }
 import ./layer { Grams, Layer, Layers, Moisture, layer_count, max_grams, max_moisture }
+import ./reading { LastReading }
 
 // How a lot has to be dried. Moisture is in hundredths of a percent, so 1150 is 11.5%.
 pub data Terms {
@@ -62,6 +63,7 @@ pub type Batch {
   // Whether some of it came with a warning. Blending it into a lot with a longer limit would
   // otherwise clear that.
   pub readonly came_with_warning: Bool = false,
+  pub readonly last_reading: LastReading,
 }
   claim @steady_minutes == 0 or all_within(@layers, @terms)
   claim @damp_minutes <= @worst_damp_minutes
@@ -109,6 +111,7 @@ pub spec fn is_undisturbed(later: Batch, earlier: Batch) -> Bool {
     and later.damp_minutes == earlier.damp_minutes
     and later.worst_damp_minutes == earlier.worst_damp_minutes
     and later.came_with_warning == earlier.came_with_warning
+    and later.last_reading == earlier.last_reading
 }
 
 // Every layer is the given mix.
@@ -146,23 +149,27 @@ pub spec fn is_raked(later: Batch, earlier: Batch) -> Bool {
     and later.damp_minutes == earlier.damp_minutes
     and later.worst_damp_minutes == earlier.worst_damp_minutes
     and is_overdue(later) == is_overdue(earlier)
+    and later.last_reading == earlier.last_reading
     and later.steady_minutes
       == if all_within(later.layers, later.terms) { earlier.steady_minutes } else { 0 }
 }
 
-// Every layer reads as the meter did, and there's no time on either clock and no warning.
-pub spec fn is_fresh(batch: Batch, moisture: Int) -> Bool {
+// Every layer reads as the meter did, and there's no time on either clock and no warning. That was
+// its first reading.
+pub spec fn is_fresh(batch: Batch, moisture: Moisture) -> Bool {
   batch.steady_minutes == 0
     and batch.damp_minutes == 0
     and batch.worst_damp_minutes == 0
     and not is_overdue(batch)
+    and batch.last_reading == LastReading { water: layer.water_at(moisture) }
     and every each in batch.layers { each.moisture() == moisture }
 }
 
 pub fn Batch.new(terms: SoundTerms, dry_grams: Grams, moisture: Moisture) -> Batch {
   claim is_fresh(result, moisture)
 
-  Batch { terms, dry_grams, layers: [Layer.at(moisture); layer_count] }
+  last_reading = LastReading { water: layer.water_at(moisture) }
+  Batch { terms, dry_grams, layers: [Layer.at(moisture); layer_count], last_reading }
 }
 
 pub fn Batch.water(self) -> layer.Water { layer.stirred(@layers).water() }
@@ -302,22 +309,43 @@ fn Batch.pass_minute(edit self, pulls: Pulls) {
   @worst_damp_minutes += 1
 }
 
+// Remembers that it has spent at least a minute on a bed, at its present pace.
+pub fn Batch.note_bed_time(edit self) {
+  @last_reading = @last_reading.after_bed_time(@terms.pace_percent)
+}
+
 // A reading that's within half a point of what was expected bears out the minutes of a hold.
 const meter_tolerance = 50
 
-// Corrects the coffee from the meter's reading of a sample of its whole depth.
-pub fn Batch.measure(edit self, reading: Moisture) {
-  claim is_measured(self, old self, reading)
+// Corrects the coffee from the meter's reading of a sample of its whole depth, and returns the
+// pace that this suggests.
+pub fn Batch.measure(edit self, reading: Moisture) -> Pace? {
+  claim is_measured(self, old self, reading) and result == pace_suggested_by(old self, reading)
 
   // Coffee that's found damp unawares may have been so ever since it was last read.
   if reading > @terms.damp_above and not @is_damp() { @damp_minutes = @worst_damp_minutes }
   @worst_damp_minutes = @damp_minutes
 
   expected = @moisture()
+  water = if reading == expected { @water() } else { layer.water_at(reading) }
+  suggestion = @last_reading.suggested_pace(@water(), water, @terms.pace_percent)
+  @last_reading = LastReading { water }
+
   if reading != expected { @layers = layer.corrected(@layers, reading) }
   if (reading - expected).abs() > meter_tolerance or not is_on_target(@layers, @terms) {
     @steady_minutes = 0
   }
+
+  suggestion
+}
+
+spec fn water_found_by(batch: Batch, reading: Moisture) -> layer.Water {
+  if reading == batch.moisture() { batch.water() } else { layer.water_at(reading) }
+}
+
+pub spec fn pace_suggested_by(batch: Batch, reading: Moisture) -> Pace? {
+  found = water_found_by(batch, reading)
+  batch.last_reading.suggested_pace(batch.water(), found, batch.terms.pace_percent)
 }
 
 // The batch has the reading's moisture, and has kept its hold only if that was no surprise. It has
@@ -331,6 +359,7 @@ pub spec fn is_measured(later: Batch, earlier: Batch, reading: Moisture) -> Bool
       == (if is_found_damp { earlier.worst_damp_minutes } else { earlier.damp_minutes })
     and later.worst_damp_minutes == later.damp_minutes
     and later.came_with_warning == earlier.came_with_warning
+    and later.last_reading == LastReading { water: water_found_by(earlier, reading) }
     and later.steady_minutes == (if is_hold_kept { earlier.steady_minutes } else { 0 })
     and if surprise == 0 {
       later.layers == earlier.layers
@@ -364,7 +393,7 @@ pub fn Batch.scoop(self, dry_grams: Grams, terms: SoundTerms) -> Batch {
   claim is_evenly(result, layer.stirred(@layers))
   claim is_no_better(result, self) and result.damp_minutes == @damp_minutes
   claim result.steady_minutes == 0 or includes_range(terms, @terms)
-  claim has_clocks_of(result, self, self)
+  claim has_clocks_of(result, self, self) and result.last_reading == @last_reading
 
   is_hold_kept = terms.low <= @terms.low and @terms.high <= terms.high
   steady_minutes = if is_hold_kept { @steady_minutes } else { 0 }
@@ -390,6 +419,7 @@ pub fn Batch.add(edit self, more: Batch) {
   claim is_stirred_into(self, old self, layer.stirred(more.layers), more.dry_grams)
 
   mix = layer.mixed(layer.stirred(@layers), @dry_grams, layer.stirred(more.layers), more.dry_grams)
+  @last_reading = reading.mixed(@last_reading, @dry_grams, more.last_reading, more.dry_grams)
   @dry_grams += more.dry_grams
   @steady_minutes = min(@steady_minutes, more.steady_minutes)
   @damp_minutes = max(@damp_minutes, more.damp_minutes)

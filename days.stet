@@ -42,10 +42,21 @@ export fn Farm.pass_time(edit self, minutes: Int, weather: Weather) fails Proble
     }
   }
 
+  // Coffee remembers its pace if it spends a minute on a bed, and otherwise doesn't.
+  claim every at, was in old @piles {
+    @piles[at].batch.last_reading
+      == if succeeds and minutes > 0 and was.place is :section(_) {
+        was.batch.last_reading.after_bed_time(was.batch.terms.pace_percent)
+      } else {
+        was.batch.last_reading
+      }
+  }
+
   duration = Minutes.of(minutes) else fail :bad_minutes
   possible = PossibleWeather.of(weather) else fail :bad_weather
   for edit pile in @piles {
     pile.batch.pass_time(duration, pulls_on(pile, @beds, possible))
+    if duration > 0 and pile.place is :section(_) { pile.batch.note_bed_time() }
   }
 }
 

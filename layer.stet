@@ -98,7 +98,7 @@ pub fn mixed(a: Layer, a_grams: Grams, b: Layer, b_grams: Grams) -> Layer {
   }
 }
 
-fn weighted_mean(a: Water, a_grams: Grams, b: Water, b_grams: Grams) -> Water {
+pub fn weighted_mean(a: Water, a_grams: Grams, b: Water, b_grams: Grams) -> Water {
   claim min(a, b) <= result <= max(a, b)
 
   (a * a_grams + b * b_grams) / (a_grams + b_grams)

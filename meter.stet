@@ -6,6 +6,10 @@ part of beds
 pub data Measurement {
   // The moisture that the pile as a whole had just before.
   expected: Int,
+  // A rough guide to the lot's true pace, from 1 to 400. There's none if, since its last reading,
+  // this coffee was expected to lose under 10 g of water for each 100 g of dry matter, or is found
+  // to have lost none, or any of it has been on a bed at a pace other than its lot's present one.
+  suggested_pace: Int?,
 }
 
 // Corrects the coffee that a lot has in one place, from the moisture of a sample of its whole
@@ -14,6 +18,8 @@ pub data Measurement {
 // Its hold starts again, unless the reading is within 50 of what was expected and every layer is
 // still in range. If the reading is damp and no layer was, every minute since the coffee's last
 // reading becomes damp time, which can bring a warning at once. Neither can be undone.
+//
+// It never changes the pace. To take its suggestion, call set_pace.
 export fn Farm.measure(edit self, lot: Int, place: Place, moisture: Int) -> Measurement
     fails Problem {
   claim keeps_terms(@piles, old @piles)
@@ -28,6 +34,7 @@ export fn Farm.measure(edit self, lot: Int, place: Place, moisture: Int) -> Meas
       if was.is_at(lot, place) {
         is_measured(@piles[at].batch, was.batch, moisture)
           and result.expected == was.batch.moisture()
+          and result.suggested_pace == batch.pace_suggested_by(was.batch, moisture)
       } else {
         @piles[at] == was
       }
@@ -38,10 +45,9 @@ export fn Farm.measure(edit self, lot: Int, place: Place, moisture: Int) -> Meas
 
   reading = Moisture.of(moisture) else fail :bad_moisture
   at = @find_pile(lot, place)
-  edit sampled = @piles[at].batch
-  answer = Measurement { expected: sampled.moisture() }
-  sampled.measure(reading)
-  answer
+  expected = @piles[at].batch.moisture()
+  suggested_pace = @piles[at].batch.measure(reading)
+  Measurement { expected, suggested_pace }
 }
 
 // No pile has gained time toward its hold, or lost damp time or a warning.

@@ -232,3 +232,90 @@ test "a mix doesn't add one part's damp time to another's unread minutes" {
   _ = farm.measure(1, :tank, 3100)
   expect farm.pile_at(1, :tank).damp_minutes == 1050
 }
+
+test "a reading suggests the pace that would have lost as much water" {
+  (reading, suggested_pace) = each((5000, 75), (4700, 141), (4891, 100), (0, 400), (5299, 1))
+  var farm = spread_lot()
+  expect farm.measure(1, on(1, 0), reading) == Measurement { expected: 4891, suggested_pace }
+  expect farm.piles[0].batch.terms == usual_terms
+}
+
+test "coffee that has lost no water since it was read gets no suggestion" {
+  var farm = spread_lot(720 + each(0..20))
+  expect farm.measure(1, on(1, 0), each(5300, 8000)).suggested_pace is none
+}
+
+test "there's no suggestion too soon after the last reading" {
+  var farm = spread_lot(360)
+  expect farm.measure(1, on(1, 0), 5100) == Measurement { expected: 5084, suggested_pace: none }
+
+  farm = spread_lot()
+  _ = farm.measure(1, on(1, 0), each(0, 4891))
+  expect farm.measure(1, on(1, 0), 1100).suggested_pace is none
+}
+
+test "a pace that was set before any time on a bed is the one that's scaled" {
+  var farm = spread_lot(0)
+  farm.set_pace(1, 70)
+  farm.pass_time(720, mild)
+  expect farm.measure(1, on(1, 0), 5006) == Measurement { expected: 5006, suggested_pace: 70 }
+}
+
+test "coffee that dried at another pace gets no suggestion, unless that pace is set again" {
+  var farm = halved_lot()
+  expect farm.measure(1, on(1, 0), 5000).suggested_pace == 75
+  farm.set_pace(1, 75)
+  var draft = farm.draft()
+  expect farm.measure(1, on(1, 1), 5000).suggested_pace is none
+
+  minutes = each(0, 1)
+  draft.set_covered(1, true)
+  draft.pass_time(minutes, mild)
+  draft.set_pace(1, 100)
+  expect draft.measure(1, on(1, 1), 5000).suggested_pace == if minutes == 0 { 75 } else { none }
+}
+
+test "a reading wipes out the paces that came before it" {
+  var farm = spread_lot()
+  farm.set_pace(1, 75)
+  _ = farm.measure(1, on(1, 0), 5000)
+  farm.pass_time(1440, mild)
+  expect farm.measure(1, on(1, 0), farm.report(1).moisture).suggested_pace == 75
+}
+
+test "another pace in a tank or the store doesn't stop a suggestion" {
+  var farm = spread_lot()
+  place = each(Place.tank, Place.store)
+  farm.move(part_of(1, on(1, 0), 21_150), place)
+  farm.set_pace(1, 70)
+  farm.pass_time(60, mild)
+  farm.set_pace(1, 100)
+  expect farm.measure(1, place, 5000).suggested_pace == 75
+}
+
+test "a mix was last read at its parts' mean, by dry matter" {
+  var farm = halved_lot()
+  _ = farm.measure(1, on(1, 0), 5000)
+  farm.move(part_of(1, on(1, 0), 7050), :store)
+  farm.move(part_of(1, on(1, 1), 21_150), :store)
+  expect farm.measure(1, :store, 4800) == Measurement { expected: 4918, suggested_pace: 135 }
+  expect farm.pile_at(1, :store).weight_grams == 54_231
+}
+
+test "the last reading goes with coffee that's raked and split off" {
+  var farm = spread_lot()
+  place = each(on(1, 0), on(1, 1))
+  farm.rake_lot(1)
+  farm.split(part_of(1, on(1, 0), 21_150), 2, place)
+  expect farm.measure(2, place, 5000).suggested_pace == 75
+}
+
+test "one blended gram stops a suggestion if it lay on a bed at another pace" {
+  var farm = spread_lot(719)
+  _ = farm.receive(2, 1000, 5300, Terms { ..usual_terms, pace_percent: 70 })
+  farm.move(part_of(2, :tank, 100), on(1, 1))
+  farm.pass_time(1, mild)
+  from = each(Place.tank, on(1, 1))
+  farm.blend(part_of(2, from, 1), 1, on(1, 0))
+  expect farm.measure(1, on(1, 0), 5000).suggested_pace == if from == :tank { 75 } else { none }
+}
