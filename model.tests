@@ -5,7 +5,7 @@
 import random
 import ./batch { Terms }
 import ./bed { Bed }
-import ./beds { Farm, Portion }
+import ./beds { Farm, Measurement, Portion }
 import ./drying { Weather }
 import ./pile { Place, Section }
 import ./problem
@@ -47,9 +47,19 @@ data Entry {
   steady: Int = 0,
   damp: Int = 0,
   is_warned: Bool = false,
+  // The last reading of each part of a mix, and their mean water for each gram of dry matter.
+  readings: Set<Reading>,
+  read_water: F64,
+  // Each pace that any of it has had on a bed since.
+  bed_paces: Set<Int> = Set(),
 }
 
-type Ledger { entries: List<Entry> = [] }
+// When some coffee was read, and its damp time then.
+data Reading { minute: Int, damp: Int }
+
+fn water_of(moisture: Int) -> F64 { F64(moisture) / F64(10_000 - moisture) }
+
+type Ledger { entries: List<Entry> = [], minute: Int = 0, suggestions: Int = 0 }
 
 fn Ledger.find(self, lot: Int, place: Place) -> Size? {
   @entries.find_where(entry => entry.lot == lot and entry.place == place)
@@ -66,7 +76,11 @@ fn Ledger.give(edit self, portion: Portion, lot: Int, place: Place) -> Bool {
     there = after.entries.remove(at)
     if there.terms.low > moved.terms.low or there.terms.high < moved.terms.high { moved.steady = 0 }
     moved.terms = there.terms
+    moved.readings.add_all(there.readings)
+    moved.bed_paces.add_all(there.bed_paces)
+    water = moved.read_water * F64(moved.grams) + there.read_water * F64(there.grams)
     moved.grams += there.grams
+    moved.read_water = water / F64(moved.grams)
     moved.steady = min(moved.steady, there.steady)
     moved.damp = max(moved.damp, there.damp)
     moved.is_warned =
@@ -118,12 +132,60 @@ fn Ledger.may_blend(self, farm: Farm, portion: Portion, lot: Int, place: Place) 
 fn Ledger.watch_minute(edit self, edit farm: Farm, weather: Weather) {
   before = @entries.map(entry => meter(farm, entry))
   farm.pass_time(1, weather)
+  @minute += 1
   for at, edit entry in @entries {
+    if entry.place is :section(_) { entry.bed_paces.add(entry.terms.pace_percent) }
     readings = before[at] + meter(farm, entry)
     entry.steady = if is_in_range(readings, entry.terms) { entry.steady + 1 } else { 0 }
     if readings.any(moisture => moisture > entry.terms.damp_above) { entry.damp += 1 }
     if entry.damp > entry.terms.damp_limit_minutes { entry.is_warned = true }
   }
+}
+
+fn Ledger.measure(edit self, edit farm: Farm, at: Size, moisture: Int) {
+  edit entry = @entries[at]
+  terms = entry.terms
+  was_damp = meter(farm, entry).any(each => each > terms.damp_above)
+  answer = farm.measure(entry.lot, entry.place, moisture)
+  expect_suggestion(entry, answer, moisture)
+  if answer.suggested_pace is not none { @suggestions += 1 }
+
+  is_close = (moisture - answer.expected).abs() <= 50
+  if not (is_close and is_in_range(meter(farm, entry), terms)) { entry.steady = 0 }
+  if moisture > terms.damp_above and not was_damp {
+    for part in entry.readings {
+      entry.damp = max(entry.damp, part.damp + @minute - part.minute)
+    }
+
+    if entry.damp > terms.damp_limit_minutes { entry.is_warned = true }
+  }
+
+  entry.readings = Set.of([Reading { minute: @minute, damp: entry.damp }])
+  entry.read_water = water_of(moisture)
+  entry.bed_paces = Set()
+}
+
+// The ledger sees only rounded moistures, so each of its losses may be off by this much.
+const blur = 0.001
+
+fn expect_suggestion(entry: Entry, answer: Measurement, moisture: Int) {
+  pace = entry.terms.pace_percent
+  before = entry.read_water - water_of(answer.expected)
+  after = entry.read_water - water_of(moisture)
+  had_other_pace = entry.bed_paces.any(each => each != pace)
+  if answer.suggested_pace is some(suggested) {
+    expect before > 0.1 - blur and after > -blur and not had_other_pace
+    least = (F64(pace) * (after - blur) / (before + blur)).round().clamp(1.0, 400.0)
+    most = (F64(pace) * (after + blur) / (before - blur)).round().clamp(1.0, 400.0)
+    expect least <= F64(suggested) <= most
+  } else {
+    expect before < 0.1 + blur or after < blur or had_other_pace
+  }
+}
+
+fn moisture_at(farm: Farm, lot: Int, place: Place) -> Int {
+  var draft = farm.draft()
+  draft.measure(lot, place, 0).expected
 }
 
 fn Ledger.is_ready(self, farm: Farm, lot: Int) -> Bool {
@@ -188,13 +250,13 @@ fn total_weight(farm: Farm, ledger: Ledger) -> Int {
   total
 }
 
-type Work = receive | move | split | blend | rake | wait | deliver | discard
+type Work = receive | move | split | blend | rake | wait | deliver | discard | measure | set_pace
 
-test "the farm agrees with a ledger and a meter" (seed: u64) {
+fn worked_ledger(seed: u64, jobs: [Work], moistures: [Int], longest_wait: Size) -> Ledger {
   var rng = random.new(seed), farm = Farm(), ledger = Ledger {}
   farm.add_bed(1, small_bed)
-  for _ in 0..120 {
-    work = pick(edit rng, Work.all)
+  for _ in 0..150 {
+    work = pick(edit rng, jobs)
     portion = ledger.pick_portion(edit rng)
     other = ledger.pick_portion(edit rng)
     lot = pick(edit rng, lots)
@@ -202,12 +264,19 @@ test "the farm agrees with a ledger and a meter" (seed: u64) {
     weight_before = total_weight(farm, ledger)
     match work {
       :receive => {
-        moisture = pick(edit rng, [1010, 1100, 1210, 2000])
+        moisture = pick(edit rng, moistures)
         terms = pick(edit rng, all_terms)
         expect works(() => { _ = farm.receive(lot, 10_000, moisture, terms) })
           == not ledger.has(lot)
         if not ledger.has(lot) {
-          ledger.entries.push(Entry { lot, place: :tank, grams: 10_000 - moisture, terms })
+          ledger.entries.push(Entry {
+            lot,
+            place: :tank,
+            grams: 10_000 - moisture,
+            terms,
+            readings: Set.of([Reading { minute: ledger.minute, damp: 0 }]),
+            read_water: water_of(moisture),
+          })
         }
       }
       :move => {
@@ -226,7 +295,7 @@ test "the farm agrees with a ledger and a meter" (seed: u64) {
       :rake => { expect works(() => farm.rake_lot(lot)) == ledger.has(lot) }
       :wait => {
         weather = pick(edit rng, skies)
-        for _ in 0..rng.below(40) { ledger.watch_minute(edit farm, weather) }
+        for _ in 0..rng.below(longest_wait) { ledger.watch_minute(edit farm, weather) }
       }
       :deliver => {
         is_ready = ledger.is_ready(farm, lot)
@@ -235,6 +304,24 @@ test "the farm agrees with a ledger and a meter" (seed: u64) {
       }
       :discard => {
         expect works(() => farm.discard(portion)) == (ledger.remove(portion) is not none)
+      }
+      :measure => {
+        if ledger.find(portion.lot, portion.from) is some(at) {
+          near =
+            moisture_at(farm, portion.lot, portion.from) + pick(edit rng, [-51, -50, 0, 50, 51])
+          moisture = pick(edit rng, [near, near, near, 1100, 1501, 6000])
+          ledger.measure(edit farm, at, moisture)
+          expect moisture_at(farm, portion.lot, portion.from) == moisture
+        } else {
+          expect not works(() => { _ = farm.measure(portion.lot, portion.from, 1100) })
+        }
+      }
+      :set_pace => {
+        pace = pick(edit rng, [100, 400])
+        expect works(() => farm.set_pace(lot, pace)) == ledger.has(lot)
+        for edit entry in ledger.entries {
+          if entry.lot == lot { entry.terms.pace_percent = pace }
+        }
       }
     }
 
@@ -245,4 +332,23 @@ test "the farm agrees with a ledger and a meter" (seed: u64) {
       expect (total_weight(farm, ledger) - weight_before).abs() <= 2
     }
   }
+
+  ledger
+}
+
+test "the farm agrees with a ledger and a meter" (seed: u64) {
+  _ = worked_ledger(seed, Work.all, [1010, 1100, 1210, 2000], longest_wait: 40)
+}
+
+// A suggestion takes wet coffee that stays on the farm for hours.
+fn wet_ledger(seed: u64) -> Ledger {
+  jobs: List<Work> = [:receive, :move, :move, :split, :blend, :wait, :measure, :measure, :set_pace]
+  worked_ledger(seed, jobs, [5300, 6000], longest_wait: 120)
+}
+
+test "the farm suggests the paces that the ledger does" (seed: u64) { _ = wet_ledger(seed) }
+
+// If no reading got a suggestion, the test above would pass and show little.
+test "those days bring suggestions" {
+  expect List.filled_by(20, seed => wet_ledger(u64(seed)).suggestions).sum() >= 20
 }
