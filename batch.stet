@@ -121,6 +121,8 @@ pub spec fn is_evenly(batch: Batch, mix: Layer) -> Bool {
 
 // Every layer is the mix of the earlier batch and some grams of other coffee.
 pub spec fn is_stirred_into(later: Batch, earlier: Batch, more: Layer, dry_grams: Int) -> Bool {
+  opaque
+
   1 <= dry_grams <= max_grams
     and is_evenly(
       later,
@@ -131,6 +133,8 @@ pub spec fn is_stirred_into(later: Batch, earlier: Batch, more: Layer, dry_grams
 // The mix has the worse of each clock and no worse, and a warning only if a part had one or its
 // damp time is past its own limit. The hold is lost only to a narrower range, or to rounding.
 pub spec fn has_clocks_of(mix: Batch, came: Batch, there: Batch) -> Bool {
+  opaque
+
   is_hold_kept = includes_range(mix.terms, came.terms)
     and mix.terms.low <= layer.stirred(came.layers).moisture() <= mix.terms.high
     and all_within(mix.layers, mix.terms)
@@ -140,6 +144,15 @@ pub spec fn has_clocks_of(mix: Batch, came: Batch, there: Batch) -> Bool {
     and mix.worst_damp_minutes == max(came.worst_damp_minutes, there.worst_damp_minutes)
     and is_overdue(mix)
       == (is_overdue(came) or is_overdue(there) or mix.damp_minutes > mix.terms.damp_limit_minutes)
+}
+
+// The mix was last read at the mean of the coffee that was there and some grams that came.
+pub spec fn has_last_reading_of(mix: Batch, came: Batch, dry_grams: Int, there: Batch) -> Bool {
+  opaque
+
+  1 <= dry_grams <= max_grams
+    and mix.last_reading
+      == reading.mixed(there.last_reading, there.dry_grams, came.last_reading, dry_grams)
 }
 
 // The layers have been stirred together, and the clocks are as they were, unless rounding took the
@@ -331,7 +344,11 @@ pub fn Batch.measure(edit self, reading: Moisture) -> Pace? {
   suggestion = @last_reading.suggested_pace(@water(), water, @terms.pace_percent)
   @last_reading = LastReading { water }
 
-  if reading != expected { @layers = layer.corrected(@layers, reading) }
+  if reading != expected {
+    @layers = layer.corrected(@layers, reading)
+    proof layer.correction_is_exact(@layers, old @layers, reading)
+  }
+
   if (reading - expected).abs() > meter_tolerance or not is_on_target(@layers, @terms) {
     @steady_minutes = 0
   }
@@ -394,6 +411,7 @@ pub fn Batch.scoop(self, dry_grams: Grams, terms: SoundTerms) -> Batch {
   claim is_no_better(result, self) and result.damp_minutes == @damp_minutes
   claim result.steady_minutes == 0 or includes_range(terms, @terms)
   claim has_clocks_of(result, self, self) and result.last_reading == @last_reading
+  claim is_scoop_of(result, self)
 
   is_hold_kept = terms.low <= @terms.low and @terms.high <= terms.high
   steady_minutes = if is_hold_kept { @steady_minutes } else { 0 }
@@ -401,6 +419,14 @@ pub fn Batch.scoop(self, dry_grams: Grams, terms: SoundTerms) -> Batch {
   var scooped = Batch { ..self, dry_grams, terms, steady_minutes, came_with_warning }
   scooped.rake()
   scooped
+}
+
+spec fn is_scoop_of(scoop: Batch, source: Batch) -> Bool {
+  opaque
+
+  is_evenly(scoop, layer.stirred(source.layers))
+    and has_clocks_of(scoop, source, source)
+    and scoop.last_reading == source.last_reading
 }
 
 // Takes a share out of every layer, and leaves the rest as it lay.
@@ -417,6 +443,15 @@ pub fn Batch.add(edit self, more: Batch) {
   claim @dry_grams == old @dry_grams + more.dry_grams
   claim is_no_better(self, more)
   claim is_stirred_into(self, old self, layer.stirred(more.layers), more.dry_grams)
+
+  // A scoop brings just what the batch that it came from had.
+  claim every source: Batch {
+    if is_scoop_of(more, source) {
+      is_stirred_into(self, old self, layer.stirred(source.layers), more.dry_grams)
+        and has_clocks_of(self, source, old self)
+        and has_last_reading_of(self, source, more.dry_grams, old self)
+    }
+  }
 
   mix = layer.mixed(layer.stirred(@layers), @dry_grams, layer.stirred(more.layers), more.dry_grams)
   @last_reading = reading.mixed(@last_reading, @dry_grams, more.last_reading, more.dry_grams)

@@ -19,6 +19,7 @@ export fn Farm.move(edit self, portion: Portion, to: Place) fails Problem {
 
   claim if succeeds {
     arrives_with_clocks(@piles, old @piles, portion, portion.lot, to)
+      and arrives_with_last_reading(@piles, old @piles, portion, portion.lot, to)
   }
 
   claim identical(@beds, old @beds)
@@ -71,6 +72,7 @@ export fn Farm.split(edit self, portion: Portion, new_lot: Int, to: Place) fails
     } else {
       arrives_stirred(@piles, old @piles, portion, new_lot, to)
         and arrives_with_clocks(@piles, old @piles, portion, new_lot, to)
+        and arrives_with_last_reading(@piles, old @piles, portion, new_lot, to)
     }
   }
 
@@ -102,6 +104,7 @@ export fn Farm.blend(edit self, portion: Portion, into_lot: Int, at: Place) fail
   claim if succeeds { arrives_stirred(@piles, old @piles, portion, into_lot, at) }
   claim if succeeds {
     arrives_with_clocks(@piles, old @piles, portion, into_lot, at)
+      and arrives_with_last_reading(@piles, old @piles, portion, into_lot, at)
   }
 
   claim identical(@beds, old @beds)
@@ -275,6 +278,29 @@ spec fn arrives_with_clocks(
   }
 }
 
+// Where the portion arrives, the pile has its last reading, mixed with that of any coffee there.
+spec fn arrives_with_last_reading(
+  piles: [Pile],
+  before: [Pile],
+  portion: Portion,
+  lot: Int,
+  to: Place,
+) -> Bool {
+  every now in piles {
+    every source in before {
+      if now.is_at(lot, to) and source.is_at(portion.lot, portion.from) {
+        (now.batch.last_reading == source.batch.last_reading
+            or any there in before { there.is_at(lot, to) })
+          and every there in before {
+            if there.is_at(lot, to) {
+              has_last_reading_of(now.batch, source.batch, portion.dry_grams, there.batch)
+            }
+          }
+      }
+    }
+  }
+}
+
 // After a portion has gone to a lot and a place, no pile has better clocks than any of the coffee
 // that's in it had before.
 spec fn carries_clocks(
@@ -331,6 +357,10 @@ fn Farm.transfer(edit self, source: Size, dry_grams: Grams, lot: Int, terms: Sou
   claim if succeeds { goes_to(@piles, old @piles, portion, lot, to) }
   claim if succeeds { arrives_stirred(@piles, old @piles, portion, lot, to) }
   claim if succeeds { arrives_with_clocks(@piles, old @piles, portion, lot, to) }
+  claim if succeeds {
+    arrives_with_last_reading(@piles, old @piles, portion, lot, to)
+  }
+
   claim succeeds
     == (has_room(old self, to, lot, dry_grams)
       and not (old @piles)[source].batch.is_let_off_by(terms))
@@ -348,6 +378,8 @@ fn Farm.transfer(edit self, source: Size, dry_grams: Grams, lot: Int, terms: Sou
   pile.put(edit @piles, Pile { lot, place: to, batch })
   prove bystanders(@piles, portion, lot, to) == bystanders(between, portion, lot, to)
   prove dry_matter_at(@piles, lot, to) == dry_matter_at(between, lot, to) + dry_grams
+  prove dry_matter_at(@piles, portion.lot, portion.from)
+    == dry_matter_at(between, portion.lot, portion.from)
   prove every now in @piles { now.is_at(lot, to) or between.has(now) }
 
   // The clocks come from those two piles alone. Without these steps, that takes a long search.
@@ -357,6 +389,35 @@ fn Farm.transfer(edit self, source: Size, dry_grams: Grams, lot: Int, terms: Sou
 
   prove every was in old @piles {
     not was.is_at(portion.lot, portion.from) or was == (old @piles)[source]
+  }
+
+  // The pile where it arrives is the scoop itself, or else its mix with the one that was there.
+  spec came = (old @piles)[source].batch
+  spec target = between.find_where(pile => pile.lot == lot and pile.place == to)
+  prove if target is none {
+    every now in @piles { not now.is_at(lot, to) or now.batch == batch }
+  }
+
+  prove if target is none {
+    every there in old @piles { not there.is_at(lot, to) }
+  }
+
+  prove if target is some(at) { (old @piles).has(between[at]) }
+  prove if target is some(at) {
+    every now in @piles { not now.is_at(lot, to) or now == @piles[at] }
+  }
+
+  prove if target is some(at) {
+    every there in old @piles { not there.is_at(lot, to) or there == between[at] }
+  }
+
+  prove if target is some(at) {
+    is_stirred_into(@piles[at].batch, between[at].batch, layer.stirred(came.layers), dry_grams)
+  }
+
+  prove if target is some(at) { has_clocks_of(@piles[at].batch, came, between[at].batch) }
+  prove if target is some(at) {
+    has_last_reading_of(@piles[at].batch, came, dry_grams, between[at].batch)
   }
 }
 

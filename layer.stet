@@ -108,7 +108,6 @@ pub fn weighted_mean(a: Water, a_grams: Grams, b: Water, b_grams: Grams) -> Wate
 // this moisture. If they have no water, or any would pass 80%, they all take it evenly.
 pub fn corrected(layers: Layers, moisture: Moisture) -> Layers {
   claim is_corrected(result, layers, moisture)
-  claim stirred(result).moisture() == moisture
 
   // These are totals, since rounding a mean would spoil the factor for coffee that's bone dry.
   had = layers.sum(each => 3 * each.core + each.surface)
@@ -118,6 +117,8 @@ pub fn corrected(layers: Layers, moisture: Moisture) -> Layers {
 
   var later = copy layers
   for depth in 0..layer_count {
+    invariant every done in 0..depth { is_scaled(later[done], layers[done], wanted, had) }
+
     core = scaled(layers[depth].core, wanted, had) else return even
     surface = scaled(layers[depth].surface, wanted, had) else return even
     later[depth] = Layer { core, surface }
@@ -129,6 +130,8 @@ pub fn corrected(layers: Layers, moisture: Moisture) -> Layers {
 // This rounds up, because a pile's water is then rounded down. It's none past 80%.
 fn scaled(water: Water, wanted: Size, had: Size) -> Water? {
   require had > 0
+  claim (result is none) == (water * wanted > 4 * billion * had)
+  claim if result is some(later) { 0 <= later * had - water * wanted < had }
 
   product = (i128(water) * wanted + had - 1) / had
   if product > 4 * billion { none } else { Int(product) }
@@ -146,8 +149,31 @@ pub spec fn is_corrected(later: Layers, earlier: Layers, moisture: Moisture) -> 
     if had == 0 or would_overflow {
       later[depth] == Layer.at(moisture)
     } else {
-      0 <= later[depth].core * had - earlier[depth].core * wanted < had
-        and 0 <= later[depth].surface * had - earlier[depth].surface * wanted < had
+      is_scaled(later[depth], earlier[depth], wanted, had)
     }
   }
+}
+
+// Its core and surface have been multiplied by wanted / had, and rounded up.
+spec fn is_scaled(later: Layer, earlier: Layer, wanted: Int, had: Int) -> Bool {
+  0 <= later.core * had - earlier.core * wanted < had
+    and 0 <= later.surface * had - earlier.surface * wanted < had
+}
+
+// No rounding keeps corrected layers from having just the moisture that was read.
+pub proof fn correction_is_exact(later: Layers, earlier: Layers, moisture: Moisture) {
+  require is_corrected(later, earlier, moisture)
+  claim stirred(later).moisture() == moisture
+
+  had = earlier.sum(each => 3 * each.core + each.surface)
+  has = later.sum(each => 3 * each.core + each.surface)
+  wanted = 4 * layer_count * water_at(moisture)
+  if every depth in 0..layer_count { is_scaled(later[depth], earlier[depth], wanted, had) } {
+    prove 0 <= has * had - had * wanted < 20 * had
+    prove 0 <= has - wanted < 20
+  } else {
+    prove has == wanted
+  }
+
+  prove 0 <= water_at(moisture) - stirred(later).water() <= 1
 }
