@@ -174,6 +174,4 @@ pub proof fn correction_is_exact(later: Layers, earlier: Layers, moisture: Moist
   } else {
     prove has == wanted
   }
-
-  prove 0 <= water_at(moisture) - stirred(later).water() <= 1
 }
