@@ -1,7 +1,9 @@
 # Notes
 
 ## Open questions
-None.
+- **Should one damp layer keep a reading from adding damp time?** It does, as the ticket says. So if
+  coffee has been damp unawares for days, and a shower wets its top just before it's read, those
+  days are never counted. The alternative is for every damp reading to count them.
 
 ## Rules that must always hold
 1. **No coffee appears or vanishes.** Splitting, raking, moving, blending and drying keep dry

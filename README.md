@@ -60,6 +60,7 @@ int main(void) {
 | Set up, and take in a lot | `new`, `add_bed`, `receive` |
 | Record work | `move`, `split`, `blend`, `rake`, `rake_lot`, `set_covered` |
 | Record weather | `pass_time` |
+| Correct a lot from the meter | `measure`, `set_pace` |
 | See how things stand | `report`, `piles_of`, `free_space`, `warnings` |
 | Look ahead, or try a layout first | `forecast`, `draft` |
 | Take coffee off the farm | `deliver`, `discard` |
@@ -83,11 +84,48 @@ Above 60% humidity, drying falls off steadily, until at 100% only the sun dries 
 takes up water from damp air. The rain that a layer catches makes up for what the air takes from it,
 as far as there's enough, however wet the layer is.
 
-**The drying rates are estimates, and haven't been compared with real coffee.** Set each lot's
-`pace_percent` against a moisture meter before you promise a date. NOTES.md has the finer rules.
+**The drying rates are estimates, and haven't been compared with real coffee.** Check each lot
+against a moisture meter, as below, before you promise a date. NOTES.md has the finer rules.
 
 A 30-day forecast for a lot on five sections takes about 25 ms. Running 200 lots on 1,000 sections
 for 30 days takes about 2 s.
+
+## A morning's round
+Give `measure` the moisture of a sample from a pile's whole depth, in a tank, on a section or in the
+store. It scales that pile's water to match, and may suggest a pace for `set_pace`.
+
+```c
+// Returns the minutes until the lot is ready, or -1 if a call is refused or it won't be.
+int64_t morning_round(beds_Farm *farm, int64_t lot, const beds_Place *place, int64_t reading,
+                      beds_StageSlice plan) {
+  beds_MeasurementOrProblem found = beds_Farm_measure(farm, lot, place, reading);
+  if (found.kind != beds_MeasurementOrProblem_ok) return -1;
+  printf("expected %.2f%%, read %.2f%%\n", found.ok.expected / 100.0, reading / 100.0);
+
+  if (found.ok.suggested_pace.is_some) {
+    int64_t pace = found.ok.suggested_pace.value;
+    if (beds_Farm_set_pace(farm, lot, pace).kind != beds_NothingOrProblem_ok) return -1;
+  }
+
+  beds_ForecastOrProblem forecast = beds_Farm_forecast(farm, lot, plan);
+  if (forecast.kind != beds_ForecastOrProblem_ok) return -1;
+  int64_t minutes = forecast.ok.windows.size > 0 ? forecast.ok.windows.data[0].first_minute : -1;
+  beds_drop_Forecast(&forecast.ok);
+  return minutes;
+}
+```
+
+**The suggestion is a rough guide.** It compares the water that the coffee has lost since its last
+reading with what was expected, and puts the whole difference down to the pace. There's none if the
+expected loss is under 10 g for each 100 g of dry matter, if the coffee has lost nothing, or if any
+of it has since been on a bed at a pace other than its lot's present one. So measure all of a lot's
+sections before you set its pace.
+
+**A mistyped reading's warning or lost hold can't be undone,** so try a doubtful one on a `draft`.
+- The hold starts again, unless the reading is within 0.50 points of `expected` and every layer is
+  still in range.
+- If the reading is damp and no layer was, every minute since that coffee's last reading becomes
+  damp time. That can bring a warning at once.
 
 ## Blending
 Blended coffee takes the terms of the lot that it joins. So a blend that's otherwise sound is
@@ -118,8 +156,17 @@ A *pile* is the coffee that one lot has in one place.
   place is in the target range and has been counted there for the set time. A minute counts only if
   it begins and ends with all of that place's layers in range, and any other minute starts the count
   again. A new lot's count is 0. Raking, moving, splitting and blending never raise it, and a blend
-  keeps it only if the new range includes the old one. A lot's terms never change, but blended
-  coffee takes those of the lot that it joins.
+  keeps it only if the new range includes the old one.
+- **Terms.** Only `set_pace` changes a lot's terms. It changes the pace of all that lot's coffee,
+  and nothing else. Blended coffee takes the terms of the lot that it joins.
+- **Readings.** After a reading, that pile has just that moisture and the same dry matter, and no
+  other pile has changed. `expected` is the moisture that it had. Its water is scaled by one factor,
+  made even or left alone, as NOTES.md says, and its hold and damp time follow the two rules above.
+  No reading or change of pace adds to a hold's count, takes back damp time or clears a warning.
+- **Suggestions.** A reading gets one in all but the three cases above, and it's the nearest pace to
+  the formula in NOTES.md. The last reading, and the paces on a bed since, stay with coffee through
+  weather, raking, moves, splits and blends. A mix has its parts' mean water at their last readings,
+  all their paces, and the longest damp time that a reading would give any of them.
 - **No easier terms.** No raking, move, split or blend leaves coffee that isn't ready with fewer
   minutes to hold. None leaves damp coffee that has no warning with more minutes to its limit, or a
   higher damp moisture. Stirring it into drier coffee can still make it no longer damp.
@@ -144,10 +191,10 @@ A *pile* is the coffee that one lot has in one place.
   checked at run time.
 
 The header that `stet release` writes gives each call's proved claims. Above `beds_Farm`, it lists
-two claims as "not proved": that terms never change, and that a refused call changes nothing. **Both
-are proved.** Stet's header says that of any claim that's made about all of a type's methods at
-once, though a release fails if one is false. So each call that changes a farm repeats the two, and
-the header lists them as proved there.
+two claims as "not proved": that only `set_pace` changes terms, and that a refused call changes
+nothing. **Both are proved.** Stet's header says that of any claim that's made about all of a type's
+methods at once, though a release fails if one is false. So each call that changes a farm repeats
+those that apply to it, and the header lists them as proved there.
 
 ## What's only tested
 The proofs take the first three of these as they are, so a slip in one would leave every claim true.
@@ -162,7 +209,7 @@ The proofs take the first three of these as they are, so a slip in one would lea
   and covered beds while other lots are worked on, and compared minute by minute. So is one long
   spell with many short ones.
 - Whole days of work. Random ones are compared with a plain ledger, which reads every layer each
-  minute and keeps its own clocks.
+  minute and keeps its own clocks and last readings.
 - Which problem a refusal names, and that the free space lists each section once, in order.
 - The C interface and the planner, which test/hosts.sh builds and runs. The planner has to keep each
   promise to the minute and the gram, with about 40 different holds.

@@ -31,6 +31,8 @@ static void test_bad_numbers_are_refused(beds_Farm *farm) {
   EXPECT_REFUSED(beds_Farm_receive(farm, 8, INT64_MAX, 5300, &terms), bad_grams);
   EXPECT_REFUSED(beds_Farm_receive(farm, 8, 1000, INT64_MIN, &terms), bad_moisture);
   EXPECT_REFUSED(beds_Farm_receive(farm, 8, 1000, 5300, &(beds_Terms){0}), bad_terms);
+  EXPECT_REFUSED(beds_Farm_measure(farm, 7, &tank, INT64_MAX), bad_moisture);
+  EXPECT_REFUSED(beds_Farm_set_pace(farm, 7, INT64_MIN), bad_terms);
   EXPECT_REFUSED(beds_Farm_piles_of(farm, 8), unknown_lot);
 
   const char *expected = "there's no such lot on the farm";
@@ -131,6 +133,39 @@ static void test_forecasting_on_a_draft(beds_Farm *farm) {
   beds_drop_Farm(&draft);
 }
 
+static int64_t first_ready_minute(beds_Farm *farm, int64_t lot, beds_Weather weather) {
+  beds_Stage month[30];
+  for (int day = 0; day < 30; day++) {
+    month[day] = (beds_Stage){.rakes = true, .minutes = 1440, .weather = weather};
+  }
+
+  beds_ForecastOrProblem forecast = beds_Farm_forecast(farm, lot, (beds_StageSlice){month, 30});
+  EXPECT(forecast.kind == beds_ForecastOrProblem_ok && forecast.ok.windows.size > 0);
+  int64_t minute = forecast.ok.windows.data[0].first_minute;
+  beds_drop_Forecast(&forecast.ok);
+  return minute;
+}
+
+static void test_a_morning_round(beds_Farm *farm) {
+  beds_Weather mild = {.celsius = 20, .humidity_percent = 50, .wind_kmh = 6};
+  EXPECT_OK(beds_Farm_split(farm, &(beds_Portion){.lot = 7, .from = tank, .dry_grams = 21150}, 8, &first));
+  EXPECT_OK(beds_Farm_pass_time(farm, 720, &mild));
+  int64_t guessed = first_ready_minute(farm, 8, mild);
+
+  beds_MeasurementOrProblem found = beds_Farm_measure(farm, 8, &first, 5000);
+  EXPECT_OK(found);
+  EXPECT(found.ok.expected == 4891 && beds_Farm_report(farm, 8).ok.weight_grams == 42300);
+  EXPECT(found.ok.suggested_pace.is_some && found.ok.suggested_pace.value == 75);
+  int64_t corrected = first_ready_minute(farm, 8, mild);
+
+  EXPECT_OK(beds_Farm_set_pace(farm, 8, found.ok.suggested_pace.value));
+  EXPECT(guessed < corrected && corrected < first_ready_minute(farm, 8, mild));
+
+  found = beds_Farm_measure(farm, 7, &tank, 5200);
+  EXPECT_OK(found);
+  EXPECT(found.ok.expected == 5300 && !found.ok.suggested_pace.is_some);
+}
+
 static void run(void (*test)(beds_Farm *)) {
   beds_Farm farm;
   set_up(&farm);
@@ -148,5 +183,6 @@ int main(void) {
   run(test_blending_into_easier_terms);
   run(test_leaving_the_farm);
   run(test_forecasting_on_a_draft);
+  run(test_a_morning_round);
   puts("The C tests passed.");
 }

@@ -52,6 +52,14 @@ static void test_many_lots(void) {
     EXPECT_OK(beds_Farm_pass_time(&farm, 60, &fine));
   }
   lap("30 days of them all, with a report and a raking each hour");
+
+  for (int section = 0; section < SECTIONS; section++) {
+    beds_Place place = {.kind = beds_Place_section, .section = {.bed = 1, .number = section}};
+    EXPECT_OK(beds_Farm_measure(&farm, section % LOTS, &place, 2000));
+    EXPECT_OK(beds_Farm_set_pace(&farm, section % LOTS, 70));
+  }
+  for (int lot = 0; lot < LOTS; lot++) EXPECT(beds_Farm_report(&farm, lot).ok.weight_grams == 125000);
+  lap("a reading and a new pace for each section");
   beds_drop_Farm(&farm);
 }
 
@@ -76,6 +84,16 @@ static void test_largest_numbers(void) {
   beds_LotReport report = beds_Farm_report(&farm, 0).ok;
   EXPECT(report.dry_grams == beds_max_grams && report.moisture > 5000);
   lap("a thousand tonnes through a year's storm, forecast and then lived");
+
+  beds_Place last = {.kind = beds_Place_section, .section = {.bed = 1, .number = 999}};
+  EXPECT_OK(beds_Farm_measure(&farm, 0, &last, 1));
+  for (int moisture = 2; moisture <= beds_max_moisture; moisture++) {
+    beds_MeasurementOrProblem found = beds_Farm_measure(&farm, 0, &last, moisture);
+    EXPECT(found.kind == beds_MeasurementOrProblem_ok && found.ok.expected == moisture - 1);
+  }
+  report = beds_Farm_report(&farm, 0).ok;
+  EXPECT(report.dry_grams == beds_max_grams && report.moisture == beds_max_moisture);
+  lap("reading them at each moisture, up to the wettest");
   beds_drop_Farm(&farm);
 }
 
