@@ -361,6 +361,7 @@ fn Farm.transfer(edit self, source: Size, dry_grams: Grams, lot: Int, terms: Sou
     arrives_with_last_reading(@piles, old @piles, portion, lot, to)
   }
 
+  claim every pile in @piles { pile.lot != lot or pile.batch.terms == terms }
   claim succeeds
     == (has_room(old self, to, lot, dry_grams)
       and not (old @piles)[source].batch.is_let_off_by(terms))
