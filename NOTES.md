@@ -1,30 +1,35 @@
 # Notes
 
 ## Open questions
-- **Should one damp layer keep a reading from adding damp time?** It does, as the ticket says. So if
-  coffee has been damp unawares for days, and a shower wets its top just before it's read, those
-  days are never counted. The alternative is for every damp reading to count them.
+- **Should a narrower or shifted range always start the hold again?** The ticket doesn't say. It
+  does, as in a blend, since the count shows only that the coffee stayed in the old range (rule 2).
+  So ready coffee at a steady 11% waits a whole hold after 10% to 12% becomes 10.5% to 11.5%. The
+  alternative is to remember each hold's driest and wettest layer, and keep it if both still fit.
 
 ## Rules that must always hold
 1. **No coffee appears or vanishes.** Splitting, raking, moving, blending and drying keep dry
    matter exactly, in grams, and touch no other lot's.
 2. **A lot is ready only when every layer has stayed within the target range for the set time.**
    No raking, moving, splitting or blending shortens the hold that coffee still owes. So no blend
-   gives coffee that isn't ready a shorter hold.
+   gives coffee that isn't ready a shorter hold. After `set_range`, no minute counts that was spent
+   outside either the old range or the new one.
 3. **Different lots never share a bed section** unless they were deliberately blended into one.
 4. **No section is given more than it holds.**
 5. **A lot that was left damp too long is warned about,** and no handling clears a warning, takes
    back damp time, or hides or puts off the warning of coffee that's damp. So no blend gives damp
    coffee easier damp terms before it has been warned about.
-6. **A forecast comes true** if the weather and the work go as it was told, and no reading or new
-   pace corrects the lot meanwhile.
+6. **A forecast comes true** if the weather and the work go as it was told, and the lot gets no
+   reading, new pace or new range meanwhile.
 7. **A call that's refused changes nothing.**
 8. **Without sun, coffee never loses water to saturated air,** and damper air never dries it faster.
 9. **After a reading, that pile has just that moisture** and the same dry matter, and no other pile
    has changed.
 10. **No reading or change of pace adds to a hold's count,** takes back damp time or clears a
     warning.
-11. **Of a lot's terms, only the pace ever changes,** and only by `set_pace`.
+11. **A lot's range changes only by `set_range`,** its pace only by `set_pace`, and its other terms
+    never.
+12. **Setting a range changes no other lot,** and no weight, moisture, damp time or warning.
+13. **Widening a range, or setting the one that it already has, costs a lot no time.**
 
 ## Other rules
 - A new lot's dry matter is rounded to the nearest gram, so its reported weight can differ from the
@@ -42,7 +47,8 @@
 - A reading keeps the hold's count only if it's within 0.50 points of `expected`, and leaves every
   layer in range.
 - A damp reading of a pile with no damp layer makes each minute since its last reading damp time,
-  once. A mix gets the longest that any of its parts would have.
+  once. A mix gets the longest that any of its parts would have. One damp layer keeps a reading from
+  adding any, since the meter can't tell a shower from days of damp.
 - The suggested pace is the lot's, times the water lost since the last reading after the correction,
   over that loss before it. It's rounded with halves up, and kept from 1 to 400.
 - The last reading goes with the coffee, and `receive` gives the first. Its water is what the pile
@@ -52,6 +58,8 @@
   coffee had only in a tank or the store, or for no time, doesn't stop a suggestion.
 - Blended coffee takes the terms and the pace of the lot that it joins. It keeps its hold only if
   the new range includes the old one. The library keeps no record of what went into a blend.
+- A new range keeps each of the lot's holds if it includes the old range, and otherwise starts them
+  all again. Setting the old range back doesn't restore them.
 - A warning doesn't stop a lot from being ready or delivered. It ends when the coffee leaves.
 - A lot's id is free again once all its coffee has been delivered, discarded, split or blended away.
 - A section holds 350 g of dry matter for each square meter and millimeter of depth, wet or dry.
