@@ -22,8 +22,10 @@ pub data Terms {
   pace_percent: Int = 100,
 }
 
+pub fn is_sound_range(low: Int, high: Int) -> Bool { 0 <= low <= high <= max_moisture }
+
 pub fn Terms.is_sound(self) -> Bool {
-  0 <= @low <= @high <= max_moisture
+  is_sound_range(@low, @high)
     and @hold_minutes >= 0
     and 0 <= @damp_above <= max_moisture
     and @damp_limit_minutes >= 0
@@ -72,7 +74,7 @@ pub type Batch {
   claim every method { @damp_minutes >= old @damp_minutes }
   claim every method { is_overdue(self) or not is_overdue(old self) }
   claim every method except [add, remove] { @dry_grams == old @dry_grams }
-  claim every method except [set_pace] { @terms == old @terms }
+  claim every method except [set_pace, set_range] { @terms == old @terms }
 
 pub spec fn is_overdue(batch: Batch) -> Bool {
   batch.came_with_warning or batch.damp_minutes > batch.terms.damp_limit_minutes
@@ -394,6 +396,23 @@ pub fn Batch.set_pace(edit self, pace_percent: Pace) {
 // The two differ in nothing but the pace.
 pub spec fn has_new_pace(later: Batch, earlier: Batch, pace_percent: Pace) -> Bool {
   later == Batch { ..earlier, terms: Terms { ..earlier.terms, pace_percent } }
+}
+
+// The hold's count shows only that the coffee stayed in the old range, so it's kept only for a
+// range that includes that one.
+pub fn Batch.set_range(edit self, low: Int, high: Int) {
+  proved require is_sound_range(low, high)
+  claim has_new_range(self, old self, low, high)
+
+  if low > @terms.low or high < @terms.high { @steady_minutes = 0 }
+  @terms = Terms { ..@terms, low, high }
+}
+
+// The two differ in nothing but the range, and the hold if the new range doesn't include the old.
+pub spec fn has_new_range(later: Batch, earlier: Batch, low: Int, high: Int) -> Bool {
+  terms = Terms { ..earlier.terms, low, high }
+  steady_minutes = if includes_range(terms, earlier.terms) { earlier.steady_minutes } else { 0 }
+  terms.is_sound() and later == Batch { ..earlier, terms, steady_minutes }
 }
 
 pub fn Batch.rake(edit self) {

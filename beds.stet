@@ -3,7 +3,7 @@
 // Weights are in grams, and moisture is in hundredths of a percent of the whole weight. The planner
 // chooses the ids of beds and lots.
 
-part days, forecast, handling, meter, reports
+part days, forecast, handling, meter, reports, target
 
 must only panic explicitly
 
@@ -42,10 +42,11 @@ pub type Farm { beds: Map<Int, SoundBed>, piles: List<Pile> }
   // Coffee lies only on sections that exist and can hold it.
   claim every pile in @piles { fits(@beds, pile.place, pile.batch.dry_grams) }
 
-  // Only set_pace changes a lot's terms, though coffee that's blended into another lot takes that
-  // one's. This is proved, but the C header lists any `every method` claim as not proved. So each
-  // other export that changes a farm repeats it, and the header gives the true verdict there.
-  claim every method except [set_pace] { keeps_terms(@piles, old @piles) }
+  // Only set_pace and set_range change a lot's terms, though coffee that's blended into another lot
+  // takes that one's. This is proved, but the C header lists any `every method` claim as not
+  // proved. So each other export that changes a farm repeats it, and the header gives the true
+  // verdict there.
+  claim every method except [set_pace, set_range] { keeps_terms(@piles, old @piles) }
 
   // A call that's refused changes nothing. This is proved too, and each such export repeats it.
   claim every method {

@@ -676,3 +676,30 @@ test "any other reason to refuse a blend comes before its terms" {
   expect farm.blend(part_of(1, :tank, 28_000), 2, on(1, 0)) fails :no_room
   expect farm.blend(part_of(1, :tank, 27_999), 2, on(1, 0)) fails :easier_terms
 }
+
+// The rest is shared by meter.tests and target.tests.
+
+const mild = Weather { celsius: 20, humidity_percent: 50, wind_kmh: 6 }
+
+// Lot 1 is in its tank, beside a bed of two sections.
+fn tank_lot(weight_grams: Int, moisture: Int, own_terms: Terms = usual_terms) -> Farm {
+  var farm = Farm()
+  farm.add_bed(1, Bed { ..open_bed, sections: 2 })
+  _ = farm.receive(1, weight_grams, moisture, own_terms)
+  farm
+}
+
+// Lot 1 came as 45 kg at 53%, and has lain on the first section since.
+fn spread_lot(minutes: Int = 720, own_terms: Terms = usual_terms) -> Farm {
+  var farm = tank_lot(45_000, 5300, own_terms)
+  farm.move(part_of(1, :tank, 21_150), on(1, 0))
+  farm.pass_time(minutes, mild)
+  farm
+}
+
+// Lot 1 is 100 kg, and has lain in its tank.
+fn rested_lot(moisture: Int, minutes: Int) -> Farm {
+  var farm = tank_lot(100_000, moisture)
+  farm.pass_time(minutes, mild)
+  farm
+}

@@ -1,21 +1,3 @@
-const mild = Weather { celsius: 20, humidity_percent: 50, wind_kmh: 6 }
-
-// Lot 1 is in its tank, beside a bed of two sections.
-fn tank_lot(weight_grams: Int, moisture: Int, own_terms: Terms = usual_terms) -> Farm {
-  var farm = Farm()
-  farm.add_bed(1, Bed { ..open_bed, sections: 2 })
-  _ = farm.receive(1, weight_grams, moisture, own_terms)
-  farm
-}
-
-// Lot 1 came as 45 kg at 53%, and has lain on the first section since.
-fn spread_lot(minutes: Int = 720, own_terms: Terms = usual_terms) -> Farm {
-  var farm = tank_lot(45_000, 5300, own_terms)
-  farm.move(part_of(1, :tank, 21_150), on(1, 0))
-  farm.pass_time(minutes, mild)
-  farm
-}
-
 // Lot 1 is twice as much, and half of it has lain on each section for 720 minutes.
 fn halved_lot() -> Farm {
   var farm = tank_lot(90_000, 5300)
@@ -64,13 +46,6 @@ test "a bad pace is refused, and then an unknown lot" {
   expect farm.set_pace(9, 70) fails :unknown_lot
   expect farm == spread_lot()
   expect farm.set_pace(1, each(1, 400)) succeeds
-}
-
-// Lot 1 is 100 kg, and has lain in its tank.
-fn rested_lot(moisture: Int, minutes: Int) -> Farm {
-  var farm = tank_lot(100_000, moisture)
-  farm.pass_time(minutes, mild)
-  farm
 }
 
 test "a reading scales each layer's water, and the weight follows" {
