@@ -165,6 +165,19 @@ fn Ledger.measure(edit self, edit farm: Farm, at: Size, moisture: Int) {
   entry.bed_paces = Set()
 }
 
+// Returns false if the range is upside down, or there's no such lot.
+fn Ledger.set_range(edit self, lot: Int, low: Int, high: Int) -> Bool {
+  if low > high or not @has(lot) { return false }
+  for edit entry in @entries {
+    if entry.lot != lot { continue }
+    old_ends = [entry.terms.low, entry.terms.high]
+    entry.terms = Terms { ..entry.terms, low, high }
+    if not is_in_range(old_ends, entry.terms) { entry.steady = 0 }
+  }
+
+  true
+}
+
 // The ledger sees only rounded moistures, so each of its losses may be off by this much.
 const blur = 0.001
 
@@ -250,7 +263,18 @@ fn total_weight(farm: Farm, ledger: Ledger) -> Int {
   total
 }
 
-type Work = receive | move | split | blend | rake | wait | deliver | discard | measure | set_pace
+type Work =
+  | receive
+  | move
+  | split
+  | blend
+  | rake
+  | wait
+  | deliver
+  | discard
+  | measure
+  | set_pace
+  | set_range
 
 fn worked_ledger(seed: u64, jobs: [Work], moistures: [Int], longest_wait: Size) -> Ledger {
   var rng = random.new(seed), farm = Farm(), ledger = Ledger {}
@@ -322,6 +346,12 @@ fn worked_ledger(seed: u64, jobs: [Work], moistures: [Int], longest_wait: Size) 
         for edit entry in ledger.entries {
           if entry.lot == lot { entry.terms.pace_percent = pace }
         }
+      }
+      :set_range => {
+        low = pick(edit rng, [0, 1000, 1000, 1050, 1201])
+        high = pick(edit rng, [1150, 1200, 1400, 8000])
+        is_allowed = ledger.set_range(lot, low, high)
+        expect works(() => farm.set_range(lot, low, high)) == is_allowed
       }
     }
 
