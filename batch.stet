@@ -404,6 +404,11 @@ pub fn Batch.set_range(edit self, low: Int, high: Int) {
   proved require is_sound_range(low, high)
   claim has_new_range(self, old self, low, high)
 
+  // However the layers lay at a minute that's still counted, they were in the new range too.
+  claim every past: Layers {
+    if @steady_minutes > 0 and all_within(past, old @terms) { all_within(past, @terms) }
+  }
+
   if low > @terms.low or high < @terms.high { @steady_minutes = 0 }
   @terms = Terms { ..@terms, low, high }
 }

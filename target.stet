@@ -24,9 +24,34 @@ export fn Farm.set_range(edit self, lot: Int, low: Int, high: Int) fails Problem
     }
   }
 
+  // No pile's weight, moisture, damp time or warning changes, and none gains time toward its hold.
+  claim forgives_nothing(@piles, old @piles)
+  claim every at, was in old @piles { is_as_wet(@piles[at].batch, was.batch) }
+
+  // Coffee that wasn't in its old range has its whole hold ahead of it.
+  claim every at, was in old @piles {
+    batch.all_within(was.batch.layers, was.batch.terms) or @piles[at].batch.steady_minutes == 0
+  }
+
+  // A range that's no narrower at either end costs no time, and ready coffee stays ready.
+  claim every at, was in old @piles {
+    if low <= was.batch.terms.low and was.batch.terms.high <= high {
+      @piles[at].batch.steady_minutes == was.batch.steady_minutes
+        and (@piles[at].batch.is_ready() or not was.batch.is_ready())
+    }
+  }
+
   if not batch.is_sound_range(low, high) { fail :bad_terms }
   if not @has_lot(lot) { fail :unknown_lot }
   for edit pile in @piles {
     if pile.lot == lot { pile.batch.set_range(low, high) }
   }
+}
+
+spec fn is_as_wet(later: Batch, earlier: Batch) -> Bool {
+  later.weight_grams() == earlier.weight_grams()
+    and later.layers == earlier.layers
+    and later.is_damp() == earlier.is_damp()
+    and later.damp_minutes == earlier.damp_minutes
+    and is_overdue(later) == is_overdue(earlier)
 }
