@@ -61,6 +61,7 @@ int main(void) {
 | Record work | `move`, `split`, `blend`, `rake`, `rake_lot`, `set_covered` |
 | Record weather | `pass_time` |
 | Correct a lot from the meter | `measure`, `set_pace` |
+| Change a lot's target range | `set_range` |
 | See how things stand | `report`, `piles_of`, `free_space`, `warnings` |
 | Look ahead, or try a layout first | `forecast`, `draft` |
 | Take coffee off the farm | `deliver`, `discard` |
@@ -127,6 +128,26 @@ sections before you set its pace.
 - If the reading is damp and no layer was, every minute since that coffee's last reading becomes
   damp time. That can bring a warning at once.
 
+**One damp layer keeps a reading from adding damp time,** since the meter can't tell a shower from
+days of damp. So if coffee has been damp unawares, and a shower makes its top damp just before it's
+read, those days are never counted.
+
+## A new buyer
+`beds_Farm_set_range(&farm, 7, 1050, 1150)` gives lot 7 a target range of 10.5% to 11.5% from that
+minute, in its tank, on sections and in the store. Both ends are included, and they may be equal.
+Reports, deliveries, readings, blends, forecasts and later drafts go by it. So does a lot that's
+split from it later, while one that was split earlier keeps its own. The coffee isn't stirred, dries
+as before, and keeps its damp time, warnings, last reading and other terms.
+
+- A range that includes the old one keeps the time that the coffee has held. Time outside the old
+  range earns nothing.
+- **A range that's narrower at either end starts the hold again,** even if every layer is inside it,
+  since the library knows only that the coffee stayed in the old one. Setting the old range back
+  doesn't undo that, so try a buyer's range on a `draft` first.
+
+It's refused with `bad_terms` if either end is outside 0% to 80% or the low is above the high, and
+then with `unknown_lot`.
+
 ## Blending
 Blended coffee takes the terms of the lot that it joins. So a blend that's otherwise sound is
 refused with `easier_terms` if the coffee, by its own lot's terms in the place it's taken from:
@@ -157,8 +178,12 @@ A *pile* is the coffee that one lot has in one place.
   it begins and ends with all of that place's layers in range, and any other minute starts the count
   again. A new lot's count is 0. Raking, moving, splitting and blending never raise it, and a blend
   keeps it only if the new range includes the old one.
-- **Terms.** Only `set_pace` changes a lot's terms. It changes the pace of all that lot's coffee,
-  and nothing else. Blended coffee takes the terms of the lot that it joins.
+- **Terms.** A lot's range changes only by `set_range`, its pace only by `set_pace`, and its other
+  terms never. `set_pace` changes the pace of all that lot's coffee, and nothing else. Blended coffee
+  takes the terms of the lot that it joins.
+- **New ranges.** `set_range` reaches all of a lot's coffee. It changes no other lot, and no weight,
+  moisture, damp time, warning or last reading. If the new range includes the old one, each hold
+  keeps its count and ready coffee stays ready. Otherwise each count starts again.
 - **Readings.** After a reading, that pile has just that moisture and the same dry matter, and no
   other pile has changed. `expected` is the moisture that it had. Its water is scaled by one factor,
   made even or left alone, as NOTES.md says, and its hold and damp time follow the two rules above.
@@ -191,10 +216,10 @@ A *pile* is the coffee that one lot has in one place.
   checked at run time.
 
 The header that `stet release` writes gives each call's proved claims. Above `beds_Farm`, it lists
-two claims as "not proved": that only `set_pace` changes terms, and that a refused call changes
-nothing. **Both are proved.** Stet's header says that of any claim that's made about all of a type's
-methods at once, though a release fails if one is false. So each call that changes a farm repeats
-those that apply to it, and the header lists them as proved there.
+two claims as "not proved": that only `set_pace` and `set_range` change terms, and that a refused
+call changes nothing. **Both are proved.** Stet's header says that of any claim that's made about
+all of a type's methods at once, though a release fails if one is false. So each call that changes a
+farm repeats those that apply to it, and the header lists them as proved there.
 
 ## What's only tested
 The proofs take the first three of these as they are, so a slip in one would leave every claim true.

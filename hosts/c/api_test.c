@@ -33,6 +33,7 @@ static void test_bad_numbers_are_refused(beds_Farm *farm) {
   EXPECT_REFUSED(beds_Farm_receive(farm, 8, 1000, 5300, &(beds_Terms){0}), bad_terms);
   EXPECT_REFUSED(beds_Farm_measure(farm, 7, &tank, INT64_MAX), bad_moisture);
   EXPECT_REFUSED(beds_Farm_set_pace(farm, 7, INT64_MIN), bad_terms);
+  EXPECT_REFUSED(beds_Farm_set_range(farm, 7, INT64_MIN, INT64_MAX), bad_terms);
   EXPECT_REFUSED(beds_Farm_piles_of(farm, 8), unknown_lot);
 
   const char *expected = "there's no such lot on the farm";
@@ -166,6 +167,18 @@ static void test_a_morning_round(beds_Farm *farm) {
   EXPECT(found.ok.expected == 5300 && !found.ok.suggested_pace.is_some);
 }
 
+static void test_a_new_buyer(beds_Farm *farm) {
+  EXPECT_REFUSED(beds_Farm_set_range(farm, 8, 1000, 1240), unknown_lot);
+  EXPECT_OK(beds_Farm_receive(farm, 8, 100000, 1240, &terms));
+  EXPECT_OK(beds_Farm_pass_time(farm, 100, &noon));
+  EXPECT_OK(beds_Farm_set_range(farm, 8, 1000, 1240));
+  EXPECT(first_ready_minute(farm, 8, noon) == 60);
+
+  EXPECT_OK(beds_Farm_pass_time(farm, 60, &noon));
+  EXPECT_OK(beds_Farm_set_range(farm, 8, 900, 1250));
+  EXPECT(beds_Farm_deliver(farm, 8).ok.weight_grams == 100000);
+}
+
 static void run(void (*test)(beds_Farm *)) {
   beds_Farm farm;
   set_up(&farm);
@@ -184,5 +197,6 @@ int main(void) {
   run(test_leaving_the_farm);
   run(test_forecasting_on_a_draft);
   run(test_a_morning_round);
+  run(test_a_new_buyer);
   puts("The C tests passed.");
 }

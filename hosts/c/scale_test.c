@@ -60,6 +60,12 @@ static void test_many_lots(void) {
   }
   for (int lot = 0; lot < LOTS; lot++) EXPECT(beds_Farm_report(&farm, lot).ok.weight_grams == 125000);
   lap("a reading and a new pace for each section");
+
+  for (int lot = 0; lot < LOTS; lot += 2) EXPECT_OK(beds_Farm_set_range(&farm, lot, 0, beds_max_moisture));
+  lap("a new range for every other lot");
+  EXPECT_OK(beds_Farm_pass_time(&farm, terms.hold_minutes, &fine));
+  for (int lot = 0; lot < LOTS; lot++) EXPECT(beds_Farm_report(&farm, lot).ok.is_ready == (lot % 2 == 0));
+  lap("holding them in it");
   beds_drop_Farm(&farm);
 }
 
