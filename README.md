@@ -158,26 +158,29 @@ A different range or pace is no reason to refuse, so you can downgrade a lot. **
 only as it is at the blend.** After that its new lot's terms apply, even if it's wetted again.
 
 ## What's proved
-A *pile* is the coffee that one lot has in one place.
+A *pile* is the coffee that one lot has in one place. It has two *clocks*: its hold's *count* of
+unbroken minutes in the target range, and its *damp time*. The proofs are about the moisture that the
+library works out for each layer, which may not be the real coffee's.
 
 - **Dry matter.** Moving, raking, covering and weather keep each lot's exactly. A move, a split, a
   blend or a discard takes exactly the stated grams from the named pile, and the first three put
   them in the named lot and place.
-- **Other coffee.** What's left of that pile keeps its layers, clocks and warning, and every other
-  pile is just as it was. Adding a bed, covering one, and receiving or delivering a lot disturb no
-  other coffee. A tarp changes nothing else about its bed, and no other call changes a bed.
+- **Other coffee.** Taking coffee from a pile leaves the rest of it with its layers, clocks and
+  warning, and changes no other pile but the one that it joins. Adding a bed, covering one, and
+  receiving or delivering a lot disturb no other coffee. A tarp changes nothing else about its bed,
+  and no other call changes a bed.
 - **Stirring.** Raking evens out the layers of just the sections that it's asked to. Coffee that's
   moved is mixed with what it joins, in proportion to their dry matter. Each mix keeps the water in
   the cores and on the surfaces, rounded down to a billionth of the dry matter.
 - **Weather.** Every minute of a spell is applied to every pile, with its own lot's pace and its own
   bed. In a tank or the store, each layer keeps its water, and ready coffee stays ready.
-- **Fog and rain.** At 100% humidity, with no sun or under a tarp, no layer loses any water. In any
-  weather, a layer loses water in a minute only if the air took more than the rain that it caught.
-- **Readiness.** A lot is reported ready, and can be delivered, exactly when every layer in every
-  place is in the target range and has been counted there for the set time. A minute counts only if
-  it begins and ends with all of that place's layers in range, and any other minute starts the count
-  again. A new lot's count is 0. Raking, moving, splitting and blending never raise it, and a blend
-  keeps it only if the new range includes the old one.
+- **Fog and rain.** At 100% humidity, with no sun or under a tarp, no layer loses any water. A layer
+  that's given rain in a minute loses water only if the air takes more than that. Whether the
+  weather's rain reaches a layer at all, and how much of it, is only tested.
+- **Readiness.** A lot is reported ready, and can be delivered, exactly when each of its piles has
+  every layer in range and a count of at least the set time. A minute counts only if it begins and
+  ends with all of that pile's layers in range, and any other minute starts the count again. A lot
+  is received with a count of 0. Raking, moving, splitting and blending never raise a count.
 - **Terms.** A lot's range changes only by `set_range`, its pace only by `set_pace`, and its other
   terms never. `set_pace` changes the pace of all that lot's coffee, and nothing else. Blended coffee
   takes the terms of the lot that it joins.
@@ -186,30 +189,35 @@ A *pile* is the coffee that one lot has in one place.
   keeps its count and ready coffee stays ready. Otherwise each count starts again.
 - **Readings.** After a reading, that pile has just that moisture and the same dry matter, and no
   other pile has changed. `expected` is the moisture that it had. Its water is scaled by one factor,
-  made even or left alone, as NOTES.md says, and its hold and damp time follow the two rules above.
+  made even or left alone, as NOTES.md says. Its clocks follow the two rules in "A morning's round".
   No reading or change of pace adds to a hold's count, takes back damp time or clears a warning.
-- **Suggestions.** A reading gets one in all but the three cases above, and it's the nearest pace to
-  the formula in NOTES.md. The last reading, and the paces on a bed since, stay with coffee through
-  weather, raking, moves, splits and blends. A mix has its parts' mean water at their last readings,
-  all their paces, and the longest damp time that a reading would give any of them.
+  **A wrong reading can still make a lot ready too soon.** One of 0% erases the differences between
+  its layers, even if the right one follows at once.
+- **Suggestions.** A suggested pace is the nearest to the formula in NOTES.md. There's none in the
+  three cases in "A morning's round". That every other reading gets one is only tested. Coffee
+  remembers its last reading, and its paces on a bed since, through weather, raking, moves, splits
+  and blends. A mix remembers all its parts' paces, and their mean water at their last readings.
 - **No easier terms.** No raking, move, split or blend leaves coffee that isn't ready with fewer
-  minutes to hold. None leaves damp coffee that has no warning with more minutes to its limit, or a
-  higher damp moisture. Stirring it into drier coffee can still make it no longer damp.
-- **Mixed clocks.** Moved coffee and what it joins get exactly the shorter hold and the longer damp
-  time of the two, unless a new range or rounding starts the hold again. They have a warning only if
-  one of them had, or that damp time is past their lot's limit.
+  minutes to hold. Until damp coffee has its warning, none gives it more minutes to its damp limit,
+  or raises the moisture that counts as damp. Stirring it into drier coffee can still stop its clock.
+- **Mixed clocks.** Moved coffee and the pile that it joins get exactly the lower count and the longer
+  damp time of the two. The whole pile's count starts again if its range doesn't include the one
+  that the coffee came from, or if rounding takes stirred coffee out of range. The pile has a warning
+  only if either part had one, or its damp time is past its lot's limit. If a reading later adds
+  damp time, the pile ends with the longest that either part would have had.
 - **Sections.** A section never has two lots on it, or more dry matter than its size allows. The
   free space has every section with room, and gives just the room that a move there would find.
-- **Warnings.** Each minute that begins or ends with a layer damp is counted. A pile is in the
-  warnings exactly when its count is past its limit, or some of it came with a warning. Weather,
-  raking, moving, splitting and blending never lower that count or clear a warning. A warning says
-  "still damp" exactly when some layer is.
+- **Warnings.** Each minute that begins or ends with a layer damp adds to that pile's damp time. A
+  pile is in the warnings exactly when that time is past its limit, or some of it came with a
+  warning. Weather, raking, moving, splitting and blending never take back damp time or clear a
+  warning. A warning says "still damp" exactly when some layer is.
 - **Reports.** A lot's report and its list of piles give the dry matter, weight, moisture and clocks
   of the coffee that's there. A pile's water is its layers' mean. Weight is rounded to the nearest
   gram for each pile, and moisture to the nearest hundredth of a percent.
 - **Forecasts.** Any plan for a lot on the farm gets an answer, unless one of its numbers is out of
   range. The windows are in order, apart, and within the plan. What a forecast says about the present
   minute is true: whether the lot is ready, its weight if so, and whether it has a warning.
+  **Every later date, weight and warning is only tested.**
 - **Refusals.** Each call that changes a farm is accepted exactly when its numbers are in range and
   the rules allow it. A call that's refused changes nothing.
 - No index is out of range and no arithmetic overflows, apart from counts of minutes, which are
