@@ -294,3 +294,127 @@ test "one blended gram stops a suggestion if it lay on a bed at another pace" {
   farm.blend(part_of(2, from, 1), 1, on(1, 0))
   expect farm.measure(1, on(1, 0), 5000).suggested_pace == if from == :tank { 75 } else { none }
 }
+
+test "correcting a mistyped reading leaves a wet bottom layer wet" {
+  var farm = spread_lot(15_941)
+  if each(false, true) { _ = farm.measure(1, on(1, 0), 7494) }
+  _ = farm.measure(1, on(1, 0), 0)
+  expect farm.measure(1, on(1, 0), 1190) == Measurement { expected: 1190, suggested_pace: 100 }
+  pile = farm.pile_at(1, on(1, 0))
+  expect pile.weight_grams == 24_008 and pile.layers == [959, 1024, 1137, 1301, 1508]
+  expect pile.damp_minutes == 6996 and not farm.report(1).has_warning
+
+  farm.pass_time(480, mild)
+  expect not farm.report(1).is_ready and farm.pile_at(1, on(1, 0)).layers[4] == 1467
+}
+
+// Lot 1 has lain 9,000 minutes at 29%, and 35% has just been entered as 3.5%.
+fn misread_low() -> Farm {
+  var farm = rested_lot(2900, 9000)
+  _ = farm.measure(1, :tank, 350)
+  farm
+}
+
+fn Farm.expect_warning_once_corrected(edit self, lot: Int) {
+  expect @measure(lot, :tank, 3500).expected == 2900
+  expect @report(lot).weight_grams == 109_231 and @report(lot).has_warning
+  expect @pile_at(lot, :tank).damp_minutes == 9000
+}
+
+test "correcting a low reading brings the warning that was due" {
+  var farm = misread_low()
+  if each(false, true) { farm.pass_time(0, mild) }
+  if each(false, true) { expect farm.measure(1, :tank, 8001) fails :bad_moisture }
+  if each(false, true) {
+    _ = farm.receive(2, 1000, 2900, usual_terms)
+    _ = farm.measure(2, :tank, 1100)
+  }
+
+  farm.expect_warning_once_corrected(1)
+}
+
+test "a reading can be corrected on a draft, which leaves the farm's own alone" {
+  farm = misread_low()
+  var draft = farm.draft()
+  draft.expect_warning_once_corrected(1)
+  expect farm.report(1).moisture == 350
+}
+
+test "a reading can be corrected after its whole pile is split off where it lies" {
+  var farm = misread_low()
+  farm.split(part_of(1, :tank, 71_000), 2, :tank)
+  farm.expect_warning_once_corrected(2)
+}
+
+// Lot 1 has lain 9,000 minutes at 11%, and 11.1% has just been entered as 71.1%.
+fn misread_high() -> Farm {
+  var farm = rested_lot(1100, 9000)
+  _ = farm.measure(1, :tank, 7110)
+  expect farm.report(1).has_warning
+  farm
+}
+
+test "correcting a high reading undoes its warning and its lost hold" {
+  var farm = misread_high()
+  _ = farm.measure(1, :tank, 1110)
+  pile = farm.pile_at(1, :tank)
+  expect pile.weight_grams == 100_112 and pile.steady_minutes == 9000 and pile.damp_minutes == 0
+  expect farm.report(1).is_ready and not farm.report(1).has_warning
+}
+
+test "a range that's set before a correction stays set, with its usual effect on the hold" {
+  (low, high, steady_minutes) = each((1000, 1250, 9000), (1050, 1150, 0))
+  var farm = misread_high()
+  farm.set_range(1, low, high)
+  _ = farm.measure(1, :tank, 1110)
+  pile = farm.pile_at(1, :tank)
+  expect pile.steady_minutes == steady_minutes and pile.damp_minutes == 0
+  expect not farm.report(1).has_warning
+  expect farm.piles[0].batch.terms == Terms { ..usual_terms, low, high }
+}
+
+test "a correction doesn't restore a hold that was lost to a range, though that was set back" {
+  var farm = misread_high()
+  farm.set_range(1, 1050, 1150)
+  farm.set_range(1, 1000, 1200)
+  _ = farm.measure(1, :tank, 1110)
+  expect farm.pile_at(1, :tank).steady_minutes == 0
+}
+
+test "a pace that's set before a correction stays set, with its usual effect on the suggestion" {
+  (pace, suggested_pace) = each((400, none), (100, some(75)))
+  var farm = spread_lot()
+  expect farm.measure(1, on(1, 0), 500).suggested_pace == 400
+  farm.set_pace(1, 400)
+  farm.set_pace(1, pace)
+  expect farm.measure(1, on(1, 0), 5000) == Measurement { expected: 4891, suggested_pace }
+  expect farm.piles[0].batch.terms.pace_percent == pace
+}
+
+test "a reading is final once a minute passes" {
+  var farm = misread_high()
+  farm.pass_time(1, mild)
+  expect farm.measure(1, :tank, 1110).expected == 7110
+  pile = farm.pile_at(1, :tank)
+  expect pile.steady_minutes == 0 and pile.damp_minutes == 9001 and farm.report(1).has_warning
+}
+
+test "a reading is final in both places once some of the coffee is moved" {
+  var farm = misread_high()
+  farm.move(part_of(1, :tank, 1000), :store)
+  expect farm.measure(1, each(Place.tank, :store), 1110).expected == 7110
+  expect farm.warnings().map(warning => warning.damp_minutes) == [9000, 9000]
+}
+
+test "a reading is final once its section is raked" {
+  var farm = spread_lot()
+  _ = farm.measure(1, on(1, 0), 500)
+  farm.rake(Section { bed: 1, number: 0 })
+  expect farm.measure(1, on(1, 0), 5000).expected == 500
+}
+
+test "the moisture that a lot is received with is final at once" {
+  var farm = tank_lot(100_000, 2900)
+  for reading in [350, 3500] { expect farm.measure(1, :tank, reading).expected == 2900 }
+  expect farm.report(1).dry_grams == 71_000
+}
