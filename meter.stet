@@ -50,6 +50,23 @@ export fn Farm.measure(edit self, lot: Int, place: Place, moisture: Int) -> Meas
   Measurement { expected, suggested_pace }
 }
 
+// A reading that's corrected at once leaves no trace, in the next one's answer or on the farm.
+// Nothing calls this. It's here to be proved, since a claim can't make two calls that edit a farm.
+pub fn correction_leaves_no_trace(
+  farm: Farm,
+  lot: Int,
+  place: Place,
+  mistake: Int,
+  moisture: Int,
+) -> Bool fails Problem {
+  claim if succeeds { result }
+
+  var careless = copy farm, careful = copy farm
+  _ = careless.measure(lot, place, mistake)
+  answer = careless.measure(lot, place, moisture)
+  answer == careful.measure(lot, place, moisture) and careless == careful
+}
+
 // No pile has gained time toward its hold, or lost damp time or a warning.
 spec fn forgives_nothing(piles: [Pile], before: [Pile]) -> Bool {
   piles.size == before.size and every at, was in before {

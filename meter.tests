@@ -418,3 +418,97 @@ test "the moisture that a lot is received with is final at once" {
   for reading in [350, 3500] { expect farm.measure(1, :tank, reading).expected == 2900 }
   expect farm.report(1).dry_grams == 71_000
 }
+
+// What may happen between two readings of lot 1's first section, and whether the first is then
+// final.
+table Interlude      | makes_final: Bool {
+  no_time            | false
+  refused_calls      | false
+  new_bed_and_tarp   | false
+  work_elsewhere     | false
+  readings_elsewhere | false
+  another_mistake    | false
+  new_pace           | false
+  wider_range        | false
+  narrower_range     | false
+  minute             | true
+  rake               | true
+  rake_lot           | true
+  move_out           | true
+  move_in            | true
+  split_off          | true
+  blend_out          | true
+  blend_in           | true
+  discard            | true
+}
+
+type Interludes = List<Interlude> where it.size <= 12
+
+fn Farm.go_through(edit self, interlude: Interlude) {
+  here = on(1, 0)
+  gram = part_of(1, here, 1)
+  match interlude {
+    :no_time => @pass_time(0, mild)
+    :refused_calls => {
+      expect @move(gram, here) fails :same_place
+      expect @move(part_of(2, :tank, 1), here) fails :section_taken
+      expect @pass_time(1, Weather { ..mild, celsius: 99 }) fails :bad_weather
+    }
+    :new_bed_and_tarp => {
+      @add_bed(@beds.size + 1, open_bed)
+      @set_covered(1, true)
+    }
+    :work_elsewhere => {
+      @rake(Section { bed: 1, number: 1 })
+      @rake_lot(2)
+      @move(part_of(1, on(1, 1), 1), :store)
+    }
+    :readings_elsewhere => {
+      _ = @measure(1, on(1, 1), 1100)
+      _ = @measure(2, :tank, 1100)
+    }
+    :another_mistake => { _ = @measure(1, here, 7494) }
+    :new_pace => @set_pace(1, 70)
+    :wider_range => @set_range(1, 0, 8000)
+    :narrower_range => @set_range(1, 950, 1550)
+    :minute => @pass_time(1, mild)
+    :rake => @rake(Section { bed: 1, number: 0 })
+    :rake_lot => @rake_lot(1)
+    :move_out => @move(gram, :store)
+    :move_in => @move(part_of(1, on(1, 1), 1), here)
+    :split_off => @split(gram, 3, :store)
+    :blend_out => @blend(gram, 2, :tank)
+    :blend_in => @blend(part_of(2, :tank, 1), 1, here)
+    :discard => @discard(gram)
+  }
+}
+
+test "a reading that's replaced leaves no trace, and one that's final is never undone" (
+  mistake: Moisture,
+  reading: Moisture,
+  interludes: Interludes,
+  last: Interlude,
+) {
+  // Its layers are uneven. It's either damp or partway through a hold.
+  var farm = tank_lot(50_000, each(1190, 3500), Terms { ..usual_terms, damp_limit_minutes: 100 })
+  for number in 0..2 { farm.move(part_of(1, :tank, 15_000), on(1, number)) }
+  farm.pass_time(200, mild)
+  _ = farm.receive(2, 1000, 1100, farm.piles[0].batch.terms)
+
+  var careful = farm.draft()
+  _ = farm.measure(1, on(1, 0), mistake)
+  for interlude in interludes.filter(each => not each.makes_final) + [last] {
+    farm.go_through(interlude)
+    careful.go_through(interlude)
+  }
+
+  was = farm.piles[1].batch
+  answer = farm.measure(1, on(1, 0), reading)
+  if last.makes_final {
+    now = farm.piles[1].batch
+    expect answer.expected == was.moisture()
+    expect now.steady_minutes <= was.steady_minutes and now.damp_minutes >= was.damp_minutes
+  } else {
+    expect answer == careful.measure(1, on(1, 0), reading) and farm == careful
+  }
+}
