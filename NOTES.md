@@ -1,6 +1,9 @@
 # Notes
 
 ## Open questions
+- **Should splitting off a whole pile where it lies make its reading final?** It doesn't, since no
+  coffee is moved or stirred, and the pile only gets a new lot's id. So a mistake can still be
+  corrected under that id. The alternative is that its coffee has left the old lot's pile.
 - **Should a narrower or shifted range always start the hold again?** The ticket doesn't say. It
   does, as in a blend, since the count shows only that the coffee stayed in the old range (rule 2).
   So ready coffee at a steady 11% waits a whole hold after 10% to 12% becomes 10.5% to 11.5%. The
@@ -25,11 +28,12 @@
 9. **After a reading, that pile has just that moisture** and the same dry matter, and no other pile
    has changed.
 10. **No reading or change of pace adds to a hold's count,** takes back damp time or clears a
-    warning.
+    warning. That's judged as if replaced readings had never been entered.
 11. **A lot's range changes only by `set_range`,** its pace only by `set_pace`, and its other terms
     never.
 12. **Setting a range changes no other lot,** and no weight, moisture, damp time or warning.
 13. **Widening a range, or setting the one that it already has, costs a lot no time.**
+14. **A reading that's replaced leaves no trace, and nothing undoes one that's final.**
 
 ## Other rules
 - A new lot's dry matter is rounded to the nearest gram, so its reported weight can differ from the
@@ -44,6 +48,8 @@
 - A reading multiplies the water in each of a pile's cores and surfaces by one factor. The pile
   takes it evenly if it had no water at all, or if any of them would pass 80% by however little. A
   reading that equals `expected` leaves the water alone, but is still a reading.
+- Taking even a gram from a pile makes its reading final, for what stays and for what goes. A spell
+  of 0 minutes doesn't, and `rake_lot` doesn't in a tank or the store.
 - A reading keeps the hold's count only if it's within 0.50 points of `expected`, and leaves every
   layer in range.
 - A damp reading of a pile with no damp layer makes each minute since its last reading damp time,

@@ -93,7 +93,8 @@ for 30 days takes about 2 s.
 
 ## A morning's round
 Give `measure` the moisture of a sample from a pile's whole depth, in a tank, on a section or in the
-store. It scales that pile's water to match, and may suggest a pace for `set_pace`.
+store. It scales that pile's water to match, and may suggest a pace for `set_pace`. **If you take
+several samples, enter their mean,** since only the last reading counts.
 
 ```c
 // Returns the minutes until the lot is ready, or -1 if a call is refused or it won't be.
@@ -122,11 +123,17 @@ expected loss is under 10 g for each 100 g of dry matter, if the coffee has lost
 of it has since been on a bed at a pace other than its lot's present one. So measure all of a lot's
 sections before you set its pace.
 
-**A mistyped reading's warning or lost hold can't be undone,** so try a doubtful one on a `draft`.
+**A reading can cost a hold, or bring a warning.**
 - The hold starts again, unless the reading is within 0.50 points of `expected` and every layer is
   still in range.
 - If the reading is damp and no layer was, every minute since that coffee's last reading becomes
   damp time. That can bring a warning at once.
+
+**To correct a mistyped reading, enter the right one at once.** It replaces the one before, as often
+as you need. Its answer and the farm are just as if the mistake had never been entered, so that
+undoes its warning or lost hold. A pace or a range that was set in between stays set, with its usual
+effects. A reading becomes *final*, and can't be undone, once a minute passes, that pile is raked, or
+coffee leaves or joins it. The moisture that's given to `receive` is final at once.
 
 **One damp layer keeps a reading from adding damp time,** since the meter can't tell a shower from
 days of damp. So if coffee has been damp unawares, and a shower makes its top damp just before it's
@@ -191,8 +198,13 @@ library works out for each layer, which may not be the real coffee's.
   other pile has changed. `expected` is the moisture that it had. Its water is scaled by one factor,
   made even or left alone, as NOTES.md says. Its clocks follow the two rules in "A morning's round".
   No reading or change of pace adds to a hold's count, takes back damp time or clears a warning.
-  **A wrong reading can still make a lot ready too soon.** One of 0% erases the differences between
-  its layers, even if the right one follows at once.
+  All of that is judged from the pile as it was before any reading that this one replaces.
+  **A wrong reading that becomes final can still make a lot ready too soon.** One of 0% erases the
+  differences between its layers.
+- **Corrections.** Two readings of a pile in a row give just the answer and the farm that the second
+  would alone. A minute, a raking, and coffee that leaves or joins the pile each make a reading
+  final. A new pace or range doesn't, and applies to the pile as it was before the reading too. That
+  a correction leaves no trace after a whole run of other calls is only tested.
 - **Suggestions.** A suggested pace is the nearest to the formula in NOTES.md. There's none in the
   three cases in "A morning's round". That every other reading gets one is only tested. Coffee
   remembers its last reading, and its paces on a bed since, through weather, raking, moves, splits

@@ -52,6 +52,15 @@ fn is_on_target(layers: Layers, terms: Terms) -> Bool {
   layers.all(each => terms.low <= each.moisture() <= terms.high)
 }
 
+// All that a reading changes, as it was before.
+pub data BeforeReading {
+  layers: Layers,
+  steady_minutes: Size,
+  damp_minutes: Size,
+  worst_damp_minutes: Size,
+  last_reading: LastReading,
+}
+
 pub type Batch {
   pub readonly terms: SoundTerms,
   pub readonly dry_grams: Grams,
@@ -66,15 +75,56 @@ pub type Batch {
   // otherwise clear that.
   pub readonly came_with_warning: Bool = false,
   pub readonly last_reading: LastReading,
+  // This is kept for as long as the last reading can be replaced, and is none once that's final.
+  pub readonly before_reading: BeforeReading? = none,
 }
   claim @steady_minutes == 0 or all_within(@layers, @terms)
   claim @damp_minutes <= @worst_damp_minutes
-  // Only time brings coffee closer to being ready, and nothing takes back its damp time.
-  claim every method except [pass_minute, pass_time] { @steady_minutes <= old @steady_minutes }
-  claim every method { @damp_minutes >= old @damp_minutes }
-  claim every method { is_overdue(self) or not is_overdue(old self) }
+  claim if @before_reading is some(before) {
+    (before.steady_minutes == 0 or all_within(before.layers, @terms))
+      and before.damp_minutes <= before.worst_damp_minutes
+      and before.steady_minutes >= @steady_minutes
+      and before.damp_minutes <= @damp_minutes
+  }
+
+  // Only time brings coffee closer to being ready, and nothing takes back its damp time, unless it
+  // replaces a reading.
+  claim every method except [pass_minute, pass_time, measure] {
+    @steady_minutes <= old @steady_minutes
+  }
+
+  claim every method except [measure] { keeps_damp_time(self, old self) }
+
+  // Leaving out a reading that isn't final, that goes for readings too.
+  claim every method except [pass_minute, pass_time] {
+    settled(self).steady_minutes <= settled(old self).steady_minutes
+  }
+
+  claim every method { keeps_damp_time(settled(self), settled(old self)) }
   claim every method except [add, remove] { @dry_grams == old @dry_grams }
   claim every method except [set_pace, set_range] { @terms == old @terms }
+
+// Returns the batch as it would be if only its final readings had been entered.
+pub fn settled(batch: Batch) -> Batch {
+  before = batch.before_reading else return batch
+  Batch {
+    ..batch,
+    layers: before.layers,
+    steady_minutes: before.steady_minutes,
+    damp_minutes: before.damp_minutes,
+    worst_damp_minutes: before.worst_damp_minutes,
+    last_reading: before.last_reading,
+    before_reading: none,
+  }
+}
+
+// Its last reading is final.
+pub spec fn is_settled(batch: Batch) -> Bool { batch.before_reading is none }
+
+// The later batch has lost no damp time or warning.
+pub spec fn keeps_damp_time(later: Batch, earlier: Batch) -> Bool {
+  later.damp_minutes >= earlier.damp_minutes and (is_overdue(later) or not is_overdue(earlier))
+}
 
 pub spec fn is_overdue(batch: Batch) -> Bool {
   batch.came_with_warning or batch.damp_minutes > batch.terms.damp_limit_minutes
@@ -105,7 +155,7 @@ spec fn is_warned_as_soon(later: Batch, earlier: Batch) -> Bool {
       <= earlier.terms.damp_limit_minutes - earlier.damp_minutes
 }
 
-// The two differ in nothing but how much coffee there is.
+// The two differ in nothing but how much coffee there is, and that the last reading is now final.
 pub spec fn is_undisturbed(later: Batch, earlier: Batch) -> Bool {
   later.terms == earlier.terms
     and later.layers == earlier.layers
@@ -114,6 +164,7 @@ pub spec fn is_undisturbed(later: Batch, earlier: Batch) -> Bool {
     and later.worst_damp_minutes == earlier.worst_damp_minutes
     and later.came_with_warning == earlier.came_with_warning
     and later.last_reading == earlier.last_reading
+    and is_settled(later)
 }
 
 // Every layer is the given mix.
@@ -158,25 +209,27 @@ pub spec fn has_last_reading_of(mix: Batch, came: Batch, dry_grams: Int, there: 
 }
 
 // The layers have been stirred together, and the clocks are as they were, unless rounding took the
-// mix out of range.
+// mix out of range. The last reading is final.
 pub spec fn is_raked(later: Batch, earlier: Batch) -> Bool {
   is_evenly(later, layer.stirred(earlier.layers))
     and later.damp_minutes == earlier.damp_minutes
     and later.worst_damp_minutes == earlier.worst_damp_minutes
     and is_overdue(later) == is_overdue(earlier)
     and later.last_reading == earlier.last_reading
+    and is_settled(later)
     and later.steady_minutes
       == if all_within(later.layers, later.terms) { earlier.steady_minutes } else { 0 }
 }
 
 // Every layer reads as the meter did, and there's no time on either clock and no warning. That was
-// its first reading.
+// its first reading, which is final.
 pub spec fn is_fresh(batch: Batch, moisture: Moisture) -> Bool {
   batch.steady_minutes == 0
     and batch.damp_minutes == 0
     and batch.worst_damp_minutes == 0
     and not is_overdue(batch)
     and batch.last_reading == LastReading { water: layer.water_at(moisture) }
+    and is_settled(batch)
     and every each in batch.layers { each.moisture() == moisture }
 }
 
@@ -259,13 +312,15 @@ pub fn Batch.pass_time(edit self, minutes: Size, pulls: Pulls) {
   }
 }
 
-// Each minute has dried the layers once, and has been counted on the clocks that it should be.
+// Each minute has dried the layers once, and has been counted on the clocks that it should be. The
+// first has made the last reading final.
 pub spec fn has_dried(later: Batch, earlier: Batch, pulls: Pulls, minutes: Int) -> Bool {
   later.layers == layers_after(earlier.layers, pulls, minutes)
     and later.steady_minutes == steady_after(earlier, pulls, minutes)
     and later.damp_minutes == damp_after(earlier, pulls, minutes)
     and later.worst_damp_minutes == earlier.worst_damp_minutes + minutes
     and later.came_with_warning == earlier.came_with_warning
+    and if minutes > 0 { is_settled(later) } else { later.before_reading == earlier.before_reading }
 }
 
 // No layer has gained or lost water, and coffee that was ready still is.
@@ -311,6 +366,7 @@ fn Batch.pass_minute(edit self, pulls: Pulls) {
     @damp_minutes == old @damp_minutes
   }
 
+  @before_reading = none
   began_on_target = is_on_target(@layers, @terms)
   began_damp = @is_damp()
   @layers = drying.dried_for_a_minute(@layers, pulls)
@@ -333,9 +389,20 @@ pub fn Batch.note_bed_time(edit self) {
 const meter_tolerance = 50
 
 // Corrects the coffee from the meter's reading of a sample of its whole depth, and returns the
-// pace that this suggests.
+// pace that this suggests. It replaces a reading that isn't final.
 pub fn Batch.measure(edit self, reading: Moisture) -> Pace? {
-  claim is_measured(self, old self, reading) and result == pace_suggested_by(old self, reading)
+  spec unread = settled(old self)
+
+  claim is_measured(self, unread, reading) and result == pace_suggested_by(unread, reading)
+
+  self = settled(self)
+  @before_reading = BeforeReading {
+    layers: @layers,
+    steady_minutes: @steady_minutes,
+    damp_minutes: @damp_minutes,
+    worst_damp_minutes: @worst_damp_minutes,
+    last_reading: @last_reading,
+  }
 
   // Coffee that's found damp unawares may have been so ever since it was last read.
   if reading > @terms.damp_above and not @is_damp() { @damp_minutes = @worst_damp_minutes }
@@ -348,7 +415,7 @@ pub fn Batch.measure(edit self, reading: Moisture) -> Pace? {
 
   if reading != expected {
     @layers = layer.corrected(@layers, reading)
-    proof layer.correction_is_exact(@layers, old @layers, reading)
+    proof layer.correction_is_exact(@layers, unread.layers, reading)
   }
 
   if (reading - expected).abs() > meter_tolerance or not is_on_target(@layers, @terms) {
@@ -368,12 +435,14 @@ pub spec fn pace_suggested_by(batch: Batch, reading: Moisture) -> Pace? {
 }
 
 // The batch has the reading's moisture, and has kept its hold only if that was no surprise. It has
-// more damp time only if the reading is damp and no layer was.
+// more damp time only if the reading is damp and no layer was. The reading can still be replaced.
 pub spec fn is_measured(later: Batch, earlier: Batch, reading: Moisture) -> Bool {
   surprise = (reading - earlier.moisture()).abs()
   is_hold_kept = surprise <= 50 and all_within(later.layers, later.terms)
   is_found_damp = reading > earlier.terms.damp_above and not any_damp(earlier.layers, earlier.terms)
   later.moisture() == reading
+    and not is_settled(later)
+    and settled(later) == earlier
     and later.damp_minutes
       == (if is_found_damp { earlier.worst_damp_minutes } else { earlier.damp_minutes })
     and later.worst_damp_minutes == later.damp_minutes
@@ -383,7 +452,8 @@ pub spec fn is_measured(later: Batch, earlier: Batch, reading: Moisture) -> Bool
     and if surprise == 0 {
       later.layers == earlier.layers
     } else {
-      layer.is_corrected(later.layers, earlier.layers, reading)
+      later.layers == layer.corrected(earlier.layers, reading)
+        and layer.is_corrected(later.layers, earlier.layers, reading)
     }
 }
 
@@ -409,15 +479,28 @@ pub fn Batch.set_range(edit self, low: Int, high: Int) {
     if @steady_minutes > 0 and all_within(past, old @terms) { all_within(past, @terms) }
   }
 
-  if low > @terms.low or high < @terms.high { @steady_minutes = 0 }
+  if low > @terms.low or high < @terms.high {
+    @steady_minutes = 0
+    if edit @before_reading is some(before) { before.steady_minutes = 0 }
+  }
+
   @terms = Terms { ..@terms, low, high }
 }
 
 // The two differ in nothing but the range, and the hold if the new range doesn't include the old.
+// That would still be so if a reading that isn't final had never been entered.
 pub spec fn has_new_range(later: Batch, earlier: Batch, low: Int, high: Int) -> Bool {
+  differs_by_range(later, earlier, low, high)
+    and differs_by_range(settled(later), settled(earlier), low, high)
+    and is_settled(later) == is_settled(earlier)
+}
+
+spec fn differs_by_range(later: Batch, earlier: Batch, low: Int, high: Int) -> Bool {
   terms = Terms { ..earlier.terms, low, high }
   steady_minutes = if includes_range(terms, earlier.terms) { earlier.steady_minutes } else { 0 }
-  terms.is_sound() and later == Batch { ..earlier, terms, steady_minutes }
+  terms.is_sound()
+    and Batch { ..later, before_reading: none }
+      == Batch { ..earlier, terms, steady_minutes, before_reading: none }
 }
 
 pub fn Batch.rake(edit self) {
@@ -435,12 +518,21 @@ pub fn Batch.scoop(self, dry_grams: Grams, terms: SoundTerms) -> Batch {
   claim is_no_better(result, self) and result.damp_minutes == @damp_minutes
   claim result.steady_minutes == 0 or includes_range(terms, @terms)
   claim has_clocks_of(result, self, self) and result.last_reading == @last_reading
+  claim is_settled(result)
   claim is_scoop_of(result, self)
 
   is_hold_kept = terms.low <= @terms.low and @terms.high <= terms.high
   steady_minutes = if is_hold_kept { @steady_minutes } else { 0 }
   came_with_warning = @was_damp_too_long()
-  var scooped = Batch { ..self, dry_grams, terms, steady_minutes, came_with_warning }
+  var scooped = Batch {
+    ..self,
+    dry_grams,
+    terms,
+    steady_minutes,
+    came_with_warning,
+    before_reading: none,
+  }
+
   scooped.rake()
   scooped
 }
@@ -459,13 +551,14 @@ pub fn Batch.remove(edit self, dry_grams: Grams) {
   claim @dry_grams == old @dry_grams - dry_grams and is_undisturbed(self, old self)
 
   @dry_grams -= dry_grams
+  @before_reading = none
 }
 
 // Stirs more coffee in. The mix has the worse of each clock, however little coffee had it.
 pub fn Batch.add(edit self, more: Batch) {
   proved require @dry_grams + more.dry_grams <= max_grams and more.terms == @terms
   claim @dry_grams == old @dry_grams + more.dry_grams
-  claim is_no_better(self, more)
+  claim is_no_better(self, more) and is_settled(self)
   claim is_stirred_into(self, old self, layer.stirred(more.layers), more.dry_grams)
 
   // A scoop brings just what the batch that it came from had.
@@ -489,6 +582,7 @@ pub fn Batch.add(edit self, more: Batch) {
 
 fn Batch.remix(edit self, mix: Layer) {
   @layers = [mix; layer_count]
+  @before_reading = none
 
   // Rounding can take a mix just outside the range that all its parts were in.
   if not is_on_target(@layers, @terms) { @steady_minutes = 0 }

@@ -34,7 +34,7 @@ export fn Farm.move(edit self, portion: Portion, to: Place) fails Problem {
 }
 
 // Makes some of a lot into a new lot with the same terms, and moves it to a place. A whole pile
-// can also stay where it is, and then it isn't stirred.
+// can also stay where it is, and then it isn't stirred, nor is its last reading made final.
 export fn Farm.split(edit self, portion: Portion, new_lot: Int, to: Place) fails Problem {
   claim keeps_terms(@piles, old @piles)
   claim if fails { identical(self, old self) }
@@ -279,6 +279,7 @@ spec fn arrives_with_clocks(
 }
 
 // Where the portion arrives, the pile has its last reading, mixed with that of any coffee there.
+// That reading is final.
 spec fn arrives_with_last_reading(
   piles: [Pile],
   before: [Pile],
@@ -291,6 +292,7 @@ spec fn arrives_with_last_reading(
       if now.is_at(lot, to) and source.is_at(portion.lot, portion.from) {
         (now.batch.last_reading == source.batch.last_reading
             or any there in before { there.is_at(lot, to) })
+          and is_settled(now.batch)
           and every there in before {
             if there.is_at(lot, to) {
               has_last_reading_of(now.batch, source.batch, portion.dry_grams, there.batch)

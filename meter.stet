@@ -4,7 +4,8 @@ part of beds
 
 // What a meter's reading showed.
 pub data Measurement {
-  // The moisture that the pile as a whole had just before.
+  // The moisture that the pile as a whole had just before, leaving out a reading that this
+  // replaced.
   expected: Int,
   // A rough guide to the lot's true pace, from 1 to 400. There's none if, since its last reading,
   // this coffee was expected to lose under 10 g of water for each 100 g of dry matter, or is found
@@ -17,7 +18,11 @@ pub data Measurement {
 //
 // Its hold starts again, unless the reading is within 50 of what was expected and every layer is
 // still in range. If the reading is damp and no layer was, every minute since the coffee's last
-// reading becomes damp time, which can bring a warning at once. Neither can be undone.
+// reading becomes damp time, which can bring a warning at once.
+//
+// A further reading of the pile replaces this one, as if it had never been entered, until a minute
+// passes, the pile is raked, or coffee leaves or joins it. So enter the mean of several samples. A
+// pace or a range that's set in between stays set, with its usual effects.
 //
 // It never changes the pace. To take its suggestion, call set_pace.
 export fn Farm.measure(edit self, lot: Int, place: Place, moisture: Int) -> Measurement
@@ -27,25 +32,28 @@ export fn Farm.measure(edit self, lot: Int, place: Place, moisture: Int) -> Meas
   claim succeeds
     == (0 <= moisture <= layer.max_moisture and any pile in old @piles { pile.is_at(lot, place) })
 
-  // That pile has just that moisture and the same dry matter, and no other pile has changed.
+  // That pile has just that moisture and the same dry matter, and no other pile has changed. It
+  // starts from where its final readings left it.
   claim identical(@beds, old @beds) and lies_as_before(@piles, old @piles)
   claim if succeeds {
     every at, was in old @piles {
       if was.is_at(lot, place) {
-        is_measured(@piles[at].batch, was.batch, moisture)
-          and result.expected == was.batch.moisture()
-          and result.suggested_pace == batch.pace_suggested_by(was.batch, moisture)
+        unread = settled(was.batch)
+        is_measured(@piles[at].batch, unread, moisture)
+          and result.expected == unread.moisture()
+          and result.suggested_pace == batch.pace_suggested_by(unread, moisture)
       } else {
         @piles[at] == was
       }
     }
   }
 
-  claim forgives_nothing(@piles, old @piles)
+  // No more is ever undone than a reading that wasn't final.
+  claim every at, was in old @piles { is_not_forgiven(@piles[at].batch, settled(was.batch)) }
 
   reading = Moisture.of(moisture) else fail :bad_moisture
   at = @find_pile(lot, place)
-  expected = @piles[at].batch.moisture()
+  expected = settled(@piles[at].batch).moisture()
   suggested_pace = @piles[at].batch.measure(reading)
   Measurement { expected, suggested_pace }
 }
@@ -69,11 +77,12 @@ pub fn correction_leaves_no_trace(
 
 // No pile has gained time toward its hold, or lost damp time or a warning.
 spec fn forgives_nothing(piles: [Pile], before: [Pile]) -> Bool {
-  piles.size == before.size and every at, was in before {
-    piles[at].batch.steady_minutes <= was.batch.steady_minutes
-      and piles[at].batch.damp_minutes >= was.batch.damp_minutes
-      and (is_overdue(piles[at].batch) or not is_overdue(was.batch))
-  }
+  piles.size == before.size
+    and every at, was in before { is_not_forgiven(piles[at].batch, was.batch) }
+}
+
+spec fn is_not_forgiven(later: Batch, earlier: Batch) -> Bool {
+  later.steady_minutes <= earlier.steady_minutes and batch.keeps_damp_time(later, earlier)
 }
 
 // Has all of a lot's coffee dry at this pace from now on, which is from 1 to 400. A lot that was

@@ -78,7 +78,9 @@ test "coffee takes a reading evenly if some would pass 80%, or it had no water" 
   expect farm.pile_at(1, on(1, 0)).layers == [8000; 5]
 
   farm = spread_lot()
-  for reading in [0, 1100] { _ = farm.measure(1, on(1, 0), reading) }
+  _ = farm.measure(1, on(1, 0), 0)
+  farm.rake_lot(1)
+  _ = farm.measure(1, on(1, 0), 1100)
   expect farm.pile_at(1, on(1, 0)).layers == [1100; 5] and farm.report(1).weight_grams == 23_764
 }
 
@@ -142,6 +144,7 @@ test "coffee that's found damp was damp since it came, and a later reading doesn
     _ = farm.measure(1, :tank, reading)
     expect farm.warnings()
       == [Warning { lot: 1, place: :tank, damp_minutes: 9000, is_still_damp: reading == 3001 }]
+    farm.discard(part_of(1, :tank, 1))  // This makes the reading final.
   }
 }
 
@@ -166,6 +169,7 @@ test "minutes that were already damp time aren't counted twice" {
   for reading in [5250, 4000, 5250] {
     _ = farm.measure(1, on(1, 0), reading)
     expect farm.pile_at(1, on(1, 0)).damp_minutes == 720
+    farm.rake_lot(1)  // This makes the reading final.
   }
 }
 
@@ -226,6 +230,7 @@ test "there's no suggestion too soon after the last reading" {
 
   farm = spread_lot()
   _ = farm.measure(1, on(1, 0), each(0, 4891))
+  farm.rake_lot(1)
   expect farm.measure(1, on(1, 0), 1100).suggested_pace is none
 }
 

@@ -59,7 +59,18 @@ data Reading { minute: Int, damp: Int }
 
 fn water_of(moisture: Int) -> F64 { F64(moisture) / F64(10_000 - moisture) }
 
-type Ledger { entries: List<Entry> = [], minute: Int = 0, suggestions: Int = 0 }
+type Ledger {
+  entries: List<Entry> = [],
+  // Each pile whose reading can still be replaced, by its lot and place.
+  unread: Map<(Int, Place), Unread> = Map(),
+  minute: Int = 0,
+  suggestions: Int = 0,
+}
+
+// A pile as it was before that reading.
+data Unread { entry: Entry, layers: List<Int>, moisture: Int }
+
+fn Ledger.make_final(edit self, lot: Int, place: Place) { _ = @unread.swap_remove((lot, place)) }
 
 fn Ledger.find(self, lot: Int, place: Place) -> Size? {
   @entries.find_where(entry => entry.lot == lot and entry.place == place)
@@ -69,6 +80,7 @@ fn Ledger.has(self, lot: Int) -> Bool { @entries.any(entry => entry.lot == lot) 
 
 // Gives a portion to a lot in a place, and returns false if the rules don't allow that.
 fn Ledger.give(edit self, portion: Portion, lot: Int, place: Place) -> Bool {
+  is_new_lot = not @has(lot)
   var after = copy self
   var moved = after.remove(portion) else return false
   moved = Entry { ..moved, lot, place, grams: portion.dry_grams }
@@ -90,12 +102,24 @@ fn Ledger.give(edit self, portion: Portion, lot: Int, place: Place) -> Bool {
   is_taken = after.entries.any(entry => entry.place == place)
   if place is :section(_) and (is_taken or moved.grams > 7000) { return false }
   @entries = after.entries + [moved]
+  unread = @unread.swap_remove((portion.lot, portion.from))
+  @make_final(lot, place)
+
+  // No coffee leaves a whole pile that's split off where it lies.
+  if place == portion.from
+      and unread is some(was)
+      and was.entry.grams == portion.dry_grams
+      and is_new_lot {
+    @unread[(lot, place)] = Unread { ..was, entry: Entry { ..was.entry, lot } }
+  }
+
   true
 }
 
 fn Ledger.remove(edit self, portion: Portion) -> Entry? {
   at = try @find(portion.lot, portion.from)
   if not 1 <= portion.dry_grams <= @entries[at].grams { return none }
+  @make_final(portion.lot, portion.from)
   was = copy @entries[at]
   @entries[at].grams -= portion.dry_grams
   @entries.retain(entry => entry.grams > 0)
@@ -133,6 +157,7 @@ fn Ledger.watch_minute(edit self, edit farm: Farm, weather: Weather) {
   before = @entries.map(entry => meter(farm, entry))
   farm.pass_time(1, weather)
   @minute += 1
+  @unread = Map()
   for at, edit entry in @entries {
     if entry.place is :section(_) { entry.bed_paces.add(entry.terms.pace_percent) }
     readings = before[at] + meter(farm, entry)
@@ -145,8 +170,13 @@ fn Ledger.watch_minute(edit self, edit farm: Farm, weather: Weather) {
 fn Ledger.measure(edit self, edit farm: Farm, at: Size, moisture: Int) {
   edit entry = @entries[at]
   terms = entry.terms
-  was_damp = meter(farm, entry).any(each => each > terms.damp_above)
+  expected = moisture_at(farm, entry.lot, entry.place)
+  present = Unread { entry, layers: meter(farm, entry), moisture: expected }
+  unread = @unread.get_or_insert((entry.lot, entry.place), present)
+  entry = Entry { ..unread.entry, terms }
+  was_damp = unread.layers.any(each => each > terms.damp_above)
   answer = farm.measure(entry.lot, entry.place, moisture)
+  expect answer.expected == unread.moisture
   expect_suggestion(entry, answer, moisture)
   if answer.suggested_pace is not none { @suggestions += 1 }
 
@@ -172,7 +202,9 @@ fn Ledger.set_range(edit self, lot: Int, low: Int, high: Int) -> Bool {
     if entry.lot != lot { continue }
     old_ends = [entry.terms.low, entry.terms.high]
     entry.terms = Terms { ..entry.terms, low, high }
-    if not is_in_range(old_ends, entry.terms) { entry.steady = 0 }
+    if is_in_range(old_ends, entry.terms) { continue }
+    entry.steady = 0
+    if edit @unread.get((lot, entry.place)) is some(unread) { unread.entry.steady = 0 }
   }
 
   true
@@ -196,9 +228,12 @@ fn expect_suggestion(entry: Entry, answer: Measurement, moisture: Int) {
   }
 }
 
+// Only a lot's moisture is reported, so this makes the pile a lot of its own, on a draft.
 fn moisture_at(farm: Farm, lot: Int, place: Place) -> Int {
+  pile = farm.piles_of(lot).first_where(pile => pile.place == place) else panic("lost")
   var draft = farm.draft()
-  draft.measure(lot, place, 0).expected
+  draft.split(Portion { lot, from: place, dry_grams: pile.dry_grams }, 0, place)
+  draft.report(0).moisture
 }
 
 fn Ledger.is_ready(self, farm: Farm, lot: Int) -> Bool {
@@ -316,7 +351,12 @@ fn worked_ledger(seed: u64, jobs: [Work], moistures: [Int], longest_wait: Size) 
           and ledger.give(portion, other.lot, other.from)
         expect works(() => farm.blend(portion, other.lot, other.from)) == is_allowed
       }
-      :rake => { expect works(() => farm.rake_lot(lot)) == ledger.has(lot) }
+      :rake => {
+        expect works(() => farm.rake_lot(lot)) == ledger.has(lot)
+        for place in places {
+          if place is :section(_) { ledger.make_final(lot, place) }
+        }
+      }
       :wait => {
         weather = pick(edit rng, skies)
         for _ in 0..rng.below(longest_wait) { ledger.watch_minute(edit farm, weather) }

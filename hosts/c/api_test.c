@@ -153,6 +153,7 @@ static void test_a_morning_round(beds_Farm *farm) {
   EXPECT_OK(beds_Farm_pass_time(farm, 720, &mild));
   int64_t guessed = first_ready_minute(farm, 8, mild);
 
+  EXPECT_OK(beds_Farm_measure(farm, 8, &first, 500));  // The next reading replaces this mistake.
   beds_MeasurementOrProblem found = beds_Farm_measure(farm, 8, &first, 5000);
   EXPECT_OK(found);
   EXPECT(found.ok.expected == 4891 && beds_Farm_report(farm, 8).ok.weight_grams == 42300);

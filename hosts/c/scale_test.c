@@ -94,12 +94,14 @@ static void test_largest_numbers(void) {
   beds_Place last = {.kind = beds_Place_section, .section = {.bed = 1, .number = 999}};
   EXPECT_OK(beds_Farm_measure(&farm, 0, &last, 1));
   for (int moisture = 2; moisture <= beds_max_moisture; moisture++) {
+    EXPECT_OK(beds_Farm_rake(&farm, &last.section));  // This makes the last reading final.
+    EXPECT_OK(beds_Farm_measure(&farm, 0, &last, 0));
     beds_MeasurementOrProblem found = beds_Farm_measure(&farm, 0, &last, moisture);
     EXPECT(found.kind == beds_MeasurementOrProblem_ok && found.ok.expected == moisture - 1);
   }
   report = beds_Farm_report(&farm, 0).ok;
   EXPECT(report.dry_grams == beds_max_grams && report.moisture == beds_max_moisture);
-  lap("reading them at each moisture, up to the wettest");
+  lap("reading them at each moisture, up to the wettest, after a mistake each time");
   beds_drop_Farm(&farm);
 }
 
