@@ -517,3 +517,23 @@ test "a reading that's replaced leaves no trace, and one that's final is never u
     expect answer == careful.measure(1, on(1, 0), reading) and farm == careful
   }
 }
+
+test "a reading that makes any layer damp counts every minute since the last one" {
+  (reading, bottom, damp_minutes) =
+    each((2320, 3000, 6996), (2321, 3001, 10_080), (2971, 3748, 10_080))
+  var farm = spread_lot(10_080)
+  expect farm.pile_at(1, on(1, 0)).damp_minutes == 6996
+  _ = farm.measure(1, on(1, 0), reading)
+  pile = farm.pile_at(1, on(1, 0))
+  expect pile.layers[4] == bottom and pile.damp_minutes == damp_minutes
+  expect farm.report(1).has_warning == (bottom > 3000)
+}
+
+test "a layer that's found damp was so only since the last reading, and the forecast follows" {
+  var farm = spread_lot(9000)
+  _ = farm.measure(1, on(1, 0), 1928)
+  farm.pass_time(1080, mild)
+  _ = farm.measure(1, on(1, 0), 2971)
+  expect farm.pile_at(1, on(1, 0)).damp_minutes == 8076
+  expect farm.forecast(1, [Stage { minutes: 600, weather: mild }]).warning_minute == 565
+}
