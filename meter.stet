@@ -51,6 +51,14 @@ export fn Farm.measure(edit self, lot: Int, place: Place, moisture: Int) -> Meas
   // No more is ever undone than a reading that wasn't final.
   claim every at, was in old @piles { is_not_forgiven(@piles[at].batch, settled(was.batch)) }
 
+  // If it finds a damp layer in coffee that had none, every minute since the last reading counts.
+  claim every at, was in old @piles {
+    unread = settled(was.batch)
+    if succeeds and was.is_at(lot, place) and @piles[at].batch.is_damp() and not unread.is_damp() {
+      @piles[at].batch.damp_minutes == unread.worst_damp_minutes
+    }
+  }
+
   reading = Moisture.of(moisture) else fail :bad_moisture
   at = @find_pile(lot, place)
   expected = settled(@piles[at].batch).moisture()

@@ -182,7 +182,7 @@ fn Ledger.measure(edit self, edit farm: Farm, at: Size, moisture: Int) {
 
   is_close = (moisture - answer.expected).abs() <= 50
   if not (is_close and is_in_range(meter(farm, entry), terms)) { entry.steady = 0 }
-  if moisture > terms.damp_above and not was_damp {
+  if meter(farm, entry).any(each => each > terms.damp_above) and not was_damp {
     for part in entry.readings {
       entry.damp = max(entry.damp, part.damp + @minute - part.minute)
     }
