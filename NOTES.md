@@ -34,6 +34,8 @@
 12. **Setting a range changes no other lot,** and no weight, moisture, damp time or warning.
 13. **Widening a range, or setting the one that it already has, costs a lot no time.**
 14. **A reading that's replaced leaves no trace, and nothing undoes one that's final.**
+15. **If a reading finds a damp layer in coffee that had none, every minute since its last reading
+    counts as damp.**
 
 ## Other rules
 - A new lot's dry matter is rounded to the nearest gram, so its reported weight can differ from the
@@ -52,9 +54,9 @@
   of 0 minutes doesn't, and `rake_lot` doesn't in a tank or the store.
 - A reading keeps the hold's count only if it's within 0.50 points of `expected`, and leaves every
   layer in range.
-- A damp reading of a pile with no damp layer makes each minute since its last reading damp time,
-  once. A mix gets the longest that any of its parts would have. One damp layer keeps a reading from
-  adding any, since the meter can't tell a shower from days of damp.
+- When a reading adds damp time, no minute is counted twice. A mix gets the longest that any of its
+  parts would have. A layer that's already damp keeps a reading from adding any, since the meter
+  can't tell a shower from days of damp.
 - The suggested pace is the lot's, times the water lost since the last reading after the correction,
   over that loss before it. It's rounded with halves up, and kept from 1 to 400.
 - The last reading goes with the coffee, and `receive` gives the first. Its water is what the pile

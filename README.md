@@ -126,8 +126,8 @@ sections before you set its pace.
 **A reading can cost a hold, or bring a warning.**
 - The hold starts again, unless the reading is within 0.50 points of `expected` and every layer is
   still in range.
-- If the reading is damp and no layer was, every minute since that coffee's last reading becomes
-  damp time. That can bring a warning at once.
+- If no layer was damp before the reading and any is after it, every minute since that coffee's last
+  reading becomes damp time. That can bring a warning at once.
 
 **To correct a mistyped reading, enter the right one at once.** It replaces the one before, as often
 as you need. Its answer and the farm are just as if the mistake had never been entered, so that

@@ -404,10 +404,7 @@ pub fn Batch.measure(edit self, reading: Moisture) -> Pace? {
     last_reading: @last_reading,
   }
 
-  // Coffee that's found damp unawares may have been so ever since it was last read.
-  if reading > @terms.damp_above and not @is_damp() { @damp_minutes = @worst_damp_minutes }
-  @worst_damp_minutes = @damp_minutes
-
+  was_damp = @is_damp()
   expected = @moisture()
   water = if reading == expected { @water() } else { layer.water_at(reading) }
   suggestion = @last_reading.suggested_pace(@water(), water, @terms.pace_percent)
@@ -422,6 +419,10 @@ pub fn Batch.measure(edit self, reading: Moisture) -> Pace? {
     @steady_minutes = 0
   }
 
+  // Coffee that's found damp unawares may have been so ever since it was last read.
+  if @is_damp() and not was_damp { @damp_minutes = @worst_damp_minutes }
+  @worst_damp_minutes = @damp_minutes
+
   suggestion
 }
 
@@ -435,11 +436,12 @@ pub spec fn pace_suggested_by(batch: Batch, reading: Moisture) -> Pace? {
 }
 
 // The batch has the reading's moisture, and has kept its hold only if that was no surprise. It has
-// more damp time only if the reading is damp and no layer was. The reading can still be replaced.
+// more damp time only if some layer is damp and none was. The reading can still be replaced.
 pub spec fn is_measured(later: Batch, earlier: Batch, reading: Moisture) -> Bool {
   surprise = (reading - earlier.moisture()).abs()
   is_hold_kept = surprise <= 50 and all_within(later.layers, later.terms)
-  is_found_damp = reading > earlier.terms.damp_above and not any_damp(earlier.layers, earlier.terms)
+  is_found_damp =
+    any_damp(later.layers, later.terms) and not any_damp(earlier.layers, earlier.terms)
   later.moisture() == reading
     and not is_settled(later)
     and settled(later) == earlier

@@ -17,7 +17,7 @@ pub data Measurement {
 // depth, which is from 0 to 8,000. Its water is scaled to match, and its weight follows.
 //
 // Its hold starts again, unless the reading is within 50 of what was expected and every layer is
-// still in range. If the reading is damp and no layer was, every minute since the coffee's last
+// still in range. If it leaves any layer damp and none was, every minute since the coffee's last
 // reading becomes damp time, which can bring a warning at once.
 //
 // A further reading of the pile replaces this one, as if it had never been entered, until a minute

@@ -173,11 +173,11 @@ test "minutes that were already damp time aren't counted twice" {
   }
 }
 
-test "a reading adds no damp time if it only makes a layer damp, or one already was" {
+test "a reading adds damp time if it only makes a layer damp, but none if one already was" {
   var farm = spread_lot(720, Terms { ..usual_terms, damp_above: 5200 })
   _ = farm.measure(1, on(1, 0), 5200)
   pile = farm.pile_at(1, on(1, 0))
-  expect pile.layers[4] > 5200 and pile.damp_minutes == 249
+  expect pile.layers[4] > 5200 and pile.damp_minutes == 720
 
   farm = spread_lot(720, Terms { ..usual_terms, damp_above: 5100 })
   _ = farm.receive(2, 20_000, 7000, Terms { ..usual_terms, damp_above: 5100 })
