@@ -14,6 +14,8 @@ pub data Stage {
   // From 0 to max_minutes.
   minutes: Int,
   weather: Weather,
+  // Whether its roofed beds are uncovered for this stage, so that only open ones follow is_covered.
+  spares_roofed: Bool = false,
 }
 
 // A stretch of time when a lot will be ready, in minutes from now.

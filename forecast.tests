@@ -81,6 +81,33 @@ test "a plan with a bad stage is refused" {
   ]) fails :bad_weather
 }
 
+// Half of lot 1 is on an open section, and half on a roofed one.
+fn half_roofed_farm() -> Farm {
+  var farm = empty_farm()
+  _ = farm.receive(1, 90_000, 5300, usual_terms)
+  for bed_id in [1, 2] { farm.move(part_of(1, :tank, 21_150), on(bed_id, 0)) }
+  farm
+}
+
+// Forty days of hourly work, with tarps for the second half of each.
+fn covered_nights(spares_roofed: Bool) -> List<Stage> {
+  work = Stage { stores_ready: true, rakes: true, minutes: 60, weather: mild, spares_roofed }
+  List.filled_by(960, hour => Stage { ..work, is_covered: hour % 24 >= 12 })
+}
+
+test "a plan that spares roofed beds covers only the open ones, whatever is covered now" {
+  var farm = half_roofed_farm()
+  farm.set_covered(2, each(false, true))
+  window = Window { first_minute: 24_000, last_minute: 57_600, weight_grams: 47_962 }
+  expect farm.forecast(1, covered_nights(true)) == Forecast { windows: [window] }
+}
+
+test "any other plan covers roofed beds too" {
+  window = Window { first_minute: 31_440, last_minute: 57_600, weight_grams: 48_013 }
+  expect half_roofed_farm().forecast(1, covered_nights(false))
+    == Forecast { windows: [window], warning_minute: 8641 }
+}
+
 type Sky = fine | dark | raining
 data ShortStage { stores_ready: Bool, rakes: Bool, is_covered: Bool, minutes: u8, sky: Sky }
 type ShortPlan = List<ShortStage> where it.size <= 8
