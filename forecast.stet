@@ -102,6 +102,13 @@ export fn Farm.draft(self) -> Farm {
 fn do_chores(edit future: Farm, lot: Int, stage: Stage) fails Problem {
   claim if (old future).has_lot(lot) { succeeds and future.has_lot(lot) }
 
+  // All of the lot's coffee that's on a bed then lies under just what the stage asks for.
+  claim if succeeds {
+    every pile in future.piles {
+      if pile.lot == lot { is_sheltered_for(stage, pile.place, future.beds) }
+    }
+  }
+
   piles = future.piles_of(lot)
   for at, pile in piles {
     // Storing one section leaves the coffee on the later ones where it was.
@@ -120,6 +127,16 @@ fn do_chores(edit future: Farm, lot: Int, stage: Stage) fails Problem {
   }
 
   if stage.rakes { future.rake_lot(lot) }
+}
+
+spec fn is_sheltered_for(stage: Stage, place: Place, beds: Map<Int, SoundBed>) -> Bool {
+  :section(section) = place else return true
+  under = beds.get(section.bed) else return false
+  if under.has_roof and stage.spares_roofed {
+    under.shelter() == :clear_roof
+  } else {
+    (under.shelter() == :tarp) == stage.is_covered
+  }
 }
 
 fn Forecast.observe(edit self, farm: Farm, lot: Int, minute: Int) fails Problem {

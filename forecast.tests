@@ -195,6 +195,7 @@ fn random_stage(edit rng: random.Rng) -> Stage {
     is_covered: rng.below(3) == 0,
     minutes: pick(edit rng, [0, 1, 20, 45, 90]),
     weather: pick(edit rng, [noon, noon, noon, night, Weather { ..shower, rain_tenths: 2 }]),
+    spares_roofed: rng.below(2) == 0,
   }
 }
 
@@ -210,6 +211,7 @@ fn Farm.work_on_first_lot(edit self, stage: Stage) {
     :section(section) = pile.place else continue
     if stage.rakes { @rake(section) }
     @set_covered(section.bed, stage.is_covered)
+    if stage.spares_roofed and @beds[section.bed].has_roof { @set_covered(section.bed, false) }
   }
 }
 
