@@ -21,8 +21,8 @@
 5. **A lot that was left damp too long is warned about,** and no handling clears a warning, takes
    back damp time, or hides or puts off the warning of coffee that's damp. So no blend gives damp
    coffee easier damp terms before it has been warned about.
-6. **A forecast comes true** if the weather and the work go as it was told, and the lot gets no
-   reading, new pace or new range meanwhile.
+6. **A forecast comes true** if the weather and the work go as it was told, also when only the open
+   beds are covered, so long as the lot gets no reading, new pace or new range meanwhile.
 7. **A call that's refused changes nothing.**
 8. **Without sun, coffee never loses water to saturated air,** and damper air never dries it faster.
 9. **After a reading, that pile has just that moisture** and the same dry matter, and no other pile

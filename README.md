@@ -72,6 +72,10 @@ impossible action is refused with a `beds_Problem`, which `beds_Problem_message`
 Free each list, forecast and farm with its `beds_drop_` function. While a call changes a farm, no
 other thread may use it.
 
+A forecast follows a plan of stages. A stage's `is_covered` puts tarps on all of the lot's beds, or
+takes them off. If you cover only the open beds, set its `spares_roofed` too. The roofed beds are
+then uncovered for that stage, and the open ones follow `is_covered`.
+
 A forecast's window may be only minutes long, and its weight is for its first minute. So if you
 round a promise to the hour, check that it's still inside the window, and expect another weight.
 
@@ -228,7 +232,8 @@ library works out for each layer, which may not be the real coffee's.
   gram for each pile, and moisture to the nearest hundredth of a percent.
 - **Forecasts.** Any plan for a lot on the farm gets an answer, unless one of its numbers is out of
   range. The windows are in order, apart, and within the plan. What a forecast says about the present
-  minute is true: whether the lot is ready, its weight if so, and whether it has a warning.
+  minute is true: whether the lot is ready, its weight if so, and whether it has a warning. A stage's
+  chores leave each of the lot's sections under a tarp or not, just as it asks.
   **Every later date, weight and warning is only tested.**
 - **Refusals.** Each call that changes a farm is accepted exactly when its numbers are in range and
   the rules allow it. A call that's refused changes nothing.

@@ -119,8 +119,16 @@ fn do_chores(edit future: Farm, lot: Int, stage: Stage) fails Problem {
       }
     }
 
+    // Each of the lot's sections has its shelter, or is still to come.
+    invariant every each in future.piles {
+      each.lot != lot
+        or is_sheltered_for(stage, each.place, future.beds)
+        or any later in at..piles.size { piles[later].place == each.place }
+    }
+
     :section(section) = pile.place else continue
-    future.set_covered(section.bed, stage.is_covered)
+    is_spared = stage.spares_roofed and future.bed_of(section).has_roof
+    future.set_covered(section.bed, stage.is_covered and not is_spared)
     if stage.stores_ready and pile.is_ready {
       future.move(Portion { lot, from: pile.place, dry_grams: pile.dry_grams }, :store)
     }

@@ -134,6 +134,30 @@ static void test_forecasting_on_a_draft(beds_Farm *farm) {
   beds_drop_Farm(&draft);
 }
 
+static void test_covering_only_open_beds(beds_Farm *farm) {
+  beds_Bed bed = {.sections = 1, .length_cm = 200, .width_cm = 100, .depth_mm = 40, .has_roof = true};
+  beds_Place roofed = {.kind = beds_Place_section, .section = {.bed = 2, .number = 0}};
+  beds_Portion half = {.lot = 8, .from = tank, .dry_grams = 21150};
+  beds_Terms long_hold = terms;
+  long_hold.hold_minutes = 480;
+  EXPECT_OK(beds_Farm_add_bed(farm, 2, &bed));
+  EXPECT_OK(beds_Farm_receive(farm, 8, 90000, 5300, &long_hold));
+  EXPECT_OK(beds_Farm_move(farm, &half, &first));
+  EXPECT_OK(beds_Farm_move(farm, &half, &roofed));
+
+  beds_Weather mild = {.celsius = 20, .humidity_percent = 50, .wind_kmh = 6};
+  beds_Stage plan[960];
+  for (int hour = 0; hour < 960; hour++) {
+    plan[hour] = (beds_Stage){.stores_ready = true, .rakes = true, .is_covered = hour % 24 >= 12,
+                              .minutes = 60, .weather = mild, .spares_roofed = true};
+  }
+
+  beds_ForecastOrProblem forecast = beds_Farm_forecast(farm, 8, (beds_StageSlice){plan, 960});
+  EXPECT_OK(forecast);
+  EXPECT(forecast.ok.windows.size == 1 && forecast.ok.windows.data[0].first_minute == 24000);
+  beds_drop_Forecast(&forecast.ok);
+}
+
 static int64_t first_ready_minute(beds_Farm *farm, int64_t lot, beds_Weather weather) {
   beds_Stage month[30];
   for (int day = 0; day < 30; day++) {
@@ -197,6 +221,7 @@ int main(void) {
   run(test_blending_into_easier_terms);
   run(test_leaving_the_farm);
   run(test_forecasting_on_a_draft);
+  run(test_covering_only_open_beds);
   run(test_a_morning_round);
   run(test_a_new_buyer);
   puts("The C tests passed.");
