@@ -511,6 +511,25 @@ test "in a tank or the store, a lot at twice the pace evens out in half the time
   expect is_as_dry(usual, quick)
 }
 
+fn grams_lost(pace: Int, minutes: Int, weather: Weather, is_covered: Bool) -> Int {
+  var farm = spread_at_pace(pace, 1)
+  farm.set_covered(1, is_covered)
+  farm.pass_time(minutes, weather)
+  45_000 - farm.report(1).weight_grams
+}
+
+test "under a tarp or in the cold, slow coffee loses as much in a longer time" {
+  (weather, is_covered, grams) = each(
+    (Weather { ..mild, wind_kmh: 0 }, true, 1730),
+    (Weather { ..mild, celsius: 5 }, false, 13_014),
+  )
+
+  expect grams_lost(100, 5000, weather, is_covered) == grams
+  for pace in [1, 2, 5, 10, 50] {
+    expect (grams_lost(pace, 500_000 / pace, weather, is_covered) - grams).abs() <= grams / 50
+  }
+}
+
 // Lot 1 has had two days on an open bed, with a tarp at night, and lot 2 has had them under a roof.
 fn after_two_days(evening: Weather, overnight: Weather) -> Farm {
   var farm = spread_at_pace(85, 1)
