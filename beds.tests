@@ -530,6 +530,36 @@ test "under a tarp or in the cold, slow coffee loses as much in a longer time" {
   }
 }
 
+type SlowPace = Int where 1 <= it < 100
+
+test "without rain, a slower pace only stretches the time, in any weather and on any bed" (
+  weather: PossibleWeather,
+  drawn: SoundBed,
+  moisture: Moisture,
+  pace: SlowPace,
+) {
+  var start = Farm()
+  full = Bed { ..drawn, length_cm: 100, width_cm: 100 }
+  start.add_bed(1, full)
+  _ = start.receive(1, 2_000_000, moisture, terms)
+  start.move(part_of(1, :tank, 350 * full.depth_mm), on(1, 0))
+  var usual = start.draft(), slow = start.draft()
+  slow.set_pace(1, pace)
+
+  // Nearly saturated air moves the least water in a minute.
+  sky = Weather { ..weather, rain_tenths: 0, humidity_percent: each(weather.humidity_percent, 99) }
+  rounds = 100.ceil_div(pace)
+  usual.pass_time(rounds * pace, sky)
+  slow.pass_time(rounds * 100, sky)
+  for depth, was in start.piles[1].batch.layers {
+    due = was.water() - usual.piles[1].batch.layers[depth].water()
+    lost = was.water() - slow.piles[1].batch.layers[depth].water()
+
+    // That's to 2%, and the one part in a billion to which water is rounded.
+    expect (lost - due).abs() <= due.abs() / 50 + 1
+  }
+}
+
 // Lot 1 has had two days on an open bed, with a tarp at night, and lot 2 has had them under a roof.
 fn after_two_days(evening: Weather, overnight: Weather) -> Farm {
   var farm = spread_at_pace(85, 1)
