@@ -364,7 +364,10 @@ fn worked_ledger(seed: u64, jobs: [Work], moistures: [Int], longest_wait: Size) 
       :deliver => {
         is_ready = ledger.is_ready(farm, lot)
         expect works(() => { _ = farm.deliver(lot) }) == is_ready
-        if is_ready { ledger.entries.retain(entry => entry.lot != lot) }
+        if is_ready {
+          ledger.entries.retain(entry => entry.lot != lot)
+          for place in places { ledger.make_final(lot, place) }
+        }
       }
       :discard => {
         expect works(() => farm.discard(portion)) == (ledger.remove(portion) is not none)
