@@ -89,6 +89,9 @@ Above 60% humidity, drying falls off steadily, until at 100% only the sun dries 
 takes up water from damp air. The rain that a layer catches makes up for what the air takes from it,
 as far as there's enough, however wet the layer is.
 
+A lot's pace scales all of that but the rain. So without rain, a slower pace only stretches the time:
+pace 1 takes a hundred times as long as pace 100, in any weather and under any shelter.
+
 **The drying rates are estimates, and haven't been compared with real coffee.** Check each lot
 against a moisture meter, as below, before you promise a date. NOTES.md has the finer rules.
 
@@ -250,9 +253,9 @@ farm repeats those that apply to it, and the header lists them as proved there.
 The proofs take the first three of these as they are, so a slip in one would leave every claim true.
 - The rest of what a minute on a bed does to a layer: that top layers dry faster, that drying falls
   off steadily as the air gets damper, that sun dries coffee even in saturated air, how much rain a
-  layer catches, how the pace scales the rates, what a roof or a tarp lets through, and how thickly
-  a pile is spread. Some tests record a few days' figures, so that a change to the drying is
-  noticed. None compares them with real coffee.
+  layer catches, that a slower pace only stretches the time (to within 2%), what a roof or a tarp
+  lets through, and how thickly a pile is spread. Some tests record a few days' figures, so that a
+  change to the drying is noticed. None compares them with real coffee.
 - That a layer's water is three parts core to one part surface.
 - The ends of the ranges for beds, terms, weather and spells.
 - That forecasts come true after the present minute. Generated plans are carried out on open, roofed

@@ -3,7 +3,7 @@
 
 must only panic explicitly
 
-import ./drying { Pace, Pulls }
+import ./drying { Pace, Pulls, Tick }
 import ./layer { Grams, Layer, Layers, Moisture, layer_count, max_grams, max_moisture }
 import ./reading { LastReading }
 
@@ -65,6 +65,7 @@ pub type Batch {
   pub readonly terms: SoundTerms,
   pub readonly dry_grams: Grams,
   pub readonly layers: Layers,
+  pub readonly tick: Tick = 0,
   // How long every layer has been in the target range, without a break.
   pub readonly steady_minutes: Size = 0,
   // How long some layer has been damp, in all.
@@ -159,6 +160,7 @@ spec fn is_warned_as_soon(later: Batch, earlier: Batch) -> Bool {
 pub spec fn is_undisturbed(later: Batch, earlier: Batch) -> Bool {
   later.terms == earlier.terms
     and later.layers == earlier.layers
+    and later.tick == earlier.tick
     and later.steady_minutes == earlier.steady_minutes
     and later.damp_minutes == earlier.damp_minutes
     and later.worst_damp_minutes == earlier.worst_damp_minutes
@@ -294,7 +296,7 @@ pub fn Batch.pass_time(edit self, minutes: Size, pulls: Pulls) {
 
   // Every layer really was in range at each of the minutes that the clock has counted.
   claim every minute in max(minutes - @steady_minutes, 0)..=minutes {
-    @steady_minutes == 0 or all_within(layers_after(old @layers, pulls, minute), @terms)
+    @steady_minutes == 0 or all_within(layers_after(old self, pulls, minute), @terms)
   }
 
   for done in 0..minutes {
@@ -305,7 +307,7 @@ pub fn Batch.pass_time(edit self, minutes: Size, pulls: Pulls) {
 
     // The hold's count always reaches back over minutes that were all in range.
     invariant every minute in max(done - @steady_minutes, 0)..=done {
-      @steady_minutes == 0 or all_within(layers_after(old @layers, pulls, minute), @terms)
+      @steady_minutes == 0 or all_within(layers_after(old self, pulls, minute), @terms)
     }
 
     @pass_minute(pulls)
@@ -315,7 +317,8 @@ pub fn Batch.pass_time(edit self, minutes: Size, pulls: Pulls) {
 // Each minute has dried the layers once, and has been counted on the clocks that it should be. The
 // first has made the last reading final.
 pub spec fn has_dried(later: Batch, earlier: Batch, pulls: Pulls, minutes: Int) -> Bool {
-  later.layers == layers_after(earlier.layers, pulls, minutes)
+  later.layers == layers_after(earlier, pulls, minutes)
+    and later.tick == (earlier.tick + minutes) % 100
     and later.steady_minutes == steady_after(earlier, pulls, minutes)
     and later.damp_minutes == damp_after(earlier, pulls, minutes)
     and later.worst_damp_minutes == earlier.worst_damp_minutes + minutes
@@ -331,25 +334,26 @@ pub spec fn has_kept(later: Batch, earlier: Batch) -> Bool {
 
 spec fn steady_after(batch: Batch, pulls: Pulls, minutes: Int) -> Int {
   if minutes <= 0 { return batch.steady_minutes }
-  is_steady = all_within(layers_after(batch.layers, pulls, minutes - 1), batch.terms)
-    and all_within(layers_after(batch.layers, pulls, minutes), batch.terms)
+  is_steady = all_within(layers_after(batch, pulls, minutes - 1), batch.terms)
+    and all_within(layers_after(batch, pulls, minutes), batch.terms)
   if is_steady { steady_after(batch, pulls, minutes - 1) + 1 } else { 0 }
 }
 
 spec fn damp_after(batch: Batch, pulls: Pulls, minutes: Int) -> Int {
   if minutes <= 0 { return batch.damp_minutes }
-  is_damp = any_damp(layers_after(batch.layers, pulls, minutes - 1), batch.terms)
-    or any_damp(layers_after(batch.layers, pulls, minutes), batch.terms)
+  is_damp = any_damp(layers_after(batch, pulls, minutes - 1), batch.terms)
+    or any_damp(layers_after(batch, pulls, minutes), batch.terms)
   damp_after(batch, pulls, minutes - 1) + if is_damp { 1 } else { 0 }
 }
 
-spec fn layers_after(layers: Layers, pulls: Pulls, minutes: Int) -> Layers {
-  if minutes <= 0 { return layers }
-  drying.dried_for_a_minute(layers_after(layers, pulls, minutes - 1), pulls)
+spec fn layers_after(batch: Batch, pulls: Pulls, minutes: Int) -> Layers {
+  if minutes <= 0 { return batch.layers }
+  tick = (batch.tick + minutes - 1) % 100
+  drying.dried_for_a_minute(layers_after(batch, pulls, minutes - 1), pulls, tick)
 }
 
 fn Batch.pass_minute(edit self, pulls: Pulls) {
-  claim @layers == drying.dried_for_a_minute(old @layers, pulls)
+  claim @layers == drying.dried_for_a_minute(old @layers, pulls, old @tick)
 
   // A minute counts toward the hold only if it begins and ends with every layer in range, and any
   // other minute starts the hold again.
@@ -369,7 +373,8 @@ fn Batch.pass_minute(edit self, pulls: Pulls) {
   @before_reading = none
   began_on_target = is_on_target(@layers, @terms)
   began_damp = @is_damp()
-  @layers = drying.dried_for_a_minute(@layers, pulls)
+  @layers = drying.dried_for_a_minute(@layers, pulls, @tick)
+  @tick = (@tick + 1) % 100
   if began_on_target and is_on_target(@layers, @terms) {
     @steady_minutes += 1
   } else {

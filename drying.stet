@@ -46,9 +46,12 @@ pub type Load = Int where 1 <= it <= 10_000 * layer.max_grams
 
 const million = 1_000_000
 
-// The share of a difference in water that moves in one minute, in millionths. Past a quarter, the
-// exchange between core and surface would overshoot.
-type Rate = Int where 0 <= it <= million / 4
+// The share of a difference in water that moves in one minute at pace 100, in millionths. Past a
+// sixteenth, the exchange between core and surface would overshoot at the highest pace.
+type Rate = Int where 0 <= it <= million / 16
+
+// Which minute this is of each hundred that some coffee goes through. See `paced`.
+pub type Tick = Int where 0 <= it < 100
 
 // How far the air is from saturation, in tenths of a percent of humidity. Air at 60% or less dries
 // coffee at the full rate, and damper air in proportion to its thirst.
@@ -58,6 +61,7 @@ type Thirst = Int where 0 <= it <= full_thirst
 
 // What one spell of weather does to one layer in each minute.
 pub type Pull {
+  pace: Pace,
   core_rate: Rate,
   air_rate: Rate = 0,
   // The water that the surface would end up with in this air.
@@ -81,7 +85,7 @@ pub spec fn takes_no_water(pulls: Pulls) -> Bool {
 pub fn shut_in(weather: PossibleWeather, pace: Pace) -> Pulls {
   claim is_airtight(result) and takes_no_water(result)
 
-  [Pull { core_rate: core_rate(weather.celsius, pace) }; layer_count]
+  [Pull { pace, core_rate: core_rate(weather.celsius) }; layer_count]
 }
 
 // Of the rain that reaches a layer, this fraction clings to it, and the rest drips through.
@@ -94,7 +98,7 @@ pub fn on_bed(weather: PossibleWeather, shelter: Shelter, load: Load, pace: Pace
   }
 
   sun = weather.sun_watts * shelter.sun / 100
-  top_air_rate = (1200 + 150 * weather.wind_kmh + 8 * sun) * shelter.air * pace / 10_000
+  top_air_rate = (1200 + 150 * weather.wind_kmh + 8 * sun) * shelter.air / 100
 
   // A tenth of a millimeter is 100 g on a square meter, and it falls on a layer's surface quarter.
   grams_per_hour = weather.rain_tenths * shelter.rain
@@ -108,7 +112,8 @@ pub fn on_bed(weather: PossibleWeather, shelter: Shelter, load: Load, pace: Pace
     rain = dripping / rain_caught_one_in
     dripping -= rain
     pulls[depth] = Pull {
-      core_rate: core_rate(weather.celsius + warming_tenths / 10, pace),
+      pace,
+      core_rate: core_rate(weather.celsius + warming_tenths / 10),
       air_rate: top_air_rate * reach / million,
       equilibrium: equilibrium(humidity),
       thirst: min(1000 - humidity, full_thirst),
@@ -131,10 +136,10 @@ fn exposure(load_above: Size) -> Int {
 }
 
 // Water leaves the core about twice as fast at 35 °C as at 20.
-fn core_rate(celsius: Int, pace: Pace) -> Rate {
+fn core_rate(celsius: Int) -> Rate {
   require -20 <= celsius <= 85
 
-  1000 * (celsius + 20) * (celsius + 20) * pace / (40 * 40 * 100)
+  1000 * (celsius + 20) * (celsius + 20) / (40 * 40)
 }
 
 type Permille = Int where 0 <= it <= 1000
@@ -159,24 +164,27 @@ fn equilibrium(humidity: Permille) -> Water {
 // A surface with this much water keeps only the rain that makes up for what the air takes.
 const soaked = 1_200_000_000
 
-pub fn dried_for_a_minute(layers: Layers, pulls: Pulls) -> Layers {
+pub fn dried_for_a_minute(layers: Layers, pulls: Pulls, tick: Tick) -> Layers {
   claim if is_airtight(pulls) { layer.has_same_water(result, layers) }
   claim if takes_no_water(pulls) { layer.has_lost_no_water(result, layers) }
 
   var later = copy layers
-  for depth in 0..layer_count { later[depth] = a_minute_later(layers[depth], pulls[depth]) }
+  for depth in 0..layer_count {
+    later[depth] = a_minute_later(layers[depth], pulls[depth], tick)
+  }
+
   later
 }
 
-fn a_minute_later(before: Layer, pull: Pull) -> Layer {
+fn a_minute_later(before: Layer, pull: Pull, tick: Tick) -> Layer {
   // With no air and no rain, a layer keeps exactly the water that it has.
   claim if pull.air_rate == 0 and pull.rain == 0 { result.water() == before.water() }
   claim if pull.thirst == 0 { result.water() >= before.water() }
 
   // What leaves the core goes into a third as much dry matter.
-  outflow = part_of(before.core - before.surface, pull.core_rate)
+  outflow = paced(part_of(before.core - before.surface, pull.core_rate), pull.pace, tick)
   fed = before.surface + 3 * outflow
-  aired = fed - lost_to_air(fed, pull)
+  aired = fed - paced(lost_to_air(fed, pull), pull.pace, tick)
   room = max(max(soaked, fed) - aired, 0)
   Layer { core: before.core - outflow, surface: aired + min(pull.rain, room) }
 }
@@ -189,9 +197,9 @@ fn lost_to_air(surface: Water, pull: Pull) -> Int {
 }
 
 // However wet a layer is, it loses water only once all the rain that it caught has been used up.
-pub proof fn rain_makes_up_for_the_air(before: Layer, pull: Pull) {
-  spec later = a_minute_later(before, pull)
-  spec rainless = a_minute_later(before, Pull { ..pull, rain: 0 })
+pub proof fn rain_makes_up_for_the_air(before: Layer, pull: Pull, tick: Tick) {
+  spec later = a_minute_later(before, pull, tick)
+  spec rainless = a_minute_later(before, Pull { ..pull, rain: 0 }, tick)
 
   claim later.water() >= before.water()
     or (later.core == rainless.core and later.surface == rainless.surface + pull.rain)
@@ -199,7 +207,19 @@ pub proof fn rain_makes_up_for_the_air(before: Layer, pull: Pull) {
 
 fn part_of(difference: Int, rate: Rate) -> Int {
   require difference.abs() <= 4 * billion
-  claim min(difference, 0) <= 4 * result <= max(difference, 0)
+  claim min(difference, 0) <= 16 * result <= max(difference, 0)
 
   difference * rate / million
+}
+
+// Scales the water that would move in a minute at pace 100. Slow coffee may move less than one part
+// in a billion, so rounding the same way each minute could stop it from drying. This rounds up at
+// just so many ticks that a hundred minutes add up exactly.
+fn paced(flow: Int, pace: Pace, tick: Tick) -> Int {
+  require flow.abs() <= 4 * billion
+  claim (100 * result - flow * pace).abs() < 100
+  claim min(4 * flow, 0) <= result <= max(4 * flow, 0)
+
+  if pace == 100 { return flow }  // This only saves time.
+  (flow * pace + tick).floor_div(100)
 }

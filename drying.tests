@@ -4,7 +4,7 @@ const three_cm = 10_500
 
 fn after(minutes: Int, moisture: layer.Moisture, pulls: Pulls) -> Layers {
   var layers = [Layer.at(moisture); layer_count]
-  for _ in 0..minutes { layers = dried_for_a_minute(layers, pulls) }
+  for minute in 0..minutes { layers = dried_for_a_minute(layers, pulls, minute % 100) }
   layers
 }
 
@@ -85,10 +85,18 @@ test "in the shade, drying falls off in small steps from 60% humidity to nothing
   pace: Pace,
 ) {
   depth = each(0..layer_count)
+  wet = Layer.at(5300)
   losses = List.filled_by(101, humidity_percent => {
     shade = Weather { ..weather, humidity_percent, sun_watts: 0, rain_tenths: 0 }
-    layers = after(1, 5300, on_bed(shade, shelter, 350 * depth_mm, pace))
-    layer.water_at(5300) - layers[depth].water()
+    pull = on_bed(shade, shelter, 350 * depth_mm, pace)[depth]
+
+    // Slow coffee loses water only at some ticks, so this adds up its first minute at each.
+    var loss = 0
+    for tick in 0..100 {
+      loss += wet.surface - a_minute_later(wet, pull, tick).surface
+    }
+
+    loss
   })
 
   // Forty even steps would each be a fortieth. None is less than half of that, or more than twice.
@@ -147,7 +155,10 @@ test "wet or parched coffee settles where the air leaves it" {
 
 test "in a sack, surfaces and cores even out, and the weight stays" {
   var layers = [Layer { core: 140_000_000, surface: 60_000_000 }; layer_count]
-  for _ in 0..2 * 1440 { layers = dried_for_a_minute(layers, shut_in(shower, 100)) }
+  for minute in 0..2 * 1440 {
+    layers = dried_for_a_minute(layers, shut_in(shower, 100), minute % 100)
+  }
+
   expect layers.all(each => each.water() == 120_000_000 and each.core - each.surface < 10_000)
 }
 
@@ -163,7 +174,10 @@ test equilibrium {
   1000 => 340_000_000
 }
 
-test "the most extreme weather never takes a bean past the air, or past soaking" (layers: Layers) {
+test "the most extreme weather never takes a bean past the air, or past soaking" (
+  layers: Layers,
+  tick: Tick,
+) {
   weather = Weather {
     celsius: each(-20, 60),
     humidity_percent: each(0, 100),
@@ -174,7 +188,7 @@ test "the most extreme weather never takes a bean past the air, or past soaking"
 
   pulls = on_bed(weather, :open_sky, each(1, 10_000 * layer.max_grams), 400)
   for depth, before in layers {
-    later = a_minute_later(before, pulls[depth])
+    later = a_minute_later(before, pulls[depth], tick)
     lowest = min(min(before.core, before.surface), pulls[depth].equilibrium)
     highest = max(max(before.core, before.surface), soaked)
     expect lowest <= later.core <= highest and lowest <= later.surface <= highest
@@ -194,18 +208,30 @@ test "a roof passes 70% of the sun and air, and a tarp no sun and 10% of the air
   }
 }
 
+// Returns the water that leaves a core, and that the air takes from a surface that no core feeds.
+fn moved_at_all_ticks(before: Layer, pull: Pull) -> (Int, Int) {
+  even = Layer { ..before, core: before.surface }
+  var from_core = 0, to_air = 0
+  for tick in 0..100 {
+    from_core += before.core - a_minute_later(before, pull, tick).core
+    to_air += even.surface - a_minute_later(even, Pull { ..pull, rain: 0 }, tick).surface
+  }
+
+  (from_core, to_air)
+}
+
 test "the pace scales the core's rate and the air's alike, and nothing else" (
   weather: PossibleWeather,
   shelter: Shelter,
   load: Load,
+  wet: Layer,
+  pace: Pace,
 ) {
-  times = each(2, 4)
   usual = on_bed(weather, shelter, load, 100)
-  for depth, quick in on_bed(weather, shelter, load, 100 * times) {
-    // The core's rate is rounded down once, and the air's twice.
-    expect 0 <= quick.core_rate - times * usual[depth].core_rate < times
-    expect -1 <= quick.air_rate - times * usual[depth].air_rate < 2 * times
-    expect quick.equilibrium == usual[depth].equilibrium and quick.rain == usual[depth].rain
+  for depth, pull in on_bed(weather, shelter, load, pace) {
+    expect pull == Pull { ..usual[depth], pace }
+    (from_core, to_air) = moved_at_all_ticks(wet, usual[depth])
+    expect moved_at_all_ticks(wet, pull) == (from_core * pace / 100, to_air * pace / 100)
   }
 }
 
