@@ -96,7 +96,7 @@ pace 1 takes a hundred times as long as pace 100, in any weather and under any s
 against a moisture meter, as below, before you promise a date. NOTES.md has the finer rules.
 
 A 30-day forecast for a lot on five sections takes about 25 ms. Running 200 lots on 1,000 sections
-for 30 days takes about 2 s.
+for 30 days takes about 2 s at pace 100, and 3 s at any other.
 
 ## A morning's round
 Give `measure` the moisture of a sample from a pile's whole depth, in a tank, on a section or in the

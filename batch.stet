@@ -270,7 +270,10 @@ pub fn Batch.is_ready(self) -> Bool {
 pub fn Batch.is_damp(self) -> Bool {
   claim result == any_damp(@layers, @terms)
 
-  @layers.any(each => each.moisture() > @terms.damp_above)
+  // This runs twice a minute, and each moisture takes a division.
+  var wettest: layer.Water = 0
+  for each in @layers { wettest = max(wettest, each.water()) }
+  layer.moisture_at(wettest) > @terms.damp_above
 }
 
 pub fn Batch.was_damp_too_long(self) -> Bool {
