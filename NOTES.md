@@ -4,10 +4,6 @@
 - **Should splitting off a whole pile where it lies make its reading final?** It doesn't, since no
   coffee is moved or stirred, and the pile only gets a new lot's id. So a mistake can still be
   corrected under that id. The alternative is that its coffee has left the old lot's pile.
-- **Should a narrower or shifted range always start the hold again?** The ticket doesn't say. It
-  does, as in a blend, since the count shows only that the coffee stayed in the old range (rule 2).
-  So ready coffee at a steady 11% waits a whole hold after 10% to 12% becomes 10.5% to 11.5%. The
-  alternative is to remember each hold's driest and wettest layer, and keep it if both still fit.
 
 ## Rules that must always hold
 1. **No coffee appears or vanishes.** Splitting, raking, moving, blending and drying keep dry

@@ -171,6 +171,13 @@ refused with `easier_terms` if the coffee, by its own lot's terms in the place i
 A different range or pace is no reason to refuse, so you can downgrade a lot. **The coffee is judged
 only as it is at the blend.** After that its new lot's terms apply, even if it's wetted again.
 
+## Limits
+- After hours of rain on the coffee, a suggested pace can go the wrong way.
+- A reading within 0.50 points keeps a hold that the real coffee may not have served.
+- Stirring evens out water at once, so a little wet coffee that's mixed into dry can be ready after
+  one hold.
+- Coffee that's nearly dry, or read every few hours, may never get a suggestion.
+
 ## What's proved
 A *pile* is the coffee that one lot has in one place. It has two *clocks*: its hold's *count* of
 unbroken minutes in the target range, and its *damp time*. The proofs are about the moisture that the
