@@ -538,6 +538,23 @@ test "without rain, a slower pace only stretches the time, in any weather and on
   moisture: Moisture,
   pace: SlowPace,
 ) {
+  // Nearly saturated air moves the least water in a minute.
+  sky = Weather { ..weather, rain_tenths: 0, humidity_percent: each(weather.humidity_percent, 99) }
+  expect_stretched(sky, drawn, moisture, pace)
+}
+
+test "that goes for coffee that loses only a few parts in a billion" {
+  deep = Bed { ..open_bed, depth_mm: 278, is_covered: true }
+  expect_stretched(
+    Weather { celsius: 0, humidity_percent: 0 },
+    deep,
+    moisture: 4,
+    pace: each(1, 31),
+  )
+}
+
+// Compares a pace with 100, on a full square meter of a bed.
+fn expect_stretched(sky: Weather, drawn: Bed, moisture: Moisture, pace: SlowPace) {
   var start = Farm()
   full = Bed { ..drawn, length_cm: 100, width_cm: 100 }
   start.add_bed(1, full)
@@ -546,8 +563,6 @@ test "without rain, a slower pace only stretches the time, in any weather and on
   var usual = start.draft(), slow = start.draft()
   slow.set_pace(1, pace)
 
-  // Nearly saturated air moves the least water in a minute.
-  sky = Weather { ..weather, rain_tenths: 0, humidity_percent: each(weather.humidity_percent, 99) }
   rounds = 100.ceil_div(pace)
   usual.pass_time(rounds * pace, sky)
   slow.pass_time(rounds * 100, sky)

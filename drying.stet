@@ -182,18 +182,19 @@ fn a_minute_later(before: Layer, pull: Pull, tick: Tick) -> Layer {
   claim if pull.thirst == 0 { result.water() >= before.water() }
 
   // What leaves the core goes into a third as much dry matter.
-  outflow = paced(part_of(before.core - before.surface, pull.core_rate), pull.pace, tick)
+  outflow = paced((before.core - before.surface) * pull.core_rate, pull.pace, tick)
   fed = before.surface + 3 * outflow
   aired = fed - paced(lost_to_air(fed, pull), pull.pace, tick)
   room = max(max(soaked, fed) - aired, 0)
   Layer { core: before.core - outflow, surface: aired + min(pull.rain, room) }
 }
 
-// This is negative if the surface takes up water. Damp air is slow to take it, but not to give it.
+// This is in millionths, at pace 100, and is negative if the surface takes up water. Damp air is
+// slow to take it, but not to give it.
 fn lost_to_air(surface: Water, pull: Pull) -> Int {
   excess = surface - pull.equilibrium
   share = if excess > 0 { pull.thirst } else { full_thirst }
-  excess * (pull.air_rate * share) / (million * full_thirst)
+  excess * (pull.air_rate * share) / full_thirst
 }
 
 // However wet a layer is, it loses water only once all the rain that it caught has been used up.
@@ -205,21 +206,20 @@ pub proof fn rain_makes_up_for_the_air(before: Layer, pull: Pull, tick: Tick) {
     or (later.core == rainless.core and later.surface == rainless.surface + pull.rain)
 }
 
-fn part_of(difference: Int, rate: Rate) -> Int {
-  require difference.abs() <= 4 * billion
-  claim min(difference, 0) <= 16 * result <= max(difference, 0)
+// Scales the water that would move in a minute at pace 100, which is given in millionths.
+fn paced(millionths: Int, pace: Pace, tick: Tick) -> Int {
+  require millionths.abs() <= billion * million
+  claim min(4 * millionths, 0) <= million * result <= max(4 * millionths, 0)
 
-  difference * rate / million
-}
+  usual = millionths / million
+  if pace == 100 { return usual }
 
-// Scales the water that would move in a minute at pace 100. Slow coffee may move less than one part
-// in a billion, so rounding the same way each minute could stop it from drying. This rounds up at
-// just so many ticks that a hundred minutes add up exactly.
-fn paced(flow: Int, pace: Pace, tick: Tick) -> Int {
-  require flow.abs() <= 4 * billion
-  claim (100 * result - flow * pace).abs() < 100
-  claim min(4 * flow, 0) <= result <= max(4 * flow, 0)
+  // Above 100, scaling a rounded amount would let a drier layer overtake a wetter one.
+  if pace > 100 { return millionths * pace / (100 * million) }
 
-  if pace == 100 { return flow }  // This only saves time.
-  (flow * pace + tick).floor_div(100)
+  // Slow coffee may move less than one part in a billion, so rounding the same way each minute
+  // could stop it from drying. Each offset comes once in a hundred minutes, so those add up
+  // exactly, and steps of 61 spread out the ones that round up.
+  offset = 61 * tick % 100
+  (usual * pace + offset).floor_div(100)
 }

@@ -66,6 +66,21 @@ test "damper air never leaves a layer drier" (
   pace: Pace,
   moisture: layer.Moisture,
 ) {
+  expect_no_drier_in_damper_air(weather, shelter, depth_mm, pace, moisture)
+}
+
+test "nor does rounding leave it drier at a quick pace" {
+  rain = Weather { celsius: 0, humidity_percent: 0, rain_tenths: 38 }
+  expect_no_drier_in_damper_air(rain, :open_sky, depth_mm: 1, pace: 113, moisture: 37)
+}
+
+fn expect_no_drier_in_damper_air(
+  weather: PossibleWeather,
+  shelter: Shelter,
+  depth_mm: Millimeters,
+  pace: Pace,
+  moisture: layer.Moisture,
+) {
   by_humidity = List.filled_by(101, humidity_percent => {
     pulls = on_bed(Weather { ..weather, humidity_percent }, shelter, 350 * depth_mm, pace)
     after(60, moisture, pulls)
@@ -231,7 +246,12 @@ test "the pace scales the core's rate and the air's alike, and nothing else" (
   for depth, pull in on_bed(weather, shelter, load, pace) {
     expect pull == Pull { ..usual[depth], pace }
     (from_core, to_air) = moved_at_all_ticks(wet, usual[depth])
-    expect moved_at_all_ticks(wet, pull) == (from_core * pace / 100, to_air * pace / 100)
+    (paced_from_core, paced_to_air) = moved_at_all_ticks(wet, pull)
+
+    // A quick pace also moves its share of what pace 100 rounds away.
+    rounding = if pace > 100 { pace - 1 } else { 0 }
+    expect (paced_from_core - from_core * pace / 100).abs() <= rounding
+    expect (paced_to_air - to_air * pace / 100).abs() <= rounding
   }
 }
 
