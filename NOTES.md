@@ -1,10 +1,5 @@
 # Notes
 
-## Open questions
-- **Should splitting off a whole pile where it lies make its reading final?** It doesn't, since no
-  coffee is moved or stirred, and the pile only gets a new lot's id. So a mistake can still be
-  corrected under that id. The alternative is that its coffee has left the old lot's pile.
-
 ## Rules that must always hold
 1. **No coffee appears or vanishes.** Splitting, raking, moving, blending and drying keep dry
    matter exactly, in grams, and touch no other lot's.
@@ -47,7 +42,8 @@
   takes it evenly if it had no water at all, or if any of them would pass 80% by however little. A
   reading that equals `expected` leaves the water alone, but is still a reading.
 - Taking even a gram from a pile makes its reading final, for what stays and for what goes. A spell
-  of 0 minutes doesn't, and `rake_lot` doesn't in a tank or the store.
+  of 0 minutes doesn't, and `rake_lot` doesn't in a tank or the store. Nor does splitting off a
+  whole pile where it lies, so the reading can still be replaced under the new lot's id.
 - A reading keeps the hold's count only if it's within 0.50 points of `expected`, and leaves every
   layer in range.
 - When a reading adds damp time, no minute is counted twice. A mix gets the longest that any of its
