@@ -294,6 +294,18 @@ test "a lot's report adds up its piles, and no other lot's" {
   expect farm.report(9) fails :unknown_lot
 }
 
+test "a lot's piles are listed oldest first, and a place that was emptied goes last" {
+  var farm = spread_lot(0)
+  farm.move(part_of(1, on(1, 0), 1000), :store)
+  farm.move(part_of(1, on(1, 0), 2000), :tank)
+  farm.move(part_of(1, :store, 1), on(1, 0))
+  expect farm.layout(1) == [(on(1, 0), 18_151), (:store, 999), (:tank, 2000)]
+
+  farm.move(part_of(1, on(1, 0), 18_151), :store)
+  farm.move(part_of(1, :tank, 500), on(1, 0))
+  expect farm.layout(1) == [(:store, 19_150), (:tank, 1500), (on(1, 0), 500)]
+}
+
 test "a lot is ready only when its last pile is" {
   var farm = empty_farm()
   _ = farm.receive(1, 10_000, 1230, terms)
@@ -455,6 +467,25 @@ test "only a ready lot is delivered, and that frees its section and its id" {
   expect farm.deliver(1) fails :unknown_lot
   expect farm.receive(1, 10_000, 5300, terms) succeeds
   expect farm.move(part_of(8, :tank, 28_000), on(2, 0)) succeeds
+}
+
+test "a lot with a warning is delivered once it has held, and its warning leaves with it" {
+  var farm = rested_lot(3500, 8641)
+  expect farm.report(1).has_warning
+  _ = farm.measure(1, :tank, 1100)
+  farm.pass_time(479, mild)
+  expect farm.deliver(1) fails :not_ready
+
+  farm.pass_time(1, mild)
+  expect farm.deliver(1) == LotReport {
+    dry_grams: 65_000,
+    weight_grams: 73_034,
+    moisture: 1100,
+    is_ready: true,
+    has_warning: true,
+  }
+
+  expect farm.warnings().is_empty()
 }
 
 test "spoiled coffee can be thrown out, and its warning goes with it" {
@@ -656,6 +687,23 @@ test "sun dries coffee even in saturated air, and more sun dries it more" {
   skies = [10, 100, 800].map(sun_watts => Weather { ..fog, sun_watts })
   weights = skies.map(sky => after_half_a_day(45_000, 5300, sky).report(1).weight_grams)
   expect 45_000 > weights[0] > weights[1] > weights[2]
+}
+
+test "in saturated air, faint sun dries only the layers that it warms by a tenth of a degree" {
+  (sun_watts, weight_grams, top) = each((6, 45_000, 5300), (10, 44_770, 5177))
+  var farm = spread_lot(0)
+  farm.pass_time(10_080, Weather { ..fog, sun_watts })
+  pile = farm.pile_at(1, on(1, 0))
+  expect pile.weight_grams == weight_grams and pile.layers == [top, 5300, 5300, 5300, 5300]
+}
+
+test "rain wets coffee from the top down, and just as much at any pace" {
+  var farm = tank_lot(28_000, 2537, Terms { ..usual_terms, pace_percent: each(1, 100, 400) })
+  farm.move(part_of(1, :tank, farm.report(1).dry_grams), on(1, 0))
+  farm.pass_time(60, Weather { ..fog, rain_tenths: 10 })
+  pile = farm.pile_at(1, on(1, 0))
+  expect pile.weight_grams == 29_525 and pile.damp_minutes == 16
+  expect pile.layers == [3149, 3005, 2894, 2808, 2742]
 }
 
 // Lot 1 is 100 kg on the usual terms, and lot 2 is a little that's as moist. Both are in tanks.

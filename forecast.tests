@@ -72,6 +72,16 @@ test "an empty plan tells how things are now" {
     == [Window { first_minute: 0, last_minute: 0, weight_grams: 10_000 }]
 }
 
+test "a forecast judges each minute before its chores, so a raking shows only a minute later" {
+  farm = spread_lot(15_941, Terms { ..usual_terms, hold_minutes: 0 })
+  raking = Stage { rakes: true, minutes: 0, weather: mild }
+  waiting = Stage { minutes: 10, weather: mild }
+  expect farm.forecast(1, [raking]) == Forecast {} and farm.forecast(1, [waiting]) == Forecast {}
+
+  window = Window { first_minute: 1, last_minute: 10, weight_grams: 24_008 }
+  expect farm.forecast(1, [raking, waiting]) == Forecast { windows: [window] }
+}
+
 test "a plan with a bad stage is refused" {
   farm = busy_farm()
   expect farm.forecast(9, []) fails :unknown_lot
@@ -106,6 +116,14 @@ test "any other plan covers roofed beds too" {
   window = Window { first_minute: 31_440, last_minute: 57_600, weight_grams: 48_013 }
   expect half_roofed_farm().forecast(1, covered_nights(false))
     == Forecast { windows: [window], warning_minute: 8641 }
+}
+
+test "a plan that covers nothing takes the tarps off open and roofed beds alike" {
+  var farm = half_roofed_farm()
+  for bed_id in [1, 2] { farm.set_covered(bed_id, true) }
+  plan = covered_nights(each(false, true)).map(stage => Stage { ..stage, is_covered: false })
+  window = Window { first_minute: 19_260, last_minute: 57_600, weight_grams: 47_925 }
+  expect farm.forecast(1, plan) == Forecast { windows: [window] }
 }
 
 type Sky = fine | dark | raining

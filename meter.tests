@@ -351,6 +351,23 @@ test "a reading can be corrected after its whole pile is split off where it lies
   farm.expect_warning_once_corrected(2)
 }
 
+// The spread lot dried unevenly to 11.9%, was misread as 0%, and was then split off whole as lot 2.
+fn misread_and_split(to: Place) -> Farm {
+  var farm = spread_lot(15_941)
+  _ = farm.measure(1, on(1, 0), 0)
+  farm.split(part_of(1, on(1, 0), 21_150), 2, to)
+  farm
+}
+
+test "a lot that's split off whole where it lies frees its id, and can get its layers back" {
+  var farm = misread_and_split(to: on(1, 0))
+  expect farm.measure(1, on(1, 0), 1190) fails :unknown_lot
+  expect farm.measure(2, on(1, 0), 1190) == Measurement { expected: 1190, suggested_pace: 100 }
+  expect farm.pile_at(2, on(1, 0)).layers == [959, 1024, 1137, 1301, 1508]
+  expect farm.receive(1, 101, 5300, usual_terms) == 47
+  expect farm.report(1).weight_grams == 100
+}
+
 // Lot 1 has lain 9,000 minutes at 11%, and 11.1% has just been entered as 71.1%.
 fn misread_high() -> Farm {
   var farm = rested_lot(1100, 9000)
@@ -363,6 +380,19 @@ test "correcting a high reading undoes its warning and its lost hold" {
   var farm = misread_high()
   _ = farm.measure(1, :tank, 1110)
   pile = farm.pile_at(1, :tank)
+  expect pile.weight_grams == 100_112 and pile.steady_minutes == 9000 and pile.damp_minutes == 0
+  expect farm.report(1).is_ready and not farm.report(1).has_warning
+}
+
+test "raking a lot doesn't make a reading final in its tank or the store" {
+  place = each(Place.tank, :store)
+  var farm = tank_lot(100_000, 1100)
+  if place == :store { farm.move(part_of(1, :tank, 89_000), place) }
+  farm.pass_time(9000, mild)
+  _ = farm.measure(1, place, 7110)
+  farm.rake_lot(1)
+  expect farm.measure(1, place, 1110).expected == 1100
+  pile = farm.pile_at(1, place)
   expect pile.weight_grams == 100_112 and pile.steady_minutes == 9000 and pile.damp_minutes == 0
   expect farm.report(1).is_ready and not farm.report(1).has_warning
 }
@@ -409,6 +439,13 @@ test "a reading is final in both places once some of the coffee is moved" {
   farm.move(part_of(1, :tank, 1000), :store)
   expect farm.measure(1, each(Place.tank, :store), 1110).expected == 7110
   expect farm.warnings().map(warning => warning.damp_minutes) == [9000, 9000]
+}
+
+test "a reading is final once its whole pile is split off to another place" {
+  var farm = misread_and_split(to: :store)
+  expect farm.measure(2, :store, 1190) == Measurement { expected: 0, suggested_pace: none }
+  pile = farm.pile_at(2, :store)
+  expect pile.weight_grams == 24_007 and pile.layers == [1190; 5]
 }
 
 test "a reading is final once its section is raked" {
