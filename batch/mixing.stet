@@ -1,0 +1,155 @@
+// Raking a batch, taking coffee out of it, and stirring more in.
+
+part of batch
+
+pub fn Batch.rake(edit self) {
+  claim is_raked(self, old self)
+
+  @remix(layer.stirred(@layers))
+}
+
+// Returns a share of every layer, stirred as a shovel leaves it, to be dried on the given terms.
+// Time that was spent in one target range says nothing about another.
+pub fn Batch.scoop(self, dry_grams: Grams, terms: SoundTerms) -> Batch {
+  proved require not @is_let_off_by(terms)
+  claim result.dry_grams == dry_grams and result.terms == terms
+  claim is_evenly(result, layer.stirred(@layers))
+  claim is_no_better(result, self) and result.damp_minutes == @damp_minutes
+  claim result.steady_minutes == 0 or includes_range(terms, @terms)
+  claim has_clocks_of(result, self, self) and result.last_reading == @last_reading
+  claim is_settled(result)
+  claim is_scoop_of(result, self)
+
+  is_hold_kept = terms.low <= @terms.low and @terms.high <= terms.high
+  steady_minutes = if is_hold_kept { @steady_minutes } else { 0 }
+  came_with_warning = @was_damp_too_long()
+  var scooped = Batch {
+    ..self,
+    dry_grams,
+    terms,
+    steady_minutes,
+    came_with_warning,
+    before_reading: none,
+  }
+
+  scooped.rake()
+  scooped
+}
+
+// Takes a share out of every layer, and leaves the rest as it lay.
+pub fn Batch.remove(edit self, dry_grams: Grams) {
+  proved require dry_grams < @dry_grams
+  claim @dry_grams == old @dry_grams - dry_grams and is_undisturbed(self, old self)
+
+  @dry_grams -= dry_grams
+  @before_reading = none
+}
+
+// Stirs more coffee in. The mix has the worse of each clock, however little coffee had it.
+pub fn Batch.add(edit self, more: Batch) {
+  proved require @dry_grams + more.dry_grams <= max_grams and more.terms == @terms
+  claim @dry_grams == old @dry_grams + more.dry_grams
+  claim is_no_better(self, more) and is_settled(self)
+  claim is_stirred_into(self, old self, layer.stirred(more.layers), more.dry_grams)
+
+  // A scoop brings just what the batch that it came from had.
+  claim every source: Batch {
+    if is_scoop_of(more, source) {
+      is_stirred_into(self, old self, layer.stirred(source.layers), more.dry_grams)
+        and has_clocks_of(self, source, old self)
+        and has_last_reading_of(self, source, more.dry_grams, old self)
+    }
+  }
+
+  mix = layer.mixed(layer.stirred(@layers), @dry_grams, layer.stirred(more.layers), more.dry_grams)
+  @last_reading = reading.mixed(@last_reading, @dry_grams, more.last_reading, more.dry_grams)
+  @dry_grams += more.dry_grams
+  @steady_minutes = min(@steady_minutes, more.steady_minutes)
+  @damp_minutes = max(@damp_minutes, more.damp_minutes)
+  @worst_damp_minutes = max(@worst_damp_minutes, more.worst_damp_minutes)
+  if more.was_damp_too_long() { @came_with_warning = true }
+  @remix(mix)
+}
+
+fn Batch.remix(edit self, mix: Layer) {
+  @layers = [mix; layer_count]
+  @before_reading = none
+
+  // Rounding can take a mix just outside the range that all its parts were in.
+  if not is_on_target(@layers, @terms) { @steady_minutes = 0 }
+}
+
+// The layers have been stirred together, and the clocks are as they were, unless rounding took the
+// mix out of range. The last reading is final.
+pub spec fn is_raked(later: Batch, earlier: Batch) -> Bool {
+  is_evenly(later, layer.stirred(earlier.layers))
+    and later.damp_minutes == earlier.damp_minutes
+    and later.worst_damp_minutes == earlier.worst_damp_minutes
+    and is_overdue(later) == is_overdue(earlier)
+    and later.last_reading == earlier.last_reading
+    and is_settled(later)
+    and later.steady_minutes
+      == if all_within(later.layers, later.terms) { earlier.steady_minutes } else { 0 }
+}
+
+spec fn is_scoop_of(scoop: Batch, source: Batch) -> Bool {
+  opaque
+
+  is_evenly(scoop, layer.stirred(source.layers))
+    and has_clocks_of(scoop, source, source)
+    and scoop.last_reading == source.last_reading
+}
+
+// The two differ in nothing but how much coffee there is, and that the last reading is now final.
+pub spec fn is_undisturbed(later: Batch, earlier: Batch) -> Bool {
+  later.terms == earlier.terms
+    and later.layers == earlier.layers
+    and later.tick == earlier.tick
+    and later.steady_minutes == earlier.steady_minutes
+    and later.damp_minutes == earlier.damp_minutes
+    and later.worst_damp_minutes == earlier.worst_damp_minutes
+    and later.came_with_warning == earlier.came_with_warning
+    and later.last_reading == earlier.last_reading
+    and is_settled(later)
+}
+
+// Every layer is the given mix.
+pub spec fn is_evenly(batch: Batch, mix: Layer) -> Bool {
+  every each in batch.layers { each == mix }
+}
+
+// Every layer is the mix of the earlier batch and some grams of other coffee.
+pub spec fn is_stirred_into(later: Batch, earlier: Batch, more: Layer, dry_grams: Int) -> Bool {
+  opaque
+
+  1 <= dry_grams <= max_grams
+    and is_evenly(
+      later,
+      layer.mixed(layer.stirred(earlier.layers), earlier.dry_grams, more, dry_grams),
+    )
+}
+
+// The mix has the worse of each clock and no worse, and a warning only if a part had one or its
+// damp time is past its own limit. The hold is lost only to a narrower range, or to rounding.
+pub spec fn has_clocks_of(mix: Batch, came: Batch, there: Batch) -> Bool {
+  opaque
+
+  is_hold_kept = includes_range(mix.terms, came.terms)
+    and mix.terms.low <= layer.stirred(came.layers).moisture() <= mix.terms.high
+    and all_within(mix.layers, mix.terms)
+  mix.steady_minutes
+      == (if is_hold_kept { min(came.steady_minutes, there.steady_minutes) } else { 0 })
+    and mix.damp_minutes == max(came.damp_minutes, there.damp_minutes)
+    and mix.worst_damp_minutes == max(came.worst_damp_minutes, there.worst_damp_minutes)
+    and is_overdue(mix)
+      == (is_overdue(came) or is_overdue(there) or mix.damp_minutes > mix.terms.damp_limit_minutes)
+}
+
+// The mix was last read at the mean of the coffee that was there and some grams that came.
+pub spec fn has_last_reading_of(mix: Batch, came: Batch, dry_grams: Int, there: Batch) -> Bool {
+  opaque
+
+  1 <= dry_grams <= max_grams
+    and mix.last_reading
+      == reading.mixed(there.last_reading, there.dry_grams, came.last_reading, dry_grams)
+}
