@@ -7,7 +7,7 @@ must only panic explicitly
 
 import ./drying { Pace, Pulls, Tick }
 import ./layer { Grams, Layer, Layers, Moisture, layer_count, max_grams, max_moisture }
-import ./reading { LastReading }
+import ./last_reading { LastReading }
 
 // All that a reading changes, as it was before.
 pub data BeforeReading {
@@ -55,10 +55,10 @@ pub type Batch {
 
   // Leaving out a reading that isn't final, that goes for readings too.
   claim every method except [pass_minute, pass_time] {
-    settled(self).steady_minutes <= settled(old self).steady_minutes
+    rolled_back(self).steady_minutes <= rolled_back(old self).steady_minutes
   }
 
-  claim every method { keeps_damp_time(settled(self), settled(old self)) }
+  claim every method { keeps_damp_time(rolled_back(self), rolled_back(old self)) }
   claim every method except [add, remove] { @dry_grams == old @dry_grams }
   claim every method except [set_pace, set_range] { @terms == old @terms }
 
@@ -70,15 +70,15 @@ pub spec fn is_fresh(batch: Batch, moisture: Moisture) -> Bool {
     and batch.worst_damp_minutes == 0
     and not is_overdue(batch)
     and batch.last_reading == LastReading { water: layer.water_at(moisture) }
-    and is_settled(batch)
+    and is_reading_final(batch)
     and every each in batch.layers { each.moisture() == moisture }
 }
 
 pub fn Batch.new(terms: SoundTerms, dry_grams: Grams, moisture: Moisture) -> Batch {
   claim is_fresh(result, moisture)
 
-  last_reading = LastReading { water: layer.water_at(moisture) }
-  Batch { terms, dry_grams, layers: [Layer.at(moisture); layer_count], last_reading }
+  layers = [Layer.at(moisture); layer_count]
+  Batch { terms, dry_grams, layers, last_reading: LastReading { water: layer.water_at(moisture) } }
 }
 
 pub fn Batch.water(self) -> layer.Water { layer.stirred(@layers).water() }

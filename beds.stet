@@ -9,8 +9,8 @@ must only panic explicitly
 
 import ./batch {
   Batch, SoundTerms, Terms, has_clocks_of, has_dried, has_kept, has_last_reading_of, includes_range,
-  is_evenly, is_fresh, is_measured, is_no_better, is_overdue, is_raked, is_settled, is_stirred_into,
-  is_undisturbed, settled,
+  is_evenly, is_fresh, is_measured, is_no_better, is_overdue, is_raked, is_reading_final,
+  is_stirred_into, is_undisturbed, rolled_back,
 }
 import ./bed { Bed, SoundBed }
 import ./drying { Pace, PossibleWeather, Pulls, Weather }

@@ -292,7 +292,7 @@ spec fn arrives_with_last_reading(
       if now.is_at(lot, to) and source.is_at(portion.lot, portion.from) {
         (now.batch.last_reading == source.batch.last_reading
             or any there in before { there.is_at(lot, to) })
-          and is_settled(now.batch)
+          and is_reading_final(now.batch)
           and every there in before {
             if there.is_at(lot, to) {
               has_last_reading_of(now.batch, source.batch, portion.dry_grams, there.batch)

@@ -38,7 +38,7 @@ export fn Farm.measure(edit self, lot: Int, place: Place, moisture: Int) -> Meas
   claim if succeeds {
     every at, was in old @piles {
       if was.is_at(lot, place) {
-        unread = settled(was.batch)
+        unread = rolled_back(was.batch)
         is_measured(@piles[at].batch, unread, moisture)
           and result.expected == unread.moisture()
           and result.suggested_pace == batch.pace_suggested_by(unread, moisture)
@@ -49,11 +49,11 @@ export fn Farm.measure(edit self, lot: Int, place: Place, moisture: Int) -> Meas
   }
 
   // No more is ever undone than a reading that wasn't final.
-  claim every at, was in old @piles { is_not_forgiven(@piles[at].batch, settled(was.batch)) }
+  claim every at, was in old @piles { is_not_forgiven(@piles[at].batch, rolled_back(was.batch)) }
 
   // If it finds a damp layer in coffee that had none, every minute since the last reading counts.
   claim every at, was in old @piles {
-    unread = settled(was.batch)
+    unread = rolled_back(was.batch)
     if succeeds and was.is_at(lot, place) and @piles[at].batch.is_damp() and not unread.is_damp() {
       @piles[at].batch.damp_minutes == unread.worst_damp_minutes
     }
@@ -61,7 +61,7 @@ export fn Farm.measure(edit self, lot: Int, place: Place, moisture: Int) -> Meas
 
   reading = Moisture.of(moisture) else fail :bad_moisture
   at = @find_pile(lot, place)
-  expected = settled(@piles[at].batch).moisture()
+  expected = rolled_back(@piles[at].batch).moisture()
   suggested_pace = @piles[at].batch.measure(reading)
   Measurement { expected, suggested_pace }
 }

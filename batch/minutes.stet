@@ -37,7 +37,11 @@ pub spec fn has_dried(later: Batch, earlier: Batch, pulls: Pulls, minutes: Int) 
     and later.damp_minutes == damp_after(earlier, pulls, minutes)
     and later.worst_damp_minutes == earlier.worst_damp_minutes + minutes
     and later.came_with_warning == earlier.came_with_warning
-    and if minutes > 0 { is_settled(later) } else { later.before_reading == earlier.before_reading }
+    and if minutes > 0 {
+      is_reading_final(later)
+    } else {
+      later.before_reading == earlier.before_reading
+    }
 }
 
 // No layer has gained or lost water, and coffee that was ready still is.
@@ -84,7 +88,7 @@ fn Batch.pass_minute(edit self, pulls: Pulls) {
     @damp_minutes == old @damp_minutes
   }
 
-  @before_reading = none
+  @make_reading_final()
   began_on_target = is_on_target(@layers, @terms)
   began_damp = @is_damp()
   @layers = drying.dried_for_a_minute(@layers, pulls, @tick)

@@ -17,21 +17,15 @@ pub fn Batch.scoop(self, dry_grams: Grams, terms: SoundTerms) -> Batch {
   claim is_no_better(result, self) and result.damp_minutes == @damp_minutes
   claim result.steady_minutes == 0 or includes_range(terms, @terms)
   claim has_clocks_of(result, self, self) and result.last_reading == @last_reading
-  claim is_settled(result)
+  claim is_reading_final(result)
   claim is_scoop_of(result, self)
 
-  is_hold_kept = terms.low <= @terms.low and @terms.high <= terms.high
-  steady_minutes = if is_hold_kept { @steady_minutes } else { 0 }
-  came_with_warning = @was_damp_too_long()
-  var scooped = Batch {
-    ..self,
-    dry_grams,
-    terms,
-    steady_minutes,
-    came_with_warning,
-    before_reading: none,
-  }
-
+  var scooped = self
+  scooped.make_reading_final()
+  scooped.dry_grams = dry_grams
+  scooped.terms = terms
+  scooped.came_with_warning = @was_damp_too_long()
+  if terms.low > @terms.low or terms.high < @terms.high { scooped.steady_minutes = 0 }
   scooped.rake()
   scooped
 }
@@ -41,15 +35,15 @@ pub fn Batch.remove(edit self, dry_grams: Grams) {
   proved require dry_grams < @dry_grams
   claim @dry_grams == old @dry_grams - dry_grams and is_undisturbed(self, old self)
 
+  @make_reading_final()
   @dry_grams -= dry_grams
-  @before_reading = none
 }
 
 // Stirs more coffee in. The mix has the worse of each clock, however little coffee had it.
 pub fn Batch.add(edit self, more: Batch) {
   proved require @dry_grams + more.dry_grams <= max_grams and more.terms == @terms
   claim @dry_grams == old @dry_grams + more.dry_grams
-  claim is_no_better(self, more) and is_settled(self)
+  claim is_no_better(self, more) and is_reading_final(self)
   claim is_stirred_into(self, old self, layer.stirred(more.layers), more.dry_grams)
 
   // A scoop brings just what the batch that it came from had.
@@ -62,7 +56,7 @@ pub fn Batch.add(edit self, more: Batch) {
   }
 
   mix = layer.mixed(layer.stirred(@layers), @dry_grams, layer.stirred(more.layers), more.dry_grams)
-  @last_reading = reading.mixed(@last_reading, @dry_grams, more.last_reading, more.dry_grams)
+  @last_reading = last_reading.mixed(@last_reading, @dry_grams, more.last_reading, more.dry_grams)
   @dry_grams += more.dry_grams
   @steady_minutes = min(@steady_minutes, more.steady_minutes)
   @damp_minutes = max(@damp_minutes, more.damp_minutes)
@@ -72,8 +66,8 @@ pub fn Batch.add(edit self, more: Batch) {
 }
 
 fn Batch.remix(edit self, mix: Layer) {
+  @make_reading_final()
   @layers = [mix; layer_count]
-  @before_reading = none
 
   // Rounding can take a mix just outside the range that all its parts were in.
   if not is_on_target(@layers, @terms) { @steady_minutes = 0 }
@@ -87,7 +81,7 @@ pub spec fn is_raked(later: Batch, earlier: Batch) -> Bool {
     and later.worst_damp_minutes == earlier.worst_damp_minutes
     and is_overdue(later) == is_overdue(earlier)
     and later.last_reading == earlier.last_reading
-    and is_settled(later)
+    and is_reading_final(later)
     and later.steady_minutes
       == if all_within(later.layers, later.terms) { earlier.steady_minutes } else { 0 }
 }
@@ -110,7 +104,7 @@ pub spec fn is_undisturbed(later: Batch, earlier: Batch) -> Bool {
     and later.worst_damp_minutes == earlier.worst_damp_minutes
     and later.came_with_warning == earlier.came_with_warning
     and later.last_reading == earlier.last_reading
-    and is_settled(later)
+    and is_reading_final(later)
 }
 
 // Every layer is the given mix.
@@ -151,5 +145,5 @@ pub spec fn has_last_reading_of(mix: Batch, came: Batch, dry_grams: Int, there: 
 
   1 <= dry_grams <= max_grams
     and mix.last_reading
-      == reading.mixed(there.last_reading, there.dry_grams, came.last_reading, dry_grams)
+      == last_reading.mixed(there.last_reading, there.dry_grams, came.last_reading, dry_grams)
 }

@@ -8,11 +8,11 @@ const meter_tolerance = 50
 // Corrects the coffee from the meter's reading of a sample of its whole depth, and returns the
 // pace that this suggests. It replaces a reading that isn't final.
 pub fn Batch.measure(edit self, reading: Moisture) -> Pace? {
-  spec unread = settled(old self)
+  spec unread = rolled_back(old self)
 
   claim is_measured(self, unread, reading) and result == pace_suggested_by(unread, reading)
 
-  self = settled(self)
+  self = rolled_back(self)
   @before_reading = BeforeReading {
     layers: @layers,
     steady_minutes: @steady_minutes,
@@ -60,8 +60,8 @@ pub spec fn is_measured(later: Batch, earlier: Batch, reading: Moisture) -> Bool
   is_found_damp =
     any_damp(later.layers, later.terms) and not any_damp(earlier.layers, earlier.terms)
   later.moisture() == reading
-    and not is_settled(later)
-    and settled(later) == earlier
+    and not is_reading_final(later)
+    and rolled_back(later) == earlier
     and later.damp_minutes
       == (if is_found_damp { earlier.worst_damp_minutes } else { earlier.damp_minutes })
     and later.worst_damp_minutes == later.damp_minutes
@@ -77,7 +77,7 @@ pub spec fn is_measured(later: Batch, earlier: Batch, reading: Moisture) -> Bool
 }
 
 // Returns the batch as it would be if only its final readings had been entered.
-pub fn settled(batch: Batch) -> Batch {
+pub fn rolled_back(batch: Batch) -> Batch {
   before = batch.before_reading else return batch
   Batch {
     ..batch,
@@ -90,5 +90,7 @@ pub fn settled(batch: Batch) -> Batch {
   }
 }
 
-// Its last reading is final.
-pub spec fn is_settled(batch: Batch) -> Bool { batch.before_reading is none }
+// From now on, a further reading starts from this one, and doesn't replace it.
+fn Batch.make_reading_final(edit self) { @before_reading = none }
+
+pub spec fn is_reading_final(batch: Batch) -> Bool { batch.before_reading is none }

@@ -81,8 +81,8 @@ pub fn Batch.set_range(edit self, low: Int, high: Int) {
 // That would still be so if a reading that isn't final had never been entered.
 pub spec fn has_new_range(later: Batch, earlier: Batch, low: Int, high: Int) -> Bool {
   differs_by_range(later, earlier, low, high)
-    and differs_by_range(settled(later), settled(earlier), low, high)
-    and is_settled(later) == is_settled(earlier)
+    and differs_by_range(rolled_back(later), rolled_back(earlier), low, high)
+    and is_reading_final(later) == is_reading_final(earlier)
 }
 
 spec fn differs_by_range(later: Batch, earlier: Batch, low: Int, high: Int) -> Bool {
