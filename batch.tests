@@ -37,9 +37,9 @@ test "a batch that's just outside the range is never ready" {
 
 test "a good average doesn't make up for one layer" {
   var batch = Batch(terms, 1000, 1100)
-  batch.layers[each(0..layer_count)] = Layer.at(each(950, 1250))
+  batch.state.layers[each(0..layer_count)] = Layer.at(each(950, 1250))
   batch.pass_time(600, drying.shut_in(noon, 100))
-  expect 1000 < layer.moisture_at(batch.water()) < 1200 and batch.steady_minutes == 0
+  expect 1000 < layer.moisture_at(batch.water()) < 1200 and batch.state.steady_minutes == 0
 
   // Raking brings it into range, and the hold only starts then.
   batch.rake()
@@ -51,7 +51,7 @@ test "a good average doesn't make up for one layer" {
 test "rain starts the hold again" {
   var batch = rested(60, 1150)
   batch.lie_out(2, shower)
-  expect not batch.is_ready() and batch.steady_minutes == 0
+  expect not batch.is_ready() and batch.state.steady_minutes == 0
 }
 
 test "raking evens out the layers, and keeps the weight and the clocks" {
@@ -59,7 +59,8 @@ test "raking evens out the layers, and keeps the weight and the clocks" {
   batch.lie_out(60, noon)
   before = batch
   batch.rake()
-  expect before.layers[0] != before.layers[4] and batch.layers.all(each => each == batch.layers[0])
+  expect before.state.layers[0] != before.state.layers[4]
+    and batch.state.layers.all(each => each == batch.state.layers[0])
   expect batch.weight_grams() == before.weight_grams() and batch.is_ready()
 }
 
@@ -75,15 +76,15 @@ test "the warning comes once the limit is passed, and stays after the coffee dri
 test "a handful of other coffee brings its clocks with it" {
   var batch = rested(60, 1100)
   batch.add(rested(100, 5000).scoop(1, terms))
-  expect batch.dry_grams == 1001 and is_on_target(batch.layers, terms)
-  expect batch.steady_minutes == 0 and batch.damp_minutes == 100
+  expect batch.dry_grams == 1001 and is_on_target(batch.state.layers, terms)
+  expect batch.state.steady_minutes == 0 and batch.state.damp_minutes == 100
 }
 
 test "a hold carries over to a range that includes the old one, and to no other" {
   ready = rested(60, 1100)
   expect ready.scoop(1, terms).is_ready() and ready.scoop(1, Terms { ..terms, low: 900 }).is_ready()
-  expect ready.scoop(1, Terms { ..terms, low: 1050 }).steady_minutes == 0
-  expect ready.scoop(1, Terms { ..terms, high: 1150 }).steady_minutes == 0
+  expect ready.scoop(1, Terms { ..terms, low: 1050 }).state.steady_minutes == 0
+  expect ready.scoop(1, Terms { ..terms, high: 1150 }).state.steady_minutes == 0
 }
 
 test "each term is accepted up to the ends of its range, and no further" {

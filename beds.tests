@@ -510,8 +510,8 @@ fn spread_at_pace(pace_percent: Int, bed_id: Int) -> Farm {
 // Whether the first piles have the same water in every core and surface, to one part in so many.
 // Time passes in whole minutes, so two paces never agree exactly.
 fn is_as_dry(a: Farm, b: Farm, parts: Int = 200) -> Bool {
-  every depth, one in a.piles[0].batch.layers {
-    other = b.piles[0].batch.layers[depth]
+  every depth, one in a.piles[0].batch.state.layers {
+    other = b.piles[0].batch.state.layers[depth]
     (one.core - other.core).abs() < one.core / parts
       and (one.surface - other.surface).abs() < one.surface / parts
   }
@@ -597,9 +597,9 @@ fn expect_stretched(sky: Weather, drawn: Bed, moisture: Moisture, pace: SlowPace
   rounds = 100.ceil_div(pace)
   usual.pass_time(rounds * pace, sky)
   slow.pass_time(rounds * 100, sky)
-  for depth, was in start.piles[1].batch.layers {
-    due = was.water() - usual.piles[1].batch.layers[depth].water()
-    lost = was.water() - slow.piles[1].batch.layers[depth].water()
+  for depth, was in start.piles[1].batch.state.layers {
+    due = was.water() - usual.piles[1].batch.state.layers[depth].water()
+    lost = was.water() - slow.piles[1].batch.state.layers[depth].water()
 
     // That's to 2%, and the one part in a billion to which water is rounded.
     expect (lost - due).abs() <= due.abs() / 50 + 1

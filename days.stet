@@ -14,8 +14,8 @@ export fn Farm.pass_time(edit self, minutes: Int, weather: Weather) fails Proble
   claim lies_as_before(@piles, old @piles)
   claim if succeeds {
     every at in 0..@piles.size {
-      @piles[at].batch.steady_minutes <= (old @piles)[at].batch.steady_minutes + minutes
-        and @piles[at].batch.damp_minutes >= (old @piles)[at].batch.damp_minutes
+      @piles[at].batch.state.steady_minutes <= (old @piles)[at].batch.state.steady_minutes + minutes
+        and @piles[at].batch.state.damp_minutes >= (old @piles)[at].batch.state.damp_minutes
         and (is_overdue(@piles[at].batch) or not is_overdue((old @piles)[at].batch))
     }
   }
@@ -38,17 +38,17 @@ export fn Farm.pass_time(edit self, minutes: Int, weather: Weather) fails Proble
   // Without sun, coffee never loses water to saturated air.
   claim every at, was in old @piles {
     if weather.humidity_percent == 100 and (weather.sun_watts == 0 or is_under_tarp(was, @beds)) {
-      layer.has_lost_no_water(@piles[at].batch.layers, was.batch.layers)
+      layer.has_lost_no_water(@piles[at].batch.state.layers, was.batch.state.layers)
     }
   }
 
   // Coffee remembers its pace if it spends a minute on a bed, and otherwise doesn't.
   claim every at, was in old @piles {
-    @piles[at].batch.last_reading
+    @piles[at].batch.state.last_reading
       == if succeeds and minutes > 0 and was.place is :section(_) {
-        was.batch.last_reading.after_bed_time(was.batch.terms.pace_percent)
+        was.batch.state.last_reading.after_bed_time(was.batch.terms.pace_percent)
       } else {
-        was.batch.last_reading
+        was.batch.state.last_reading
       }
   }
 

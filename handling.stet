@@ -191,7 +191,7 @@ spec fn eases_terms(piles: [Pile], portion: Portion, lot: Int) -> Bool {
     any other in piles {
       own = source.batch.terms
       new = other.batch.terms
-      is_unwarned = batch.any_damp(source.batch.layers, own) and not is_overdue(source.batch)
+      is_unwarned = batch.any_damp(source.batch.state.layers, own) and not is_overdue(source.batch)
       source.is_at(portion.lot, portion.from)
         and other.lot == lot
         and ((not source.batch.is_ready() and new.hold_minutes < own.hold_minutes)
@@ -244,8 +244,8 @@ spec fn arrives_stirred(
   every now in piles {
     every source in before {
       if now.is_at(lot, to) and source.is_at(portion.lot, portion.from) {
-        came = layer.stirred(source.batch.layers)
-        (now.batch.steady_minutes == 0 or includes_range(now.batch.terms, source.batch.terms))
+        came = layer.stirred(source.batch.state.layers)
+        (now.batch.state.steady_minutes == 0 or includes_range(now.batch.terms, source.batch.terms))
           and (is_evenly(now.batch, came) or any there in before { there.is_at(lot, to) })
           and every there in before {
             if there.is_at(lot, to) {
@@ -290,7 +290,7 @@ spec fn arrives_with_last_reading(
   every now in piles {
     every source in before {
       if now.is_at(lot, to) and source.is_at(portion.lot, portion.from) {
-        (now.batch.last_reading == source.batch.last_reading
+        (now.batch.state.last_reading == source.batch.state.last_reading
             or any there in before { there.is_at(lot, to) })
           and is_reading_final(now.batch)
           and every there in before {
@@ -415,7 +415,12 @@ fn Farm.transfer(edit self, source: Size, dry_grams: Grams, lot: Int, terms: Sou
   }
 
   prove if target is some(at) {
-    is_stirred_into(@piles[at].batch, between[at].batch, layer.stirred(came.layers), dry_grams)
+    is_stirred_into(
+      @piles[at].batch,
+      between[at].batch,
+      layer.stirred(came.state.layers),
+      dry_grams,
+    )
   }
 
   prove if target is some(at) { has_clocks_of(@piles[at].batch, came, between[at].batch) }

@@ -55,7 +55,7 @@ export fn Farm.measure(edit self, lot: Int, place: Place, moisture: Int) -> Meas
   claim every at, was in old @piles {
     unread = rolled_back(was.batch)
     if succeeds and was.is_at(lot, place) and @piles[at].batch.is_damp() and not unread.is_damp() {
-      @piles[at].batch.damp_minutes == unread.worst_damp_minutes
+      @piles[at].batch.state.damp_minutes == unread.state.worst_damp_minutes
     }
   }
 
@@ -90,7 +90,8 @@ spec fn forgives_nothing(piles: [Pile], before: [Pile]) -> Bool {
 }
 
 spec fn is_not_forgiven(later: Batch, earlier: Batch) -> Bool {
-  later.steady_minutes <= earlier.steady_minutes and batch.keeps_damp_time(later, earlier)
+  later.state.steady_minutes <= earlier.state.steady_minutes
+    and batch.keeps_damp_time(later, earlier)
 }
 
 // Has all of a lot's coffee dry at this pace from now on, which is from 1 to 400. A lot that was

@@ -69,7 +69,7 @@ test "a pile weighs what its reading says" {
 test "a reading that was expected leaves the water exactly as it is" {
   var farm = spread_lot()
   _ = farm.measure(1, on(1, 0), 4891)
-  expect farm.piles[0].batch.layers == spread_lot().piles[0].batch.layers
+  expect farm.piles[0].batch.state.layers == spread_lot().piles[0].batch.state.layers
 }
 
 test "coffee takes a reading evenly if some would pass 80%, or it had no water" {
@@ -549,7 +549,8 @@ test "a reading that's replaced leaves no trace, and one that's final is never u
   if last.makes_final {
     now = farm.piles[1].batch
     expect answer.expected == was.moisture()
-    expect now.steady_minutes <= was.steady_minutes and now.damp_minutes >= was.damp_minutes
+    expect now.state.steady_minutes <= was.state.steady_minutes
+      and now.state.damp_minutes >= was.state.damp_minutes
   } else {
     expect answer == careful.measure(1, on(1, 0), reading) and farm == careful
   }

@@ -74,8 +74,8 @@ fn Farm.has_warning(self, lot: Int) -> Bool {
 spec fn has_held(piles: [Pile], lot: Int) -> Bool {
   every pile in piles {
     if pile.lot == lot {
-      batch.all_within(pile.batch.layers, pile.batch.terms)
-        and pile.batch.steady_minutes >= pile.batch.terms.hold_minutes
+      batch.all_within(pile.batch.state.layers, pile.batch.terms)
+        and pile.batch.state.steady_minutes >= pile.batch.terms.hold_minutes
     }
   }
 }
@@ -103,8 +103,8 @@ export fn Farm.warnings(self) -> List<Warning> {
     any pile in @piles {
       pile.is_at(each.lot, each.place)
         and is_overdue(pile.batch)
-        and each.damp_minutes == pile.batch.damp_minutes
-        and each.is_still_damp == batch.any_damp(pile.batch.layers, pile.batch.terms)
+        and each.damp_minutes == pile.batch.state.damp_minutes
+        and each.is_still_damp == batch.any_damp(pile.batch.state.layers, pile.batch.terms)
     }
   }
 
@@ -115,7 +115,7 @@ fn warn_about(pile: Pile) -> Warning {
   Warning {
     lot: pile.lot,
     place: pile.place,
-    damp_minutes: pile.batch.damp_minutes,
+    damp_minutes: pile.batch.state.damp_minutes,
     is_still_damp: pile.batch.is_damp(),
   }
 }
@@ -159,10 +159,10 @@ spec fn describes(report: PileReport, pile: Pile) -> Bool {
   report.place == pile.place
     and report.dry_grams == pile.batch.dry_grams
     and report.weight_grams == pile.batch.weight_grams()
-    and report.steady_minutes == pile.batch.steady_minutes
-    and report.damp_minutes == pile.batch.damp_minutes
+    and report.steady_minutes == pile.batch.state.steady_minutes
+    and report.damp_minutes == pile.batch.state.damp_minutes
     and report.is_ready == pile.batch.is_ready()
-    and every depth, each in pile.batch.layers { report.layers[depth] == each.moisture() }
+    and every depth, each in pile.batch.state.layers { report.layers[depth] == each.moisture() }
 }
 
 fn describe(pile: Pile) -> PileReport {
@@ -170,15 +170,15 @@ fn describe(pile: Pile) -> PileReport {
 
   batch = pile.batch
   var layers = [0; layer.layer_count]
-  for depth, each in batch.layers { layers[depth] = each.moisture() }
+  for depth, each in batch.state.layers { layers[depth] = each.moisture() }
 
   PileReport {
     place: pile.place,
     dry_grams: batch.dry_grams,
     weight_grams: batch.weight_grams(),
     layers,
-    steady_minutes: batch.steady_minutes,
-    damp_minutes: batch.damp_minutes,
+    steady_minutes: batch.state.steady_minutes,
+    damp_minutes: batch.state.damp_minutes,
     is_ready: batch.is_ready(),
   }
 }

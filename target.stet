@@ -30,13 +30,14 @@ export fn Farm.set_range(edit self, lot: Int, low: Int, high: Int) fails Problem
 
   // Coffee that wasn't in its old range has its whole hold ahead of it.
   claim every at, was in old @piles {
-    batch.all_within(was.batch.layers, was.batch.terms) or @piles[at].batch.steady_minutes == 0
+    batch.all_within(was.batch.state.layers, was.batch.terms)
+      or @piles[at].batch.state.steady_minutes == 0
   }
 
   // A range that's no narrower at either end costs no time, and ready coffee stays ready.
   claim every at, was in old @piles {
     if low <= was.batch.terms.low and was.batch.terms.high <= high {
-      @piles[at].batch.steady_minutes == was.batch.steady_minutes
+      @piles[at].batch.state.steady_minutes == was.batch.state.steady_minutes
         and (@piles[at].batch.is_ready() or not was.batch.is_ready())
     }
   }
@@ -50,8 +51,8 @@ export fn Farm.set_range(edit self, lot: Int, low: Int, high: Int) fails Problem
 
 spec fn is_as_wet(later: Batch, earlier: Batch) -> Bool {
   later.weight_grams() == earlier.weight_grams()
-    and later.layers == earlier.layers
+    and later.state.layers == earlier.state.layers
     and later.is_damp() == earlier.is_damp()
-    and later.damp_minutes == earlier.damp_minutes
+    and later.state.damp_minutes == earlier.state.damp_minutes
     and is_overdue(later) == is_overdue(earlier)
 }

@@ -5,7 +5,7 @@ part of batch
 pub fn Batch.rake(edit self) {
   claim is_raked(self, old self)
 
-  @remix(layer.stirred(@layers))
+  @remix(layer.stirred(@state.layers))
 }
 
 // Returns a share of every layer, stirred as a shovel leaves it, to be dried on the given terms.
@@ -13,10 +13,10 @@ pub fn Batch.rake(edit self) {
 pub fn Batch.scoop(self, dry_grams: Grams, terms: SoundTerms) -> Batch {
   proved require not @is_let_off_by(terms)
   claim result.dry_grams == dry_grams and result.terms == terms
-  claim is_evenly(result, layer.stirred(@layers))
-  claim is_no_better(result, self) and result.damp_minutes == @damp_minutes
-  claim result.steady_minutes == 0 or includes_range(terms, @terms)
-  claim has_clocks_of(result, self, self) and result.last_reading == @last_reading
+  claim is_evenly(result, layer.stirred(@state.layers))
+  claim is_no_better(result, self) and result.state.damp_minutes == @state.damp_minutes
+  claim result.state.steady_minutes == 0 or includes_range(terms, @terms)
+  claim has_clocks_of(result, self, self) and result.state.last_reading == @state.last_reading
   claim is_reading_final(result)
   claim is_scoop_of(result, self)
 
@@ -25,7 +25,7 @@ pub fn Batch.scoop(self, dry_grams: Grams, terms: SoundTerms) -> Batch {
   scooped.dry_grams = dry_grams
   scooped.terms = terms
   scooped.came_with_warning = @was_damp_too_long()
-  if terms.low > @terms.low or terms.high < @terms.high { scooped.steady_minutes = 0 }
+  if terms.low > @terms.low or terms.high < @terms.high { scooped.state.steady_minutes = 0 }
   scooped.rake()
   scooped
 }
@@ -44,72 +44,74 @@ pub fn Batch.add(edit self, more: Batch) {
   proved require @dry_grams + more.dry_grams <= max_grams and more.terms == @terms
   claim @dry_grams == old @dry_grams + more.dry_grams
   claim is_no_better(self, more) and is_reading_final(self)
-  claim is_stirred_into(self, old self, layer.stirred(more.layers), more.dry_grams)
+  claim is_stirred_into(self, old self, layer.stirred(more.state.layers), more.dry_grams)
 
   // A scoop brings just what the batch that it came from had.
   claim every source: Batch {
     if is_scoop_of(more, source) {
-      is_stirred_into(self, old self, layer.stirred(source.layers), more.dry_grams)
+      is_stirred_into(self, old self, layer.stirred(source.state.layers), more.dry_grams)
         and has_clocks_of(self, source, old self)
         and has_last_reading_of(self, source, more.dry_grams, old self)
     }
   }
 
-  mix = layer.mixed(layer.stirred(@layers), @dry_grams, layer.stirred(more.layers), more.dry_grams)
-  @last_reading = last_reading.mixed(@last_reading, @dry_grams, more.last_reading, more.dry_grams)
+  mix = layer.mixed(
+    layer.stirred(@state.layers),
+    @dry_grams,
+    layer.stirred(more.state.layers),
+    more.dry_grams,
+  )
+  @state.last_reading =
+    last_reading.mixed(@state.last_reading, @dry_grams, more.state.last_reading, more.dry_grams)
   @dry_grams += more.dry_grams
-  @steady_minutes = min(@steady_minutes, more.steady_minutes)
-  @damp_minutes = max(@damp_minutes, more.damp_minutes)
-  @worst_damp_minutes = max(@worst_damp_minutes, more.worst_damp_minutes)
+  @state.steady_minutes = min(@state.steady_minutes, more.state.steady_minutes)
+  @state.damp_minutes = max(@state.damp_minutes, more.state.damp_minutes)
+  @state.worst_damp_minutes = max(@state.worst_damp_minutes, more.state.worst_damp_minutes)
   if more.was_damp_too_long() { @came_with_warning = true }
   @remix(mix)
 }
 
 fn Batch.remix(edit self, mix: Layer) {
   @make_reading_final()
-  @layers = [mix; layer_count]
+  @state.layers = [mix; layer_count]
 
   // Rounding can take a mix just outside the range that all its parts were in.
-  if not is_on_target(@layers, @terms) { @steady_minutes = 0 }
+  if not is_on_target(@state.layers, @terms) { @state.steady_minutes = 0 }
 }
 
 // The layers have been stirred together, and the clocks are as they were, unless rounding took the
 // mix out of range. The last reading is final.
 pub spec fn is_raked(later: Batch, earlier: Batch) -> Bool {
-  is_evenly(later, layer.stirred(earlier.layers))
-    and later.damp_minutes == earlier.damp_minutes
-    and later.worst_damp_minutes == earlier.worst_damp_minutes
+  is_evenly(later, layer.stirred(earlier.state.layers))
+    and later.state.damp_minutes == earlier.state.damp_minutes
+    and later.state.worst_damp_minutes == earlier.state.worst_damp_minutes
     and is_overdue(later) == is_overdue(earlier)
-    and later.last_reading == earlier.last_reading
+    and later.state.last_reading == earlier.state.last_reading
     and is_reading_final(later)
-    and later.steady_minutes
-      == if all_within(later.layers, later.terms) { earlier.steady_minutes } else { 0 }
+    and later.state.steady_minutes
+      == if all_within(later.state.layers, later.terms) { earlier.state.steady_minutes } else { 0 }
 }
 
 spec fn is_scoop_of(scoop: Batch, source: Batch) -> Bool {
   opaque
 
-  is_evenly(scoop, layer.stirred(source.layers))
+  is_evenly(scoop, layer.stirred(source.state.layers))
     and has_clocks_of(scoop, source, source)
-    and scoop.last_reading == source.last_reading
+    and scoop.state.last_reading == source.state.last_reading
 }
 
 // The two differ in nothing but how much coffee there is, and that the last reading is now final.
 pub spec fn is_undisturbed(later: Batch, earlier: Batch) -> Bool {
   later.terms == earlier.terms
-    and later.layers == earlier.layers
+    and later.state == earlier.state
     and later.tick == earlier.tick
-    and later.steady_minutes == earlier.steady_minutes
-    and later.damp_minutes == earlier.damp_minutes
-    and later.worst_damp_minutes == earlier.worst_damp_minutes
     and later.came_with_warning == earlier.came_with_warning
-    and later.last_reading == earlier.last_reading
     and is_reading_final(later)
 }
 
 // Every layer is the given mix.
 pub spec fn is_evenly(batch: Batch, mix: Layer) -> Bool {
-  every each in batch.layers { each == mix }
+  every each in batch.state.layers { each == mix }
 }
 
 // Every layer is the mix of the earlier batch and some grams of other coffee.
@@ -119,7 +121,7 @@ pub spec fn is_stirred_into(later: Batch, earlier: Batch, more: Layer, dry_grams
   1 <= dry_grams <= max_grams
     and is_evenly(
       later,
-      layer.mixed(layer.stirred(earlier.layers), earlier.dry_grams, more, dry_grams),
+      layer.mixed(layer.stirred(earlier.state.layers), earlier.dry_grams, more, dry_grams),
     )
 }
 
@@ -129,14 +131,17 @@ pub spec fn has_clocks_of(mix: Batch, came: Batch, there: Batch) -> Bool {
   opaque
 
   is_hold_kept = includes_range(mix.terms, came.terms)
-    and mix.terms.low <= layer.stirred(came.layers).moisture() <= mix.terms.high
-    and all_within(mix.layers, mix.terms)
-  mix.steady_minutes
-      == (if is_hold_kept { min(came.steady_minutes, there.steady_minutes) } else { 0 })
-    and mix.damp_minutes == max(came.damp_minutes, there.damp_minutes)
-    and mix.worst_damp_minutes == max(came.worst_damp_minutes, there.worst_damp_minutes)
+    and mix.terms.low <= layer.stirred(came.state.layers).moisture() <= mix.terms.high
+    and all_within(mix.state.layers, mix.terms)
+  mix.state.steady_minutes
+      == (if is_hold_kept { min(came.state.steady_minutes, there.state.steady_minutes) } else { 0 })
+    and mix.state.damp_minutes == max(came.state.damp_minutes, there.state.damp_minutes)
+    and mix.state.worst_damp_minutes
+      == max(came.state.worst_damp_minutes, there.state.worst_damp_minutes)
     and is_overdue(mix)
-      == (is_overdue(came) or is_overdue(there) or mix.damp_minutes > mix.terms.damp_limit_minutes)
+      == (is_overdue(came)
+        or is_overdue(there)
+        or mix.state.damp_minutes > mix.terms.damp_limit_minutes)
 }
 
 // The mix was last read at the mean of the coffee that was there and some grams that came.
@@ -144,6 +149,7 @@ pub spec fn has_last_reading_of(mix: Batch, came: Batch, dry_grams: Int, there: 
   opaque
 
   1 <= dry_grams <= max_grams
-    and mix.last_reading
-      == last_reading.mixed(there.last_reading, there.dry_grams, came.last_reading, dry_grams)
+    and mix.state.last_reading == last_reading.mixed(
+      there.state.last_reading, there.dry_grams, came.state.last_reading, dry_grams,
+    )
 }

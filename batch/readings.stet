@@ -13,32 +13,26 @@ pub fn Batch.measure(edit self, reading: Moisture) -> Pace? {
   claim is_measured(self, unread, reading) and result == pace_suggested_by(unread, reading)
 
   self = rolled_back(self)
-  @before_reading = BeforeReading {
-    layers: @layers,
-    steady_minutes: @steady_minutes,
-    damp_minutes: @damp_minutes,
-    worst_damp_minutes: @worst_damp_minutes,
-    last_reading: @last_reading,
-  }
+  @before_reading = @state
 
   was_damp = @is_damp()
   expected = @moisture()
   water = if reading == expected { @water() } else { layer.water_at(reading) }
-  suggestion = @last_reading.suggested_pace(@water(), water, @terms.pace_percent)
-  @last_reading = LastReading { water }
+  suggestion = @state.last_reading.suggested_pace(@water(), water, @terms.pace_percent)
+  @state.last_reading = LastReading { water }
 
   if reading != expected {
-    @layers = layer.corrected(@layers, reading)
-    proof layer.correction_is_exact(@layers, unread.layers, reading)
+    @state.layers = layer.corrected(@state.layers, reading)
+    proof layer.correction_is_exact(@state.layers, unread.state.layers, reading)
   }
 
-  if (reading - expected).abs() > meter_tolerance or not is_on_target(@layers, @terms) {
-    @steady_minutes = 0
+  if (reading - expected).abs() > meter_tolerance or not is_on_target(@state.layers, @terms) {
+    @state.steady_minutes = 0
   }
 
   // Coffee that's found damp unawares may have been so ever since it was last read.
-  if @is_damp() and not was_damp { @damp_minutes = @worst_damp_minutes }
-  @worst_damp_minutes = @damp_minutes
+  if @is_damp() and not was_damp { @state.damp_minutes = @state.worst_damp_minutes }
+  @state.worst_damp_minutes = @state.damp_minutes
 
   suggestion
 }
@@ -49,45 +43,37 @@ spec fn water_found_by(batch: Batch, reading: Moisture) -> layer.Water {
 
 pub spec fn pace_suggested_by(batch: Batch, reading: Moisture) -> Pace? {
   found = water_found_by(batch, reading)
-  batch.last_reading.suggested_pace(batch.water(), found, batch.terms.pace_percent)
+  batch.state.last_reading.suggested_pace(batch.water(), found, batch.terms.pace_percent)
 }
 
 // The batch has the reading's moisture, and has kept its hold only if that was no surprise. It has
 // more damp time only if some layer is damp and none was. The reading can still be replaced.
 pub spec fn is_measured(later: Batch, earlier: Batch, reading: Moisture) -> Bool {
   surprise = (reading - earlier.moisture()).abs()
-  is_hold_kept = surprise <= 50 and all_within(later.layers, later.terms)
+  is_hold_kept = surprise <= 50 and all_within(later.state.layers, later.terms)
   is_found_damp =
-    any_damp(later.layers, later.terms) and not any_damp(earlier.layers, earlier.terms)
+    any_damp(later.state.layers, later.terms) and not any_damp(earlier.state.layers, earlier.terms)
   later.moisture() == reading
     and not is_reading_final(later)
     and rolled_back(later) == earlier
-    and later.damp_minutes
-      == (if is_found_damp { earlier.worst_damp_minutes } else { earlier.damp_minutes })
-    and later.worst_damp_minutes == later.damp_minutes
+    and later.state.damp_minutes
+      == (if is_found_damp { earlier.state.worst_damp_minutes } else { earlier.state.damp_minutes })
+    and later.state.worst_damp_minutes == later.state.damp_minutes
     and later.came_with_warning == earlier.came_with_warning
-    and later.last_reading == LastReading { water: water_found_by(earlier, reading) }
-    and later.steady_minutes == (if is_hold_kept { earlier.steady_minutes } else { 0 })
+    and later.state.last_reading == LastReading { water: water_found_by(earlier, reading) }
+    and later.state.steady_minutes == (if is_hold_kept { earlier.state.steady_minutes } else { 0 })
     and if surprise == 0 {
-      later.layers == earlier.layers
+      later.state.layers == earlier.state.layers
     } else {
-      later.layers == layer.corrected(earlier.layers, reading)
-        and layer.is_corrected(later.layers, earlier.layers, reading)
+      later.state.layers == layer.corrected(earlier.state.layers, reading)
+        and layer.is_corrected(later.state.layers, earlier.state.layers, reading)
     }
 }
 
 // Returns the batch as it would be if only its final readings had been entered.
 pub fn rolled_back(batch: Batch) -> Batch {
-  before = batch.before_reading else return batch
-  Batch {
-    ..batch,
-    layers: before.layers,
-    steady_minutes: before.steady_minutes,
-    damp_minutes: before.damp_minutes,
-    worst_damp_minutes: before.worst_damp_minutes,
-    last_reading: before.last_reading,
-    before_reading: none,
-  }
+  state = batch.before_reading else return batch
+  Batch { ..batch, state, before_reading: none }
 }
 
 // From now on, a further reading starts from this one, and doesn't replace it.

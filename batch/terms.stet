@@ -66,11 +66,11 @@ pub fn Batch.set_range(edit self, low: Int, high: Int) {
 
   // However the layers lay at a minute that's still counted, they were in the new range too.
   claim every past: Layers {
-    if @steady_minutes > 0 and all_within(past, old @terms) { all_within(past, @terms) }
+    if @state.steady_minutes > 0 and all_within(past, old @terms) { all_within(past, @terms) }
   }
 
   if low > @terms.low or high < @terms.high {
-    @steady_minutes = 0
+    @state.steady_minutes = 0
     if edit @before_reading is some(before) { before.steady_minutes = 0 }
   }
 
@@ -87,8 +87,14 @@ pub spec fn has_new_range(later: Batch, earlier: Batch, low: Int, high: Int) -> 
 
 spec fn differs_by_range(later: Batch, earlier: Batch, low: Int, high: Int) -> Bool {
   terms = Terms { ..earlier.terms, low, high }
-  steady_minutes = if includes_range(terms, earlier.terms) { earlier.steady_minutes } else { 0 }
+  steady_minutes = if includes_range(terms, earlier.terms) {
+    earlier.state.steady_minutes
+  } else {
+    0
+  }
+
+  state = State { ..earlier.state, steady_minutes }
   terms.is_sound()
     and Batch { ..later, before_reading: none }
-      == Batch { ..earlier, terms, steady_minutes, before_reading: none }
+      == Batch { ..earlier, terms, state, before_reading: none }
 }
