@@ -5,7 +5,7 @@ part batch/clocks, batch/minutes, batch/mixing, batch/readings, batch/terms
 
 must only panic explicitly
 
-import ./drying { Pace, Pulls, Tick }
+import ./drying { Pace, Pulls, Tick, ticks_per_cycle }
 import ./layer { Grams, Layer, Layers, Moisture, layer_count, max_grams, max_moisture }
 import ./last_reading { LastReading }
 
@@ -35,6 +35,8 @@ pub type Batch {
   // Whether some of it came with a warning. Blending it into a lot with a longer limit would
   // otherwise clear that.
   pub readonly came_with_warning: Bool = false,
+  // This goes round by one each minute, and isn't one of the clocks. It only decides which way that
+  // minute's drying is rounded, so that rounding can't stop slow coffee from drying.
   pub readonly tick: Tick = 0,
 }
   claim is_consistent(@state, @terms)

@@ -50,8 +50,12 @@ const million = 1_000_000
 // sixteenth, the exchange between core and surface would overshoot at the highest pace.
 type Rate = Int where 0 <= it <= million / 16
 
-// Which minute this is of each hundred that some coffee goes through. See `paced`.
-pub type Tick = Int where 0 <= it < 100
+// A slow pace rounds each minute's flow differently, so that this many minutes in a row add up
+// exactly. It's 100 because a pace is a percentage. See `paced`.
+pub const ticks_per_cycle = 100
+
+// Which minute of that cycle some coffee has reached.
+pub type Tick = Int where 0 <= it < ticks_per_cycle
 
 // How far the air is from saturation, in tenths of a percent of humidity. Air at 60% or less dries
 // coffee at the full rate, and damper air in proportion to its thirst.
@@ -220,6 +224,6 @@ fn paced(millionths: Int, pace: Pace, tick: Tick) -> Int {
   // Slow coffee may move less than one part in a billion, so rounding the same way each minute
   // could stop it from drying. Each offset comes once in a hundred minutes, so those add up
   // exactly, and steps of 61 spread out the ones that round up.
-  offset = 61 * tick % 100
+  offset = 61 * tick % ticks_per_cycle
   (usual * pace + offset).floor_div(100)
 }

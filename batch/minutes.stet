@@ -35,7 +35,7 @@ pub fn Batch.pass_time(edit self, minutes: Size, pulls: Pulls) {
 // first has made the last reading final.
 pub spec fn has_dried(later: Batch, earlier: Batch, pulls: Pulls, minutes: Int) -> Bool {
   later.state.layers == layers_after(earlier, pulls, minutes)
-    and later.tick == (earlier.tick + minutes) % 100
+    and later.tick == (earlier.tick + minutes) % ticks_per_cycle
     and later.state.steady_minutes == steady_after(earlier, pulls, minutes)
     and later.state.damp_minutes == damp_after(earlier, pulls, minutes)
     and later.state.worst_damp_minutes == earlier.state.worst_damp_minutes + minutes
@@ -69,7 +69,7 @@ spec fn damp_after(batch: Batch, pulls: Pulls, minutes: Int) -> Int {
 
 spec fn layers_after(batch: Batch, pulls: Pulls, minutes: Int) -> Layers {
   if minutes <= 0 { return batch.state.layers }
-  tick = (batch.tick + minutes - 1) % 100
+  tick = (batch.tick + minutes - 1) % ticks_per_cycle
   drying.dried_for_a_minute(layers_after(batch, pulls, minutes - 1), pulls, tick)
 }
 
@@ -95,7 +95,7 @@ fn Batch.pass_minute(edit self, pulls: Pulls) {
   began_on_target = is_on_target(@state.layers, @terms)
   began_damp = @is_damp()
   @state.layers = drying.dried_for_a_minute(@state.layers, pulls, @tick)
-  @tick = (@tick + 1) % 100
+  @tick = (@tick + 1) % ticks_per_cycle
   if began_on_target and is_on_target(@state.layers, @terms) {
     @state.steady_minutes += 1
   } else {
