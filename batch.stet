@@ -49,17 +49,19 @@ pub type Batch {
   // Only time brings coffee closer to being ready, and nothing takes back its damp time, unless it
   // replaces a reading.
   claim every method except [pass_minute, pass_time, measure] {
-    @state.steady_minutes <= old @state.steady_minutes
+    has_no_better_hold(self, old self, elapsed: 0)
   }
 
-  claim every method except [measure] { keeps_damp_time(self, old self) }
+  claim every method except [measure] { has_no_better_damp_time(self, old self) }
 
   // Leaving out a reading that isn't final, that goes for readings too.
   claim every method except [pass_minute, pass_time] {
-    rolled_back(self).state.steady_minutes <= rolled_back(old self).state.steady_minutes
+    has_no_better_hold(rolled_back(self), rolled_back(old self), elapsed: 0)
   }
 
-  claim every method { keeps_damp_time(rolled_back(self), rolled_back(old self)) }
+  claim every method {
+    has_no_better_damp_time(rolled_back(self), rolled_back(old self))
+  }
   claim every method except [add, remove] { @dry_grams == old @dry_grams }
   claim every method except [set_pace, set_range] { @terms == old @terms }
 

@@ -9,15 +9,15 @@ must only panic explicitly
 
 import ./batch {
   Batch, SoundTerms, Terms, has_clocks_of, has_dried, has_kept, has_last_reading_of, includes_range,
-  is_evenly, is_fresh, is_measured, is_no_better, is_overdue, is_raked, is_reading_final,
+  is_evenly, is_fresh, is_measured, has_no_better_clocks, is_overdue, is_raked, is_reading_final,
   is_stirred_into, is_undisturbed, rolled_back,
 }
 import ./bed { Bed, SoundBed }
 import ./drying { Pace, PossibleWeather, Pulls, Weather }
 import ./layer { Grams, Moisture, max_grams }
 import ./pile {
-  Pile, Place, Section, all_dry_matter, dry_matter, dry_matter_at, has_no_better_clocks,
-  keeps_terms, lies_as_before,
+  Pile, Place, Section, all_dry_matter, dry_matter, dry_matter_at, keeps_terms, lies_as_before,
+  no_pile_has_better_clocks,
 }
 import ./problem { Problem }
 

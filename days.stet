@@ -12,14 +12,7 @@ export fn Farm.pass_time(edit self, minutes: Int, weather: Weather) fails Proble
   claim keeps_terms(@piles, old @piles)
   claim if fails { identical(self, old self) }
   claim lies_as_before(@piles, old @piles)
-  claim if succeeds {
-    every at in 0..@piles.size {
-      @piles[at].batch.state.steady_minutes <= (old @piles)[at].batch.state.steady_minutes + minutes
-        and @piles[at].batch.state.damp_minutes >= (old @piles)[at].batch.state.damp_minutes
-        and (is_overdue(@piles[at].batch) or not is_overdue((old @piles)[at].batch))
-    }
-  }
-
+  claim if succeeds { no_pile_has_better_clocks(@piles, old @piles, minutes) }
   claim identical(@beds, old @beds)
   claim succeeds == (0 <= minutes <= max_minutes and weather.is_possible())
 
@@ -93,7 +86,8 @@ fn pulls_on(pile: Pile, beds: Map<Int, SoundBed>, weather: PossibleWeather) -> P
 export fn Farm.rake(edit self, section: Section) fails Problem {
   claim keeps_terms(@piles, old @piles)
   claim if fails { identical(self, old self) }
-  claim lies_as_before(@piles, old @piles) and has_no_better_clocks(@piles, old @piles)
+  claim lies_as_before(@piles, old @piles)
+    and no_pile_has_better_clocks(@piles, old @piles, elapsed: 0)
   claim identical(@beds, old @beds)
   claim succeeds == fits(old @beds, :section(section), 0)
   claim if succeeds {
@@ -116,7 +110,8 @@ export fn Farm.rake(edit self, section: Section) fails Problem {
 export fn Farm.rake_lot(edit self, lot: Int) fails Problem {
   claim keeps_terms(@piles, old @piles)
   claim if fails { identical(self, old self) }
-  claim lies_as_before(@piles, old @piles) and has_no_better_clocks(@piles, old @piles)
+  claim lies_as_before(@piles, old @piles)
+    and no_pile_has_better_clocks(@piles, old @piles, elapsed: 0)
   claim identical(@beds, old @beds)
   claim succeeds == (old self).has_lot(lot)
   claim every at, was in old @piles {

@@ -317,7 +317,7 @@ spec fn carries_clocks(
       stayed = now.lot == was.lot and now.place == was.place
       came =
         was.lot == portion.lot and was.place == portion.from and now.lot == lot and now.place == to
-      not (stayed or came) or is_no_better(now.batch, was.batch)
+      not (stayed or came) or has_no_better_clocks(now.batch, was.batch, elapsed: 0)
     }
   }
 }

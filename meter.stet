@@ -49,7 +49,9 @@ export fn Farm.measure(edit self, lot: Int, place: Place, moisture: Int) -> Meas
   }
 
   // No more is ever undone than a reading that wasn't final.
-  claim every at, was in old @piles { is_not_forgiven(@piles[at].batch, rolled_back(was.batch)) }
+  claim every at, was in old @piles {
+    has_no_better_clocks(@piles[at].batch, rolled_back(was.batch), elapsed: 0)
+  }
 
   // If it finds a damp layer in coffee that had none, every minute since the last reading counts.
   claim every at, was in old @piles {
@@ -83,17 +85,6 @@ pub fn correction_leaves_no_trace(
   answer == careful.measure(lot, place, moisture) and careless == careful
 }
 
-// No pile has gained time toward its hold, or lost damp time or a warning.
-spec fn forgives_nothing(piles: [Pile], before: [Pile]) -> Bool {
-  piles.size == before.size
-    and every at, was in before { is_not_forgiven(piles[at].batch, was.batch) }
-}
-
-spec fn is_not_forgiven(later: Batch, earlier: Batch) -> Bool {
-  later.state.steady_minutes <= earlier.state.steady_minutes
-    and batch.keeps_damp_time(later, earlier)
-}
-
 // Has all of a lot's coffee dry at this pace from now on, which is from 1 to 400. A lot that was
 // split from it earlier keeps its own.
 export fn Farm.set_pace(edit self, lot: Int, pace_percent: Int) fails Problem {
@@ -113,7 +104,7 @@ export fn Farm.set_pace(edit self, lot: Int, pace_percent: Int) fails Problem {
     }
   }
 
-  claim forgives_nothing(@piles, old @piles)
+  claim no_pile_has_better_clocks(@piles, old @piles, elapsed: 0)
 
   pace = Pace.of(pace_percent) else fail :bad_terms
   if not @has_lot(lot) { fail :unknown_lot }

@@ -2,7 +2,7 @@
 
 must only panic explicitly
 
-import ./batch { Batch, is_no_better }
+import ./batch { Batch, has_no_better_clocks }
 import ./layer { Grams, max_grams }
 
 // One section of a bed, by the planner's id for the bed and the section's number, from 0.
@@ -47,10 +47,10 @@ pub spec fn lies_as_before(piles: [Pile], before: [Pile]) -> Bool {
   }
 }
 
-// No pile has less of its hold to wait, or has lost or put off a warning.
-pub spec fn has_no_better_clocks(piles: [Pile], before: [Pile]) -> Bool {
+// Each pile `has_no_better_clocks` than the one that was at its position.
+pub spec fn no_pile_has_better_clocks(piles: [Pile], before: [Pile], elapsed: Int) -> Bool {
   piles.size == before.size
-    and every at in 0..piles.size { is_no_better(piles[at].batch, before[at].batch) }
+    and every at, was in before { has_no_better_clocks(piles[at].batch, was.batch, elapsed) }
 }
 
 // One lot has gained these grams in one place, and no other count of dry matter has changed.

@@ -25,7 +25,7 @@ export fn Farm.set_range(edit self, lot: Int, low: Int, high: Int) fails Problem
   }
 
   // No pile's weight, moisture, damp time or warning changes, and none gains time toward its hold.
-  claim forgives_nothing(@piles, old @piles)
+  claim no_pile_has_better_clocks(@piles, old @piles, elapsed: 0)
   claim every at, was in old @piles { is_as_wet(@piles[at].batch, was.batch) }
 
   // Coffee that wasn't in its old range has its whole hold ahead of it.

@@ -38,33 +38,34 @@ pub fn Batch.is_let_off_by(self, terms: Terms) -> Bool {
   (cuts_hold and not @is_ready()) or (allows_more_damp and @is_damp() and not @was_damp_too_long())
 }
 
-// The later batch has lost no damp time or warning.
-pub spec fn keeps_damp_time(later: Batch, earlier: Batch) -> Bool {
+// The clocks got no better than the elapsed minutes allow. This is the whole rule, and the next two
+// are its halves.
+pub spec fn has_no_better_clocks(later: Batch, earlier: Batch, elapsed: Int) -> Bool {
+  has_no_better_hold(later, earlier, elapsed) and has_no_better_damp_time(later, earlier)
+}
+
+// The hold's count has gained no more than the minutes that passed. For coffee that wasn't ready,
+// new terms haven't cut the minutes that it still owes either.
+spec fn has_no_better_hold(later: Batch, earlier: Batch, elapsed: Int) -> Bool {
+  later.state.steady_minutes <= earlier.state.steady_minutes + elapsed
+    and (earlier.is_ready() or minutes_to_hold(later) >= minutes_to_hold(earlier) - elapsed)
+}
+
+// No damp time or warning has been lost. Coffee that was damp has its warning, or else would get it
+// no later by staying as wet as it was, whatever its terms are now.
+spec fn has_no_better_damp_time(later: Batch, earlier: Batch) -> Bool {
+  was_damp = any_damp(earlier.state.layers, earlier.terms)
+  is_warned_as_soon = any_damp(earlier.state.layers, later.terms)
+    and minutes_to_damp_limit(later) <= minutes_to_damp_limit(earlier)
   later.state.damp_minutes >= earlier.state.damp_minutes
     and (is_overdue(later) or not is_overdue(earlier))
+    and (is_overdue(later) or not was_damp or is_warned_as_soon)
 }
 
-// The later batch has gained no time toward its hold, and lost no damp time or warning. Nor have
-// new terms done that for it.
-pub spec fn is_no_better(later: Batch, earlier: Batch) -> Bool {
-  later.state.steady_minutes <= earlier.state.steady_minutes
-    and later.state.damp_minutes >= earlier.state.damp_minutes
-    and (is_overdue(later) or not is_overdue(earlier))
-    and owes_as_long(later, earlier)
-    and is_warned_as_soon(later, earlier)
+spec fn minutes_to_hold(batch: Batch) -> Int {
+  batch.terms.hold_minutes - batch.state.steady_minutes
 }
 
-// Coffee that wasn't ready has at least as many minutes still to hold.
-spec fn owes_as_long(later: Batch, earlier: Batch) -> Bool {
-  earlier.is_ready()
-    or later.terms.hold_minutes - later.state.steady_minutes
-      >= earlier.terms.hold_minutes - earlier.state.steady_minutes
-}
-
-// Coffee that was damp has its warning, or else would get it no later by staying as wet as it was.
-spec fn is_warned_as_soon(later: Batch, earlier: Batch) -> Bool {
-  if is_overdue(later) or not any_damp(earlier.state.layers, earlier.terms) { return true }
-  any_damp(earlier.state.layers, later.terms)
-    and later.terms.damp_limit_minutes - later.state.damp_minutes
-      <= earlier.terms.damp_limit_minutes - earlier.state.damp_minutes
+spec fn minutes_to_damp_limit(batch: Batch) -> Int {
+  batch.terms.damp_limit_minutes - batch.state.damp_minutes
 }

@@ -14,7 +14,8 @@ pub fn Batch.scoop(self, dry_grams: Grams, terms: SoundTerms) -> Batch {
   proved require not @is_let_off_by(terms)
   claim result.dry_grams == dry_grams and result.terms == terms
   claim is_evenly(result, layer.stirred(@state.layers))
-  claim is_no_better(result, self) and result.state.damp_minutes == @state.damp_minutes
+  claim has_no_better_clocks(result, self, elapsed: 0)
+    and result.state.damp_minutes == @state.damp_minutes
   claim result.state.steady_minutes == 0 or includes_range(terms, @terms)
   claim has_clocks_of(result, self, self) and result.state.last_reading == @state.last_reading
   claim is_reading_final(result)
@@ -43,7 +44,7 @@ pub fn Batch.remove(edit self, dry_grams: Grams) {
 pub fn Batch.add(edit self, more: Batch) {
   proved require @dry_grams + more.dry_grams <= max_grams and more.terms == @terms
   claim @dry_grams == old @dry_grams + more.dry_grams
-  claim is_no_better(self, more) and is_reading_final(self)
+  claim has_no_better_clocks(self, more, elapsed: 0) and is_reading_final(self)
   claim is_stirred_into(self, old self, layer.stirred(more.state.layers), more.dry_grams)
 
   // A scoop brings just what the batch that it came from had.
