@@ -65,8 +65,8 @@ pub type Batch {
   claim every method except [add, remove] { @dry_grams == old @dry_grams }
   claim every method except [set_pace, set_range] { @terms == old @terms }
 
-// Every layer reads as the meter did, and there's no time on either clock and no warning. That was
-// its first reading, which is final.
+// Every layer has the meter's moisture, and there's no time on either clock and no warning. That
+// was its first reading, which is final.
 pub spec fn is_fresh(batch: Batch, moisture: Moisture) -> Bool {
   batch.state.steady_minutes == 0
     and batch.state.damp_minutes == 0

@@ -263,7 +263,7 @@ test "in a sack, cores give up water as they would in the shade" (
   for depth, pull in shut_in(weather, pace) { expect pull.core_rate == shaded[depth].core_rate }
 }
 
-test "each reading is accepted up to the ends of its range, and no further" {
+test "each of the weather's numbers is accepted up to the ends of its range, and no further" {
   n = each(-21, -20, -1, 0, 60, 61, 100, 101, 300, 301, 1500, 1501, 5000, 5001)
   expect Weather { ..noon, celsius: n }.is_possible() == (-20 <= n <= 60)
   expect Weather { ..noon, humidity_percent: n }.is_possible() == (0 <= n <= 100)

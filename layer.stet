@@ -54,8 +54,8 @@ pub fn Layer.water(self) -> Water { (3 * @core + @surface) / 4 }
 
 pub fn Layer.moisture(self) -> Moisture { moisture_at(@water()) }
 
-// Readiness and warnings rest on a layer's reading, so it has to be true to all of its water.
-pub proof fn reading_is_true(layer: Layer) {
+// Readiness and warnings rest on a layer's moisture, so it has to be true to all of its water.
+pub proof fn moisture_matches_water(layer: Layer) {
   spec whole = billion + layer.water()
 
   claim 2 * (layer.moisture() * whole - 10_000 * layer.water()).abs() <= whole
@@ -106,8 +106,8 @@ pub fn weighted_mean(a: Water, a_grams: Grams, b: Water, b_grams: Grams) -> Wate
 
 // Multiplies the water in every core and surface by one factor, so that the layers together have
 // this moisture. If they have no water, or any would pass 80%, they all take it evenly.
-pub fn corrected(layers: Layers, moisture: Moisture) -> Layers {
-  claim is_corrected(result, layers, moisture)
+pub fn rescaled(layers: Layers, moisture: Moisture) -> Layers {
+  claim is_rescaled(result, layers, moisture)
 
   // These are totals, since rounding a mean would spoil the factor for coffee that's bone dry.
   had = layers.sum(each => 3 * each.core + each.surface)
@@ -138,7 +138,7 @@ fn scaled(water: Water, wanted: Size, had: Size) -> Water? {
 }
 
 // Every core and surface has been scaled by one factor, or else they're even because none would do.
-pub spec fn is_corrected(later: Layers, earlier: Layers, moisture: Moisture) -> Bool {
+pub spec fn is_rescaled(later: Layers, earlier: Layers, moisture: Moisture) -> Bool {
   had = earlier.sum(each => 3 * each.core + each.surface)
   wanted = 4 * layer_count * water_at(moisture)
   would_overflow = any each in earlier {
@@ -160,9 +160,9 @@ spec fn is_scaled(later: Layer, earlier: Layer, wanted: Int, had: Int) -> Bool {
     and 0 <= later.surface * had - earlier.surface * wanted < had
 }
 
-// No rounding keeps corrected layers from having just the moisture that was read.
-pub proof fn correction_is_exact(later: Layers, earlier: Layers, moisture: Moisture) {
-  require is_corrected(later, earlier, moisture)
+// No rounding keeps rescaled layers from having just the moisture that was read.
+pub proof fn rescaling_is_exact(later: Layers, earlier: Layers, moisture: Moisture) {
+  require is_rescaled(later, earlier, moisture)
   claim stirred(later).moisture() == moisture
 
   had = earlier.sum(each => 3 * each.core + each.surface)

@@ -31,21 +31,21 @@ test "the heaviest and wettest coffee can be mixed" {
   expect mixed(soaked, max_grams, soaked, max_grams) == soaked
 }
 
-test "a correction gives any layers the reading's water, to a part in a billion" (
+test "rescaling gives any layers the reading's water, to a part in a billion" (
   layers: Layers,
   moisture: Moisture,
 ) {
-  expect 0 <= water_at(moisture) - stirred(corrected(layers, moisture)).water() <= 1
+  expect 0 <= water_at(moisture) - stirred(rescaled(layers, moisture)).water() <= 1
 }
 
 test "a mere trace of water is scaled as truly as a lot" {
   var layers = [Layer { core: 0, surface: 0 }; layer_count]
   layers[4] = Layer { core: 1, surface: 1 }
-  expect corrected(layers, 2000).map(each => each.water()) == [0, 0, 0, 0, 1_250_000_000]
+  expect rescaled(layers, 2000).map(each => each.water()) == [0, 0, 0, 0, 1_250_000_000]
 }
 
 test "a surface may be scaled to 80%, but past that the layers take the reading evenly" {
   layers = [Layer { core: 0, surface: 1000 }; layer_count]
-  expect corrected(layers, 5000) == [Layer { core: 0, surface: 4 * billion }; layer_count]
-  expect corrected(layers, 5001) == [Layer.at(5001); layer_count]
+  expect rescaled(layers, 5000) == [Layer { core: 0, surface: 4 * billion }; layer_count]
+  expect rescaled(layers, 5001) == [Layer.at(5001); layer_count]
 }

@@ -1,4 +1,4 @@
-// Correcting a lot from the moisture meter.
+// Adjusting a lot to the moisture meter.
 
 part of beds
 
@@ -13,7 +13,7 @@ pub data Measurement {
   suggested_pace: Int?,
 }
 
-// Corrects the coffee that a lot has in one place, from the moisture of a sample of its whole
+// Adjusts the coffee that a lot has in one place to the moisture of a sample of its whole
 // depth, which is from 0 to 8,000. Its water is scaled to match, and its weight follows.
 //
 // Its hold starts again, unless the reading is within 50 of what was expected and every layer is
@@ -68,9 +68,9 @@ export fn Farm.measure(edit self, lot: Int, place: Place, moisture: Int) -> Meas
   Measurement { expected, suggested_pace }
 }
 
-// A reading that's corrected at once leaves no trace, in the next one's answer or on the farm.
+// A reading that's replaced at once leaves no trace, in the next one's answer or on the farm.
 // Nothing calls this. It's here to be proved, since a claim can't make two calls that edit a farm.
-pub fn correction_leaves_no_trace(
+pub fn replaced_reading_leaves_no_trace(
   farm: Farm,
   lot: Int,
   place: Place,

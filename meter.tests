@@ -300,7 +300,7 @@ test "one blended gram stops a suggestion if it lay on a bed at another pace" {
   expect farm.measure(1, on(1, 0), 5000).suggested_pace == if from == :tank { 75 } else { none }
 }
 
-test "correcting a mistyped reading leaves a wet bottom layer wet" {
+test "replacing a mistyped reading leaves a wet bottom layer wet" {
   var farm = spread_lot(15_941)
   if each(false, true) { _ = farm.measure(1, on(1, 0), 7494) }
   _ = farm.measure(1, on(1, 0), 0)
@@ -320,13 +320,13 @@ fn misread_low() -> Farm {
   farm
 }
 
-fn Farm.expect_warning_once_corrected(edit self, lot: Int) {
+fn Farm.expect_warning_once_replaced(edit self, lot: Int) {
   expect @measure(lot, :tank, 3500).expected == 2900
   expect @report(lot).weight_grams == 109_231 and @report(lot).has_warning
   expect @pile_at(lot, :tank).damp_minutes == 9000
 }
 
-test "correcting a low reading brings the warning that was due" {
+test "replacing a low reading brings the warning that was due" {
   var farm = misread_low()
   if each(false, true) { farm.pass_time(0, mild) }
   if each(false, true) { expect farm.measure(1, :tank, 8001) fails :bad_moisture }
@@ -335,20 +335,20 @@ test "correcting a low reading brings the warning that was due" {
     _ = farm.measure(2, :tank, 1100)
   }
 
-  farm.expect_warning_once_corrected(1)
+  farm.expect_warning_once_replaced(1)
 }
 
-test "a reading can be corrected on a draft, which leaves the farm's own alone" {
+test "a reading can be replaced on a draft, which leaves the farm's own alone" {
   farm = misread_low()
   var draft = farm.draft()
-  draft.expect_warning_once_corrected(1)
+  draft.expect_warning_once_replaced(1)
   expect farm.report(1).moisture == 350
 }
 
-test "a reading can be corrected after its whole pile is split off where it lies" {
+test "a reading can be replaced after its whole pile is split off where it lies" {
   var farm = misread_low()
   farm.split(part_of(1, :tank, 71_000), 2, :tank)
-  farm.expect_warning_once_corrected(2)
+  farm.expect_warning_once_replaced(2)
 }
 
 // The spread lot dried unevenly to 11.9%, was misread as 0%, and was then split off whole as lot 2.
@@ -376,7 +376,7 @@ fn misread_high() -> Farm {
   farm
 }
 
-test "correcting a high reading undoes its warning and its lost hold" {
+test "replacing a high reading undoes its warning and its lost hold" {
   var farm = misread_high()
   _ = farm.measure(1, :tank, 1110)
   pile = farm.pile_at(1, :tank)
@@ -397,7 +397,7 @@ test "raking a lot doesn't make a reading final in its tank or the store" {
   expect farm.report(1).is_ready and not farm.report(1).has_warning
 }
 
-test "a range that's set before a correction stays set, with its usual effect on the hold" {
+test "a range that's set between two readings stays set, with its usual effect on the hold" {
   (low, high, steady_minutes) = each((1000, 1250, 9000), (1050, 1150, 0))
   var farm = misread_high()
   farm.set_range(1, low, high)
@@ -408,7 +408,7 @@ test "a range that's set before a correction stays set, with its usual effect on
   expect farm.piles[0].batch.terms == Terms { ..usual_terms, low, high }
 }
 
-test "a correction doesn't restore a hold that was lost to a range, though that was set back" {
+test "replacing a reading doesn't restore a hold that was lost to a range, though it was set back" {
   var farm = misread_high()
   farm.set_range(1, 1050, 1150)
   farm.set_range(1, 1000, 1200)
@@ -416,7 +416,7 @@ test "a correction doesn't restore a hold that was lost to a range, though that 
   expect farm.pile_at(1, :tank).steady_minutes == 0
 }
 
-test "a pace that's set before a correction stays set, with its usual effect on the suggestion" {
+test "a pace that's set between two readings stays set, with its usual effect on the suggestion" {
   (pace, suggested_pace) = each((400, none), (100, some(75)))
   var farm = spread_lot()
   expect farm.measure(1, on(1, 0), 500).suggested_pace == 400

@@ -5,7 +5,7 @@ part of batch
 // A reading that's within half a point of what was expected bears out the minutes of a hold.
 const meter_tolerance = 50
 
-// Corrects the coffee from the meter's reading of a sample of its whole depth, and returns the
+// Adjusts the coffee to the meter's reading of a sample of its whole depth, and returns the
 // pace that this suggests. It replaces a reading that isn't final.
 pub fn Batch.measure(edit self, reading: Moisture) -> Pace? {
   spec unread = rolled_back(old self)
@@ -22,8 +22,8 @@ pub fn Batch.measure(edit self, reading: Moisture) -> Pace? {
   @state.last_reading = LastReading { water }
 
   if reading != expected {
-    @state.layers = layer.corrected(@state.layers, reading)
-    proof layer.correction_is_exact(@state.layers, unread.state.layers, reading)
+    @state.layers = layer.rescaled(@state.layers, reading)
+    proof layer.rescaling_is_exact(@state.layers, unread.state.layers, reading)
   }
 
   if (reading - expected).abs() > meter_tolerance or not is_on_target(@state.layers, @terms) {
@@ -65,8 +65,8 @@ pub spec fn is_measured(later: Batch, earlier: Batch, reading: Moisture) -> Bool
     and if surprise == 0 {
       later.state.layers == earlier.state.layers
     } else {
-      later.state.layers == layer.corrected(earlier.state.layers, reading)
-        and layer.is_corrected(later.state.layers, earlier.state.layers, reading)
+      later.state.layers == layer.rescaled(earlier.state.layers, reading)
+        and layer.is_rescaled(later.state.layers, earlier.state.layers, reading)
     }
 }
 

@@ -182,10 +182,10 @@ static void test_a_morning_round(beds_Farm *farm) {
   EXPECT_OK(found);
   EXPECT(found.ok.expected == 4891 && beds_Farm_report(farm, 8).ok.weight_grams == 42300);
   EXPECT(found.ok.suggested_pace.is_some && found.ok.suggested_pace.value == 75);
-  int64_t corrected = first_ready_minute(farm, 8, mild);
+  int64_t measured = first_ready_minute(farm, 8, mild);
 
   EXPECT_OK(beds_Farm_set_pace(farm, 8, found.ok.suggested_pace.value));
-  EXPECT(guessed < corrected && corrected < first_ready_minute(farm, 8, mild));
+  EXPECT(guessed < measured && measured < first_ready_minute(farm, 8, mild));
 
   found = beds_Farm_measure(farm, 7, &tank, 5200);
   EXPECT_OK(found);
