@@ -8,9 +8,8 @@ part days, forecast, handling, meter, reports, target
 must only panic explicitly
 
 import ./batch {
-  Batch, SoundTerms, Terms, has_clocks_of, has_dried, has_kept, has_last_reading_of, includes_range,
-  is_evenly, is_fresh, is_measured, has_no_better_clocks, is_overdue, is_raked, is_reading_final,
-  is_stirred_into, is_undisturbed, rolled_back,
+  Batch, SoundTerms, Terms, has_dried, has_kept, has_no_better_clocks, is_fresh, is_measured,
+  is_mix_of, is_overdue, is_raked, is_scoop_of, is_undisturbed, rolled_back,
 }
 import ./bed { Bed, SoundBed }
 import ./drying { Pace, PossibleWeather, Pulls, Weather }

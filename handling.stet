@@ -13,15 +13,7 @@ export fn Farm.move(edit self, portion: Portion, to: Place) fails Problem {
   claim every id: Int { dry_matter(@piles, id) == dry_matter(old @piles, id) }
   claim if succeeds { carries_clocks(@piles, old @piles, portion, portion.lot, to) }
   claim if succeeds { goes_to(@piles, old @piles, portion, portion.lot, to) }
-  claim if succeeds {
-    arrives_stirred(@piles, old @piles, portion, portion.lot, to)
-  }
-
-  claim if succeeds {
-    arrives_with_clocks(@piles, old @piles, portion, portion.lot, to)
-      and arrives_with_last_reading(@piles, old @piles, portion, portion.lot, to)
-  }
-
+  claim if succeeds { arrives(@piles, old @piles, portion, portion.lot, to) }
   claim identical(@beds, old @beds)
   claim succeeds
     == (has_portion(old @piles, portion)
@@ -70,9 +62,7 @@ export fn Farm.split(edit self, portion: Portion, new_lot: Int, to: Place) fails
     if stays {
       @piles.map(pile => pile.batch) == (old @piles).map(pile => pile.batch)
     } else {
-      arrives_stirred(@piles, old @piles, portion, new_lot, to)
-        and arrives_with_clocks(@piles, old @piles, portion, new_lot, to)
-        and arrives_with_last_reading(@piles, old @piles, portion, new_lot, to)
+      arrives(@piles, old @piles, portion, new_lot, to)
     }
   }
 
@@ -101,12 +91,7 @@ export fn Farm.blend(edit self, portion: Portion, into_lot: Int, at: Place) fail
   }
 
   claim if succeeds { goes_to(@piles, old @piles, portion, into_lot, at) }
-  claim if succeeds { arrives_stirred(@piles, old @piles, portion, into_lot, at) }
-  claim if succeeds {
-    arrives_with_clocks(@piles, old @piles, portion, into_lot, at)
-      and arrives_with_last_reading(@piles, old @piles, portion, into_lot, at)
-  }
-
+  claim if succeeds { arrives(@piles, old @piles, portion, into_lot, at) }
   claim identical(@beds, old @beds)
   claim succeeds
     == (has_portion(old @piles, portion)
@@ -232,70 +217,16 @@ spec fn leaves_the_rest(piles: [Pile], before: [Pile], portion: Portion) -> Bool
   }
 }
 
-// Where the portion arrives, every layer is an even mix of it and any coffee that it joined. The
-// pile has time toward its hold only if its range includes the one that the portion was held in.
-spec fn arrives_stirred(
-  piles: [Pile],
-  before: [Pile],
-  portion: Portion,
-  lot: Int,
-  to: Place,
-) -> Bool {
+// The pile where the portion arrives is its mix with the coffee that was there, or else just a
+// scoop of its source.
+spec fn arrives(piles: [Pile], before: [Pile], portion: Portion, lot: Int, to: Place) -> Bool {
   every now in piles {
     every source in before {
       if now.is_at(lot, to) and source.is_at(portion.lot, portion.from) {
-        came = layer.stirred(source.batch.state.layers)
-        (now.batch.state.steady_minutes == 0 or includes_range(now.batch.terms, source.batch.terms))
-          and (is_evenly(now.batch, came) or any there in before { there.is_at(lot, to) })
+        (is_scoop_of(now.batch, source.batch) or any there in before { there.is_at(lot, to) })
           and every there in before {
             if there.is_at(lot, to) {
-              is_stirred_into(now.batch, there.batch, came, portion.dry_grams)
-            }
-          }
-      }
-    }
-  }
-}
-
-// Where the portion arrives, the pile has just the clocks that it and any coffee there brought.
-spec fn arrives_with_clocks(
-  piles: [Pile],
-  before: [Pile],
-  portion: Portion,
-  lot: Int,
-  to: Place,
-) -> Bool {
-  every now in piles {
-    every source in before {
-      if now.is_at(lot, to) and source.is_at(portion.lot, portion.from) {
-        (has_clocks_of(now.batch, source.batch, source.batch)
-            or any there in before { there.is_at(lot, to) })
-          and every there in before {
-            if there.is_at(lot, to) { has_clocks_of(now.batch, source.batch, there.batch) }
-          }
-      }
-    }
-  }
-}
-
-// Where the portion arrives, the pile has its last reading, mixed with that of any coffee there.
-// That reading is final.
-spec fn arrives_with_last_reading(
-  piles: [Pile],
-  before: [Pile],
-  portion: Portion,
-  lot: Int,
-  to: Place,
-) -> Bool {
-  every now in piles {
-    every source in before {
-      if now.is_at(lot, to) and source.is_at(portion.lot, portion.from) {
-        (now.batch.state.last_reading == source.batch.state.last_reading
-            or any there in before { there.is_at(lot, to) })
-          and is_reading_final(now.batch)
-          and every there in before {
-            if there.is_at(lot, to) {
-              has_last_reading_of(now.batch, source.batch, portion.dry_grams, there.batch)
+              is_mix_of(now.batch, source.batch, portion.dry_grams, there.batch)
             }
           }
       }
@@ -357,12 +288,7 @@ fn Farm.transfer(edit self, source: Size, dry_grams: Grams, lot: Int, terms: Sou
   }
 
   claim if succeeds { goes_to(@piles, old @piles, portion, lot, to) }
-  claim if succeeds { arrives_stirred(@piles, old @piles, portion, lot, to) }
-  claim if succeeds { arrives_with_clocks(@piles, old @piles, portion, lot, to) }
-  claim if succeeds {
-    arrives_with_last_reading(@piles, old @piles, portion, lot, to)
-  }
-
+  claim if succeeds { arrives(@piles, old @piles, portion, lot, to) }
   claim every pile in @piles { pile.lot != lot or pile.batch.terms == terms }
   claim succeeds
     == (has_room(old self, to, lot, dry_grams)
@@ -415,17 +341,7 @@ fn Farm.transfer(edit self, source: Size, dry_grams: Grams, lot: Int, terms: Sou
   }
 
   prove if target is some(at) {
-    is_stirred_into(
-      @piles[at].batch,
-      between[at].batch,
-      layer.stirred(came.state.layers),
-      dry_grams,
-    )
-  }
-
-  prove if target is some(at) { has_clocks_of(@piles[at].batch, came, between[at].batch) }
-  prove if target is some(at) {
-    has_last_reading_of(@piles[at].batch, came, dry_grams, between[at].batch)
+    is_mix_of(@piles[at].batch, came, dry_grams, between[at].batch)
   }
 }
 

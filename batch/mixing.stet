@@ -45,15 +45,11 @@ pub fn Batch.add(edit self, more: Batch) {
   proved require @dry_grams + more.dry_grams <= max_grams and more.terms == @terms
   claim @dry_grams == old @dry_grams + more.dry_grams
   claim has_no_better_clocks(self, more, elapsed: 0) and is_reading_final(self)
-  claim is_stirred_into(self, old self, layer.stirred(more.state.layers), more.dry_grams)
+  claim has_water_of(self, more, more.dry_grams, old self)
 
   // A scoop brings just what the batch that it came from had.
   claim every source: Batch {
-    if is_scoop_of(more, source) {
-      is_stirred_into(self, old self, layer.stirred(source.state.layers), more.dry_grams)
-        and has_clocks_of(self, source, old self)
-        and has_last_reading_of(self, source, more.dry_grams, old self)
-    }
+    if is_scoop_of(more, source) { is_mix_of(self, source, more.dry_grams, old self) }
   }
 
   mix = layer.mixed(
@@ -93,12 +89,29 @@ pub spec fn is_raked(later: Batch, earlier: Batch) -> Bool {
       == if all_within(later.state.layers, later.terms) { earlier.state.steady_minutes } else { 0 }
 }
 
-spec fn is_scoop_of(scoop: Batch, source: Batch) -> Bool {
+// The scoop is the source's coffee, evenly stirred, with its clocks and its last reading, which is
+// now final.
+pub spec fn is_scoop_of(scoop: Batch, source: Batch) -> Bool {
   opaque
 
   is_evenly(scoop, layer.stirred(source.state.layers))
     and has_clocks_of(scoop, source, source)
     and scoop.state.last_reading == source.state.last_reading
+    and is_reading_final(scoop)
+}
+
+// Some grams of the coffee that came have been stirred evenly into the coffee that was there. The
+// mix has their clocks, and the mean of their last readings, which is now final.
+pub spec fn is_mix_of(mix: Batch, came: Batch, dry_grams: Int, there: Batch) -> Bool {
+  opaque
+
+  1 <= dry_grams <= max_grams
+    and has_water_of(mix, came, dry_grams, there)
+    and has_clocks_of(mix, came, there)
+    and mix.state.last_reading == last_reading.mixed(
+      there.state.last_reading, there.dry_grams, came.state.last_reading, dry_grams,
+    )
+    and is_reading_final(mix)
 }
 
 // The two differ in nothing but how much coffee there is, and that the last reading is now final.
@@ -111,24 +124,22 @@ pub spec fn is_undisturbed(later: Batch, earlier: Batch) -> Bool {
 }
 
 // Every layer is the given mix.
-pub spec fn is_evenly(batch: Batch, mix: Layer) -> Bool {
+spec fn is_evenly(batch: Batch, mix: Layer) -> Bool {
   every each in batch.state.layers { each == mix }
 }
 
-// Every layer is the mix of the earlier batch and some grams of other coffee.
-pub spec fn is_stirred_into(later: Batch, earlier: Batch, more: Layer, dry_grams: Int) -> Bool {
+// Every layer has the mean water of the two, by dry matter.
+spec fn has_water_of(mix: Batch, came: Batch, dry_grams: Grams, there: Batch) -> Bool {
   opaque
 
-  1 <= dry_grams <= max_grams
-    and is_evenly(
-      later,
-      layer.mixed(layer.stirred(earlier.state.layers), earlier.dry_grams, more, dry_grams),
-    )
+  came_layer = layer.stirred(came.state.layers)
+  there_layer = layer.stirred(there.state.layers)
+  is_evenly(mix, layer.mixed(there_layer, there.dry_grams, came_layer, dry_grams))
 }
 
 // The mix has the worse of each clock and no worse, and a warning only if a part had one or its
 // damp time is past its own limit. The hold is lost only to a narrower range, or to rounding.
-pub spec fn has_clocks_of(mix: Batch, came: Batch, there: Batch) -> Bool {
+spec fn has_clocks_of(mix: Batch, came: Batch, there: Batch) -> Bool {
   opaque
 
   is_hold_kept = includes_range(mix.terms, came.terms)
@@ -143,14 +154,4 @@ pub spec fn has_clocks_of(mix: Batch, came: Batch, there: Batch) -> Bool {
       == (is_overdue(came)
         or is_overdue(there)
         or mix.state.damp_minutes > mix.terms.damp_limit_minutes)
-}
-
-// The mix was last read at the mean of the coffee that was there and some grams that came.
-pub spec fn has_last_reading_of(mix: Batch, came: Batch, dry_grams: Int, there: Batch) -> Bool {
-  opaque
-
-  1 <= dry_grams <= max_grams
-    and mix.state.last_reading == last_reading.mixed(
-      there.state.last_reading, there.dry_grams, came.state.last_reading, dry_grams,
-    )
 }

@@ -79,4 +79,4 @@ pub fn rolled_back(batch: Batch) -> Batch {
 // From now on, a further reading starts from this one, and doesn't replace it.
 fn Batch.make_reading_final(edit self) { @before_reading = none }
 
-pub spec fn is_reading_final(batch: Batch) -> Bool { batch.before_reading is none }
+spec fn is_reading_final(batch: Batch) -> Bool { batch.before_reading is none }

@@ -29,7 +29,7 @@ pub fn Terms.is_sound(self) -> Bool {
 
 pub type SoundTerms = Terms where it.is_sound()
 
-pub spec fn includes_range(wider: Terms, terms: Terms) -> Bool {
+spec fn includes_range(wider: Terms, terms: Terms) -> Bool {
   wider.low <= terms.low and terms.high <= wider.high
 }
 
