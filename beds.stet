@@ -3,7 +3,7 @@
 // Weights are in grams, and moisture is in hundredths of a percent of the whole weight. The planner
 // chooses the ids of beds and lots.
 
-part days, forecast, handling, meter, reports, target
+part days, forecast, handling, meter, proofs/transfer, reports, target
 
 must only panic explicitly
 

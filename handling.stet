@@ -22,7 +22,8 @@ export fn Farm.move(edit self, portion: Portion, to: Place) fails Problem {
 
   source = @find_portion(portion)
   if to == portion.from { fail :same_place }
-  @transfer(source, portion.dry_grams, portion.lot, @piles[source].batch.terms, to)
+  @check_room(to, portion.lot, portion.dry_grams)
+  @transfer(portion, source, portion.lot, @piles[source].batch.terms, to)
 }
 
 // Makes some of a lot into a new lot with the same terms, and moves it to a place. A whole pile
@@ -71,7 +72,8 @@ export fn Farm.split(edit self, portion: Portion, new_lot: Int, to: Place) fails
   if to == portion.from and portion.dry_grams == @piles[source].batch.dry_grams {
     @piles[source].lot = new_lot
   } else {
-    @transfer(source, portion.dry_grams, new_lot, @piles[source].batch.terms, to)
+    @check_room(to, new_lot, portion.dry_grams)
+    @transfer(portion, source, new_lot, @piles[source].batch.terms, to)
   }
 }
 
@@ -102,8 +104,10 @@ export fn Farm.blend(edit self, portion: Portion, into_lot: Int, at: Place) fail
 
   source = @find_portion(portion)
   if into_lot == portion.lot { fail :same_lot }
-  target = @find_pile(into_lot, at)
-  @transfer(source, portion.dry_grams, into_lot, @piles[target].batch.terms, at)
+  terms = @piles[@find_pile(into_lot, at)].batch.terms
+  @check_room(at, into_lot, portion.dry_grams)
+  if @piles[source].batch.is_let_off_by(terms) { fail :easier_terms }
+  @transfer(portion, source, into_lot, terms, at)
 }
 
 // Hands a ready lot to its buyer, which frees its space and its id, and returns its last report.
@@ -269,85 +273,10 @@ fn Farm.find_pile(self, lot: Int, place: Place) -> Size fails Problem {
   @piles.find_where(pile => pile.lot == lot and pile.place == place) else fail :not_there
 }
 
-// Takes coffee from one pile, and puts it in a place as part of the given lot.
-fn Farm.transfer(edit self, source: Size, dry_grams: Grams, lot: Int, terms: SoundTerms, to: Place)
-    fails Problem {
-  proved require source < @piles.size and dry_grams <= @piles[source].batch.dry_grams
-  proved require every pile in @piles { pile.lot != lot or pile.batch.terms == terms }
-  proved require not @piles[source].is_at(lot, to)
-  spec portion = Portion {
-    lot: (old @piles)[source].lot,
-    from: (old @piles)[source].place,
-    dry_grams,
-  }
+fn Farm.check_room(self, place: Place, lot: Int, dry_grams: Grams) fails Problem {
+  claim succeeds == has_room(self, place, lot, dry_grams)
 
-  claim if succeeds {
-    carries_clocks(@piles, old @piles, portion, lot, to) and every id: Int {
-      dry_matter(@piles, id) == dry_matter(old @piles, id) + gain(id, portion, lot)
-    }
-  }
-
-  claim if succeeds { goes_to(@piles, old @piles, portion, lot, to) }
-  claim if succeeds { arrives(@piles, old @piles, portion, lot, to) }
-  claim every pile in @piles { pile.lot != lot or pile.batch.terms == terms }
-  claim succeeds
-    == (has_room(old self, to, lot, dry_grams)
-      and not (old @piles)[source].batch.is_let_off_by(terms))
-
-  if to is :section(section) { @check_room(section, lot, dry_grams) }
-  if @piles[source].batch.is_let_off_by(terms) { fail :easier_terms }
-  batch = @piles[source].batch.scoop(dry_grams, terms)
-  pile.take_from(edit @piles, source, dry_grams)
-
-  // Taking touches only the source, and putting only the destination.
-  spec between = @piles
-  prove bystanders(between, portion, lot, to) == bystanders(old @piles, portion, lot, to)
-  prove leaves_the_rest(between, old @piles, portion)
-  prove dry_matter_at(between, lot, to) == dry_matter_at(old @piles, lot, to)
-  pile.put(edit @piles, Pile { lot, place: to, batch })
-  prove bystanders(@piles, portion, lot, to) == bystanders(between, portion, lot, to)
-  prove dry_matter_at(@piles, lot, to) == dry_matter_at(between, lot, to) + dry_grams
-  prove dry_matter_at(@piles, portion.lot, portion.from)
-    == dry_matter_at(between, portion.lot, portion.from)
-  prove every now in @piles { now.is_at(lot, to) or between.has(now) }
-
-  // The clocks come from those two piles alone. Without these steps, that takes a long search.
-  prove every there in old @piles {
-    there.is_at(lot, to) == (between.has(there) and there.is_at(lot, to))
-  }
-
-  prove every was in old @piles {
-    not was.is_at(portion.lot, portion.from) or was == (old @piles)[source]
-  }
-
-  // The pile where it arrives is the scoop itself, or else its mix with the one that was there.
-  spec came = (old @piles)[source].batch
-  spec target = between.find_where(pile => pile.lot == lot and pile.place == to)
-  prove if target is none {
-    every now in @piles { not now.is_at(lot, to) or now.batch == batch }
-  }
-
-  prove if target is none {
-    every there in old @piles { not there.is_at(lot, to) }
-  }
-
-  prove if target is some(at) { (old @piles).has(between[at]) }
-  prove if target is some(at) {
-    every now in @piles { not now.is_at(lot, to) or now == @piles[at] }
-  }
-
-  prove if target is some(at) {
-    every there in old @piles { not there.is_at(lot, to) or there == between[at] }
-  }
-
-  prove if target is some(at) {
-    is_mix_of(@piles[at].batch, came, dry_grams, between[at].batch)
-  }
-}
-
-fn Farm.check_room(self, section: Section, lot: Int, dry_grams: Grams) fails Problem {
-  claim succeeds == has_room(self, :section(section), lot, dry_grams)
-
+  :section(section) = place else return
   var room: Int = bed.capacity(@bed_of(section))
   if @pile_on(section) is some(lying) {
     if lying.lot != lot { fail :section_taken }
@@ -355,4 +284,37 @@ fn Farm.check_room(self, section: Section, lot: Int, dry_grams: Grams) fails Pro
   }
 
   if dry_grams > room { fail :no_room }
+}
+
+// Takes a portion from the pile at `source`, and puts it in a place as part of the given lot. Its
+// caller has already made every check, so it can't be refused.
+fn Farm.transfer(
+  edit self,
+  portion: Portion,
+  source: Size,
+  lot: Int,
+  terms: SoundTerms,
+  to: Place,
+) {
+  proved require source < @piles.size and @piles[source].is_at(portion.lot, portion.from)
+  proved require 1 <= portion.dry_grams <= @piles[source].batch.dry_grams
+  proved require not @piles[source].is_at(lot, to) and has_room(self, to, lot, portion.dry_grams)
+  proved require every pile in @piles { pile.lot != lot or pile.batch.terms == terms }
+  proved require not @piles[source].batch.is_let_off_by(terms)
+  claim goes_to(@piles, old @piles, portion, lot, to)
+  claim arrives(@piles, old @piles, portion, lot, to)
+  claim carries_clocks(@piles, old @piles, portion, lot, to)
+  claim every pile in @piles { pile.lot != lot or pile.batch.terms == terms }
+  claim every id: Int {
+    dry_matter(@piles, id) == dry_matter(old @piles, id) + gain(id, portion, lot)
+  }
+
+  scoop = @piles[source].batch.scoop(portion.dry_grams, terms)
+  pile.take_from(edit @piles, source, portion.dry_grams)
+  spec between = @piles
+  pile.put(edit @piles, Pile { lot, place: to, batch: scoop })
+
+  spec came = (old @piles)[source].batch
+  proof only_the_portion_goes(@piles, between, old @piles, portion, lot, to)
+  proof arrives_alone_or_mixed(@piles, between, old @piles, came, portion, lot, to)
 }
