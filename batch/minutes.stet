@@ -91,9 +91,9 @@ fn Batch.pass_minute(edit self, pulls: Pulls) {
     @state.damp_minutes == old @state.damp_minutes
   }
 
-  @make_reading_final()
   began_on_target = is_on_target(@state.layers, @terms)
   began_damp = @is_damp()
+  @make_reading_final()
   @state.layers = drying.dried_for_a_minute(@state.layers, pulls, @tick)
   @tick = (@tick + 1) % ticks_per_cycle
   if began_on_target and is_on_target(@state.layers, @terms) {
