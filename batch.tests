@@ -1,4 +1,4 @@
-import ./drying { Weather }
+import ./helpers { noon, shower }
 
 const terms = Terms {
   low: 1000,
@@ -7,9 +7,6 @@ const terms = Terms {
   damp_above: 2000,
   damp_limit_minutes: 90,
 }
-
-const noon = Weather { celsius: 27, humidity_percent: 55, sun_watts: 800, wind_kmh: 6 }
-const shower = Weather { celsius: 19, humidity_percent: 98, rain_tenths: 40 }
 
 fn Batch.lie_out(edit self, minutes: Size, weather: drying.PossibleWeather) {
   @pass_time(minutes, drying.on_bed(weather, :open_sky, 10_500, 100))

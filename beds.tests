@@ -1,6 +1,20 @@
-const terms = Terms {
+// Each part of beds has its own .tests file. The helpers that they share come first here.
+
+import ./helpers { fog, mild, noon, shower }
+
+// A real farm's terms, with a hold of 8 hours and a damp limit of 6 days.
+const usual_terms = Terms {
   low: 1000,
   high: 1200,
+  hold_minutes: 480,
+  damp_above: 3000,
+  damp_limit_minutes: 8640,
+}
+
+// The same range, with a hold of an hour and a damp limit of 10 hours, so that a test soon sees a
+// lot ready or warned about. Coffee also counts as damp sooner.
+const short_terms = Terms {
+  ..usual_terms,
   hold_minutes: 60,
   damp_above: 2500,
   damp_limit_minutes: 600,
@@ -9,6 +23,19 @@ const terms = Terms {
 // Each section is 2 square meters, and holds 28 kg of dry matter.
 const open_bed = Bed { sections: 3, length_cm: 200, width_cm: 100, depth_mm: 40 }
 
+fn on(bed: Int, number: Int) -> Place { :section(Section { bed, number }) }
+
+fn part_of(lot: Int, from: Place, dry_grams: Int) -> Portion { Portion { lot, from, dry_grams } }
+
+fn Farm.pile_at(self, lot: Int, place: Place) -> PileReport {
+  @piles_of(lot).first_where(pile => pile.place == place) else panic("the test put it there")
+}
+
+fn Farm.layout(self, lot: Int) -> List<(Place, Int)> {
+  @piles_of(lot).map(pile => (pile.place, pile.dry_grams))
+}
+
+// Bed 1 is open, and bed 2 has a roof.
 fn empty_farm() -> Farm {
   var farm = Farm()
   farm.add_bed(1, open_bed)
@@ -16,9 +43,54 @@ fn empty_farm() -> Farm {
   farm
 }
 
+// Lot 7 has 20 kg of dry matter on a section and 27 in its tank. Lot 8 has 47 in its tank.
+fn busy_farm() -> Farm {
+  var farm = empty_farm()
+  for lot in [7, 8] { _ = farm.receive(lot, 100_000, 5300, short_terms) }
+  farm.move(part_of(7, :tank, 20_000), on(1, 0))
+  farm
+}
+
+// Lot 1 has just been received.
+fn tank_lot(weight_grams: Int, moisture: Int, terms: Terms = usual_terms) -> Farm {
+  var farm = empty_farm()
+  _ = farm.receive(1, weight_grams, moisture, terms)
+  farm
+}
+
+// Lot 1 is 100 kg, and has lain in its tank.
+fn rested_lot(moisture: Int, minutes: Int) -> Farm {
+  var farm = tank_lot(100_000, moisture)
+  farm.pass_time(minutes, mild)
+  farm
+}
+
+// All of lot 1 has lain unraked on a bed's first section. By default it's 3 cm of wet coffee, with
+// 21,150 g of dry matter.
+fn spread_lot(
+  minutes: Int,
+  weather: Weather = mild,
+  terms: Terms = usual_terms,
+  weight_grams: Int = 45_000,
+  moisture: Int = 5300,
+  bed_id: Int = 1,
+) -> Farm {
+  var farm = tank_lot(weight_grams, moisture, terms)
+  farm.move(part_of(1, :tank, farm.report(1).dry_grams), on(bed_id, 0))
+  farm.pass_time(minutes, weather)
+  farm
+}
+
+// Moves each amount of dry matter from lot 1's tank to the next section of bed 1.
+fn Farm.fill_sections(edit self, amounts: [Int]) {
+  for number, amount in amounts { @move(part_of(1, :tank, amount), on(1, number)) }
+}
+
+// ---- Adding beds and receiving lots ----
+
 test "a new lot waits in its tank" {
   var farm = empty_farm()
-  expect farm.receive(7, 100_000, 5300, terms) == 47_000
+  expect farm.receive(7, 100_000, 5300, short_terms) == 47_000
   [pile] = farm.piles_of(7) else panic("a new lot is in one place")
   expect pile.place == :tank and pile.weight_grams == 100_000 and pile.layers == [5300; 5]
   expect farm.piles_of(8) fails :unknown_lot
@@ -26,29 +98,35 @@ test "a new lot waits in its tank" {
 
 test "dry matter is rounded to the nearest gram" {
   var farm = Farm()
-  expect farm.receive(1, 101, 5300, terms) == 47 and farm.receive(2, 102, 5300, terms) == 48
-  expect farm.receive(3, 1, 5300, terms) fails :bad_grams
+  expect farm.receive(1, 101, 5300, short_terms) == 47
+    and farm.receive(2, 102, 5300, short_terms) == 48
+  expect farm.receive(3, 1, 5300, short_terms) fails :bad_grams
 }
 
 test "a lot with a bad number or a used id is refused" {
   var farm = empty_farm()
-  _ = farm.receive(7, 1000, 5300, terms)
-  expect farm.receive(7, 1000, 5300, terms) fails :lot_exists
-  expect farm.receive(8, each(Int.min_value(), 0, max_grams + 1), 5300, terms) fails :bad_grams
-  expect farm.receive(8, 1000, each(-1, 8001), terms) fails :bad_moisture
+  _ = farm.receive(7, 1000, 5300, short_terms)
+  expect farm.receive(7, 1000, 5300, short_terms) fails :lot_exists
+  expect farm.receive(
+    8,
+    each(Int.min_value(), 0, max_grams + 1),
+    5300,
+    short_terms,
+  ) fails :bad_grams
+  expect farm.receive(8, 1000, each(-1, 8001), short_terms) fails :bad_moisture
 }
 
 test "terms that make no sense are refused" {
   bad = each(
-    Terms { ..terms, low: -1 },
-    Terms { ..terms, low: 1201 },
-    Terms { ..terms, high: 8001 },
-    Terms { ..terms, hold_minutes: -1 },
-    Terms { ..terms, damp_above: -1 },
-    Terms { ..terms, damp_above: 8001 },
-    Terms { ..terms, damp_limit_minutes: -1 },
-    Terms { ..terms, pace_percent: 0 },
-    Terms { ..terms, pace_percent: 401 },
+    Terms { ..short_terms, low: -1 },
+    Terms { ..short_terms, low: 1201 },
+    Terms { ..short_terms, high: 8001 },
+    Terms { ..short_terms, hold_minutes: -1 },
+    Terms { ..short_terms, damp_above: -1 },
+    Terms { ..short_terms, damp_above: 8001 },
+    Terms { ..short_terms, damp_limit_minutes: -1 },
+    Terms { ..short_terms, pace_percent: 0 },
+    Terms { ..short_terms, pace_percent: 401 },
   )
 
   var farm = Farm()
@@ -57,9 +135,9 @@ test "terms that make no sense are refused" {
 
 test "the farm holds a thousand tonnes of dry matter" {
   var farm = Farm()
-  _ = farm.receive(1, max_grams - 1, 0, terms)
-  expect farm.receive(2, 2, 0, terms) fails :farm_full
-  expect farm.receive(2, 1, 0, terms) == 1
+  _ = farm.receive(1, max_grams - 1, 0, short_terms)
+  expect farm.receive(2, 2, 0, short_terms) fails :farm_full
+  expect farm.receive(2, 1, 0, short_terms) == 1
 }
 
 test "a bed with a bad size or a used id is refused" {
@@ -74,22 +152,6 @@ test "a bed with a bad size or a used id is refused" {
   var farm = empty_farm()
   expect farm.add_bed(3, bad) fails :bad_bed
   expect farm.add_bed(1, open_bed) fails :bed_exists
-}
-
-fn on(bed: Int, number: Int) -> Place { :section(Section { bed, number }) }
-
-fn part_of(lot: Int, from: Place, dry_grams: Int) -> Portion { Portion { lot, from, dry_grams } }
-
-// Lot 7 has 20 kg of dry matter on a section and 27 in its tank. Lot 8 has 47 in its tank.
-fn busy_farm() -> Farm {
-  var farm = empty_farm()
-  for lot in [7, 8] { _ = farm.receive(lot, 100_000, 5300, terms) }
-  farm.move(part_of(7, :tank, 20_000), on(1, 0))
-  farm
-}
-
-fn Farm.layout(self, lot: Int) -> List<(Place, Int)> {
-  @piles_of(lot).map(pile => (pile.place, pile.dry_grams))
 }
 
 test "a lot is spread over sections, to the gram" {
@@ -168,13 +230,6 @@ test "free space lists each section once, in the order that the beds were added"
   expect farm.free_space().map(space => space.section) == sections
 }
 
-const noon = Weather { celsius: 27, humidity_percent: 55, sun_watts: 800, wind_kmh: 6 }
-const shower = Weather { celsius: 19, humidity_percent: 98, rain_tenths: 40 }
-
-fn Farm.pile_at(self, lot: Int, place: Place) -> PileReport {
-  @piles_of(lot).first_where(pile => pile.place == place) else panic("the test put it there")
-}
-
 test "coffee dries on a bed, from the top down, and not in a tank or the store" {
   var farm = busy_farm()
   farm.move(part_of(8, :tank, 4700), :store)
@@ -214,8 +269,7 @@ test "raked coffee dries sooner than coffee that's left alone" {
 }
 
 test "rain reaches only a bed with no roof and no tarp" {
-  var farm = empty_farm()
-  _ = farm.receive(1, 50_000, 2000, terms)
+  var farm = tank_lot(50_000, 2000, short_terms)
   for bed_id in [1, 2] { farm.move(part_of(1, :tank, 20_000), on(bed_id, 0)) }
   farm.set_covered(1, true)
   farm.pass_time(60, shower)
@@ -228,8 +282,7 @@ test "rain reaches only a bed with no roof and no tarp" {
 }
 
 test "a roof is still there when the tarp comes off" {
-  var farm = empty_farm()
-  _ = farm.receive(1, 25_000, 2000, terms)
+  var farm = tank_lot(25_000, 2000, short_terms)
   farm.move(part_of(1, :tank, 20_000), on(2, 0))
   for is_covered in [true, false] { farm.set_covered(2, is_covered) }
   farm.pass_time(60, shower)
@@ -307,8 +360,7 @@ test "a lot's piles are listed oldest first, and a place that was emptied goes l
 }
 
 test "a lot is ready only when its last pile is" {
-  var farm = empty_farm()
-  _ = farm.receive(1, 10_000, 1230, terms)
+  var farm = tank_lot(10_000, 1230, short_terms)
   farm.move(part_of(1, :tank, 8769), on(1, 0))
   farm.pass_time(150, noon)
   expect farm.pile_at(1, on(1, 0)).is_ready and not farm.report(1).is_ready
@@ -333,8 +385,7 @@ test "coffee that waits too long for a bed is warned about" {
 }
 
 test "a warning follows the coffee through moving, raking and drying" {
-  var farm = empty_farm()
-  _ = farm.receive(1, 10_000, 3000, terms)
+  var farm = tank_lot(10_000, 3000, short_terms)
   farm.pass_time(601, noon)
   farm.move(part_of(1, :tank, 7000), on(2, 1))
   farm.rake_lot(1)
@@ -344,12 +395,9 @@ test "a warning follows the coffee through moving, raking and drying" {
 }
 
 test "coffee is still damp while its bottom layer is, though its top has dried" {
-  var farm = empty_farm()
-  _ = farm.receive(1, 40_000, 3500, terms)
-  farm.move(part_of(1, :tank, 26_000), on(1, 0))
-  farm.pass_time(720, noon)
+  farm = spread_lot(720, noon, short_terms, weight_grams: 40_000, moisture: 3500)
   layers = farm.pile_at(1, on(1, 0)).layers
-  expect layers[0] < terms.damp_above < layers[4]
+  expect layers[0] < short_terms.damp_above < layers[4]
   expect farm.warnings()
     == [Warning { lot: 1, place: on(1, 0), damp_minutes: 720, is_still_damp: true }]
 }
@@ -378,9 +426,8 @@ test "a split can't be used to mix lots" {
 }
 
 test "a blend puts one lot's coffee on another's section, as part of that lot" {
-  var farm = empty_farm()
-  _ = farm.receive(1, 20_000, 5000, terms)
-  _ = farm.receive(2, 12_500, 2000, terms)
+  var farm = tank_lot(20_000, 5000, short_terms)
+  _ = farm.receive(2, 12_500, 2000, short_terms)
   farm.move(part_of(1, :tank, 10_000), on(1, 0))
   farm.blend(part_of(2, :tank, 10_000), 1, on(1, 0))
   report = farm.report(1)
@@ -398,7 +445,7 @@ test "a blend needs another lot's coffee to go into, and room" {
 
 test "blending into a lot with a longer damp limit doesn't clear a warning" {
   var farm = busy_farm()
-  _ = farm.receive(9, 1000, 1100, Terms { ..terms, damp_limit_minutes: 100_000 })
+  _ = farm.receive(9, 1000, 1100, Terms { ..short_terms, damp_limit_minutes: 100_000 })
   farm.pass_time(601, noon)
   farm.blend(part_of(8, :tank, 47_000), 9, :tank)
   expect farm.report(9).has_warning
@@ -406,8 +453,8 @@ test "blending into a lot with a longer damp limit doesn't clear a warning" {
 
 test "coffee that's wetted after a blend is judged by the damp limit of the lot that it joined" {
   var farm = empty_farm()
-  _ = farm.receive(8, 10_000, 2500, terms)
-  _ = farm.receive(9, 4, 2500, Terms { ..terms, damp_limit_minutes: 6000 })
+  _ = farm.receive(8, 10_000, 2500, short_terms)
+  _ = farm.receive(9, 4, 2500, Terms { ..short_terms, damp_limit_minutes: 6000 })
   farm.move(part_of(9, :tank, 3), on(1, 0))
   farm.blend(part_of(8, :tank, 7500), 9, on(1, 0))
   farm.pass_time(6000, shower)
@@ -418,9 +465,9 @@ test "coffee that's wetted after a blend is judged by the damp limit of the lot 
 
 test "blended coffee is held for as long as the lot that it joins asks" {
   var farm = Farm()
-  _ = farm.receive(2, 10_000, 1100, Terms { ..terms, hold_minutes: 600 })
+  _ = farm.receive(2, 10_000, 1100, Terms { ..short_terms, hold_minutes: 600 })
   farm.pass_time(540, noon)
-  _ = farm.receive(1, 10_000, 1100, terms)
+  _ = farm.receive(1, 10_000, 1100, short_terms)
   farm.pass_time(60, noon)
   farm.blend(part_of(2, :tank, 100), 1, :tank)
   expect farm.report(1).is_ready
@@ -431,9 +478,9 @@ test "blended coffee is held for as long as the lot that it joins asks" {
 
 test "a blend is ready only if all its coffee had held" {
   var farm = Farm()
-  for lot in [1, 2] { _ = farm.receive(lot, 10_000, 1100, terms) }
+  for lot in [1, 2] { _ = farm.receive(lot, 10_000, 1100, short_terms) }
   farm.pass_time(60, noon)
-  _ = farm.receive(3, 10_000, 1100, terms)
+  _ = farm.receive(3, 10_000, 1100, short_terms)
   farm.blend(part_of(2, :tank, 100), 1, :tank)
   expect farm.report(1).is_ready
 
@@ -444,7 +491,7 @@ test "a blend is ready only if all its coffee had held" {
 test "coffee that has held for a week is still ready after it's moved, split and blended" {
   var farm = Farm()
   for lot in [1, 2] {
-    _ = farm.receive(lot, 10_000, 1100, Terms { ..terms, hold_minutes: 7 * 1440 })
+    _ = farm.receive(lot, 10_000, 1100, Terms { ..short_terms, hold_minutes: 7 * 1440 })
   }
 
   farm.pass_time(7 * 1440, noon)
@@ -456,7 +503,7 @@ test "coffee that has held for a week is still ready after it's moved, split and
 
 test "only a ready lot is delivered, and that frees its section and its id" {
   var farm = busy_farm()
-  _ = farm.receive(1, 10_000, 1100, terms)
+  _ = farm.receive(1, 10_000, 1100, short_terms)
   farm.move(part_of(1, :tank, 5000), on(2, 0))
   farm.set_covered(2, true)
   farm.pass_time(59, noon)
@@ -465,7 +512,7 @@ test "only a ready lot is delivered, and that frees its section and its id" {
   farm.pass_time(1, noon)
   expect farm.deliver(1).dry_grams == 8900
   expect farm.deliver(1) fails :unknown_lot
-  expect farm.receive(1, 10_000, 5300, terms) succeeds
+  expect farm.receive(1, 10_000, 5300, short_terms) succeeds
   expect farm.move(part_of(8, :tank, 28_000), on(2, 0)) succeeds
 }
 
@@ -499,13 +546,7 @@ test "spoiled coffee can be thrown out, and its warning goes with it" {
   expect farm.warnings().all(warning => warning.lot == 7)
 }
 
-// Lot 1 has 3 cm of wet coffee on the first section of a bed.
-fn spread_at_pace(pace_percent: Int, bed_id: Int) -> Farm {
-  var farm = empty_farm()
-  dry_grams = farm.receive(1, 45_000, 5300, Terms { ..terms, pace_percent })
-  farm.move(part_of(1, :tank, dry_grams), on(bed_id, 0))
-  farm
-}
+fn at_pace(pace_percent: Int) -> Terms { Terms { ..short_terms, pace_percent } }
 
 // Whether the first piles have the same water in every core and surface, to one part in so many.
 // Time passes in whole minutes, so two paces never agree exactly.
@@ -522,16 +563,13 @@ test "on a bed, a lot at twice the pace dries as far in half the time" {
 
   // At the highest pace, one minute's step is 3% of the way to the air, so it's the least exact.
   (pace, parts) = each((50, 200), (200, 200), (400, 50))
-  var usual = spread_at_pace(100, bed_id), paced = spread_at_pace(pace, bed_id)
-  usual.pass_time(4 * pace, noon)
-  paced.pass_time(400, noon)
+  usual = spread_lot(4 * pace, noon, at_pace(100), bed_id: bed_id)
+  paced = spread_lot(400, noon, at_pace(pace), bed_id: bed_id)
   expect is_as_dry(usual, paced, parts)
 }
 
 test "in a tank or the store, a lot at twice the pace evens out in half the time" {
-  var usual = spread_at_pace(100, 1), quick = spread_at_pace(200, 1)
-  usual.pass_time(400, noon)
-  quick.pass_time(200, noon)
+  var usual = spread_lot(400, noon, at_pace(100)), quick = spread_lot(200, noon, at_pace(200))
   place = each(Place.tank, :store)
   usual.move(part_of(1, on(1, 0), 21_150), place)
   quick.move(part_of(1, on(1, 0), 21_150), place)
@@ -543,7 +581,7 @@ test "in a tank or the store, a lot at twice the pace evens out in half the time
 }
 
 fn grams_lost(pace: Int, minutes: Int, weather: Weather, is_covered: Bool) -> Int {
-  var farm = spread_at_pace(pace, 1)
+  var farm = spread_lot(0, terms: at_pace(pace))
   farm.set_covered(1, is_covered)
   farm.pass_time(minutes, weather)
   45_000 - farm.report(1).weight_grams
@@ -589,7 +627,7 @@ fn expect_stretched(sky: Weather, drawn: Bed, moisture: Moisture, pace: SlowPace
   var start = Farm()
   full = Bed { ..drawn, length_cm: 100, width_cm: 100 }
   start.add_bed(1, full)
-  _ = start.receive(1, 2_000_000, moisture, terms)
+  _ = start.receive(1, 2_000_000, moisture, short_terms)
   start.move(part_of(1, :tank, 350 * full.depth_mm), on(1, 0))
   var usual = start.draft(), slow = start.draft()
   slow.set_pace(1, pace)
@@ -608,8 +646,8 @@ fn expect_stretched(sky: Weather, drawn: Bed, moisture: Moisture, pace: SlowPace
 
 // Lot 1 has had two days on an open bed, with a tarp at night, and lot 2 has had them under a roof.
 fn after_two_days(evening: Weather, overnight: Weather) -> Farm {
-  var farm = spread_at_pace(85, 1)
-  _ = farm.receive(2, 20_000, 3000, Terms { ..terms, pace_percent: 130 })
+  var farm = spread_lot(0, terms: at_pace(85))
+  _ = farm.receive(2, 20_000, 3000, at_pace(130))
   farm.move(part_of(2, :tank, 14_000), on(2, 0))
   for _ in 0..2 {
     farm.pass_time(300, noon)
@@ -638,54 +676,36 @@ test "showers and damp nights dry coffee just as was recorded" {
   expect farm.pile_at(2, on(2, 0)).layers == [2077, 2181, 2271, 2349, 2418]
 }
 
-const usual_terms = Terms {
-  low: 1000,
-  high: 1200,
-  hold_minutes: 480,
-  damp_above: 3000,
-  damp_limit_minutes: 8640,
-}
-
-const fog = Weather { celsius: 20, humidity_percent: 100, wind_kmh: 6 }
-
-// All of lot 1 has lain on an open section for 12 hours.
-fn after_half_a_day(weight_grams: Int, moisture: Int, weather: Weather) -> Farm {
-  var farm = empty_farm()
-  dry_grams = farm.receive(1, weight_grams, moisture, usual_terms)
-  farm.move(part_of(1, :tank, dry_grams), on(1, 0))
-  farm.pass_time(720, weather)
-  farm
-}
-
 test "wet coffee loses no water in fog" {
-  pile = after_half_a_day(45_000, 5300, fog).pile_at(1, on(1, 0))
+  pile = spread_lot(720, fog).pile_at(1, on(1, 0))
   expect pile.weight_grams == 45_000 and pile.layers == [5300; 5]
 }
 
 test "wet coffee dries slowly in damp air" {
   (humidity_percent, least, most) = each((90, 300, 1500), (99, 1, 300))
-  farm = after_half_a_day(45_000, 5300, Weather { ..fog, humidity_percent })
+  farm = spread_lot(720, Weather { ..fog, humidity_percent })
   expect least <= 45_000 - farm.report(1).weight_grams <= most
 }
 
 test "soaked coffee loses no water in a downpour" {
   downpour = Weather { ..fog, humidity_percent: each(100, 90), rain_tenths: 100 }
-  expect after_half_a_day(60_000, 6500, downpour).report(1).weight_grams >= 60_000
+  expect spread_lot(720, downpour, weight_grams: 60_000, moisture: 6500).report(1).weight_grams
+    >= 60_000
 }
 
 test "wet coffee dries at the full rate up to 60% humidity" {
   (humidity_percent, weight_grams) = each((50, 41_394), (60, 41_457))
-  farm = after_half_a_day(45_000, 5300, Weather { ..fog, humidity_percent })
+  farm = spread_lot(720, Weather { ..fog, humidity_percent })
   expect farm.report(1).weight_grams == weight_grams
 }
 
 test "dry coffee takes up water from fog" {
-  expect after_half_a_day(24_000, 1100, fog).report(1).weight_grams == 24_765
+  expect spread_lot(720, fog, weight_grams: 24_000, moisture: 1100).report(1).weight_grams == 24_765
 }
 
 test "sun dries coffee even in saturated air, and more sun dries it more" {
   skies = [10, 100, 800].map(sun_watts => Weather { ..fog, sun_watts })
-  weights = skies.map(sky => after_half_a_day(45_000, 5300, sky).report(1).weight_grams)
+  weights = skies.map(sky => spread_lot(720, sky).report(1).weight_grams)
   expect 45_000 > weights[0] > weights[1] > weights[2]
 }
 
@@ -698,9 +718,9 @@ test "in saturated air, faint sun dries only the layers that it warms by a tenth
 }
 
 test "rain wets coffee from the top down, and just as much at any pace" {
-  var farm = tank_lot(28_000, 2537, Terms { ..usual_terms, pace_percent: each(1, 100, 400) })
-  farm.move(part_of(1, :tank, farm.report(1).dry_grams), on(1, 0))
-  farm.pass_time(60, Weather { ..fog, rain_tenths: 10 })
+  terms = Terms { ..usual_terms, pace_percent: each(1, 100, 400) }
+  drizzle = Weather { ..fog, rain_tenths: 10 }
+  farm = spread_lot(60, drizzle, terms, weight_grams: 28_000, moisture: 2537)
   pile = farm.pile_at(1, on(1, 0))
   expect pile.weight_grams == 29_525 and pile.damp_minutes == 16
   expect pile.layers == [3149, 3005, 2894, 2808, 2742]
@@ -708,8 +728,7 @@ test "rain wets coffee from the top down, and just as much at any pace" {
 
 // Lot 1 is 100 kg on the usual terms, and lot 2 is a little that's as moist. Both are in tanks.
 fn two_lots(moisture: Int, other_grams: Int, other_terms: Terms) -> Farm {
-  var farm = empty_farm()
-  _ = farm.receive(1, 100_000, moisture, usual_terms)
+  var farm = tank_lot(100_000, moisture)
   _ = farm.receive(2, other_grams, moisture, other_terms)
   farm
 }
@@ -787,31 +806,4 @@ test "any other reason to refuse a blend comes before its terms" {
   expect farm.blend(part_of(1, :tank, 1), 2, on(3, 0)) fails :unknown_bed
   expect farm.blend(part_of(1, :tank, 28_000), 2, on(1, 0)) fails :no_room
   expect farm.blend(part_of(1, :tank, 27_999), 2, on(1, 0)) fails :easier_terms
-}
-
-// The rest is shared by meter.tests and target.tests.
-
-const mild = Weather { celsius: 20, humidity_percent: 50, wind_kmh: 6 }
-
-// Lot 1 is in its tank, beside a bed of two sections.
-fn tank_lot(weight_grams: Int, moisture: Int, own_terms: Terms = usual_terms) -> Farm {
-  var farm = Farm()
-  farm.add_bed(1, Bed { ..open_bed, sections: 2 })
-  _ = farm.receive(1, weight_grams, moisture, own_terms)
-  farm
-}
-
-// Lot 1 came as 45 kg at 53%, and has lain on the first section since.
-fn spread_lot(minutes: Int = 720, own_terms: Terms = usual_terms) -> Farm {
-  var farm = tank_lot(45_000, 5300, own_terms)
-  farm.move(part_of(1, :tank, 21_150), on(1, 0))
-  farm.pass_time(minutes, mild)
-  farm
-}
-
-// Lot 1 is 100 kg, and has lain in its tank.
-fn rested_lot(moisture: Int, minutes: Int) -> Farm {
-  var farm = tank_lot(100_000, moisture)
-  farm.pass_time(minutes, mild)
-  farm
 }

@@ -1,5 +1,5 @@
-const noon = Weather { celsius: 27, humidity_percent: 55, sun_watts: 800, wind_kmh: 6 }
-const shower = Weather { celsius: 19, humidity_percent: 98, rain_tenths: 40 }
+import ./helpers { noon, shower }
+
 const three_cm = 10_500
 
 fn after(minutes: Int, moisture: layer.Moisture, pulls: Pulls) -> Layers {

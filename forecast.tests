@@ -1,6 +1,5 @@
 import random
-
-const night = Weather { celsius: 16, humidity_percent: 90, wind_kmh: 2 }
+import ./helpers { mild, night, noon, pick, shower }
 
 // Eight hours of sun with a raking every two, and then sixteen under the tarp.
 fn fine_days(days: Size, stores_ready: Bool) -> List<Stage> {
@@ -16,16 +15,8 @@ fn fine_days(days: Size, stores_ready: Bool) -> List<Stage> {
   plan
 }
 
-// Lot 1 is spread over a section for each amount of dry matter.
-fn farm_with(moisture: Int, amounts: [Int]) -> Farm {
-  var farm = empty_farm()
-  _ = farm.receive(1, amounts.sum() * 10_000 / (10_000 - moisture), moisture, terms)
-  for number, amount in amounts { farm.move(part_of(1, :tank, amount), on(1, number)) }
-  farm
-}
-
 test "three centimeters of washed coffee takes one to two weeks of fine weather" {
-  forecast = farm_with(5300, [21_150]).forecast(1, fine_days(14, true))
+  forecast = spread_lot(0, terms: short_terms).forecast(1, fine_days(14, true))
   [window] = forecast.windows else panic("coffee stays ready in the store")
   expect 7 * 1440 < window.first_minute and window.last_minute == 14 * 1440
   expect 23_500 <= window.weight_grams <= 24_035  // That's 10% to 12% water.
@@ -33,7 +24,8 @@ test "three centimeters of washed coffee takes one to two weeks of fine weather"
 }
 
 test "a lot that's left in the sun dries past its window" {
-  forecast = farm_with(1250, [7000]).forecast(1, [Stage { minutes: 1440, weather: noon }])
+  farm = spread_lot(0, terms: short_terms, weight_grams: 8000, moisture: 1250)
+  forecast = farm.forecast(1, [Stage { minutes: 1440, weather: noon }])
   [window] = forecast.windows else panic("it crosses the range once")
   expect 60 < window.first_minute < window.last_minute < 1440 and forecast.warning_minute is none
 }
@@ -44,19 +36,20 @@ test "a shower closes one window, and the sun opens another" {
     Stage { minutes: 10, weather: shower },
   ]
 
-  windows = farm_with(1100, [7000]).forecast(1, plan + fine_days(3, true)).windows
+  farm = spread_lot(0, terms: short_terms, weight_grams: 7865, moisture: 1100)
+  windows = farm.forecast(1, plan + fine_days(3, true)).windows
   expect windows.size == 2 and windows[0].first_minute == 60 and windows[0].last_minute == 100
 }
 
 test "a thin section and a thick one are ready together only if the first is stored" {
-  farm = farm_with(2000, [2000, 28_000])
+  var farm = tank_lot(37_500, 2000, short_terms)
+  farm.fill_sections([2000, 28_000])
   expect farm.forecast(1, fine_days(6, false)).windows.is_empty()
   expect farm.forecast(1, fine_days(6, true)).windows.size == 1
 }
 
 test "a lot with wet coffee in its tank can't be promised until it's spread on a draft" {
-  var farm = empty_farm()
-  _ = farm.receive(1, 10_000, 1500, terms)
+  var farm = tank_lot(10_000, 1500, short_terms)
   var draft = farm.draft()
   draft.move(part_of(1, :tank, 8500), on(1, 0))
   expect farm.forecast(1, fine_days(3, true)).windows.is_empty()
@@ -65,7 +58,7 @@ test "a lot with wet coffee in its tank can't be promised until it's spread on a
 
 test "an empty plan tells how things are now" {
   var farm = busy_farm()
-  _ = farm.receive(1, 10_000, 1100, terms)
+  _ = farm.receive(1, 10_000, 1100, short_terms)
   farm.pass_time(601, noon)
   expect farm.forecast(7, []) == Forecast { warning_minute: 0 }
   expect farm.forecast(1, []).windows
@@ -73,7 +66,7 @@ test "an empty plan tells how things are now" {
 }
 
 test "a forecast judges each minute before its chores, so a raking shows only a minute later" {
-  farm = spread_lot(15_941, Terms { ..usual_terms, hold_minutes: 0 })
+  farm = spread_lot(15_941, terms: Terms { ..usual_terms, hold_minutes: 0 })
   raking = Stage { rakes: true, minutes: 0, weather: mild }
   waiting = Stage { minutes: 10, weather: mild }
   expect farm.forecast(1, [raking]) == Forecast {} and farm.forecast(1, [waiting]) == Forecast {}
@@ -93,8 +86,7 @@ test "a plan with a bad stage is refused" {
 
 // Half of lot 1 is on an open section, and half on a roofed one.
 fn half_roofed_farm() -> Farm {
-  var farm = empty_farm()
-  _ = farm.receive(1, 90_000, 5300, usual_terms)
+  var farm = tank_lot(90_000, 5300)
   for bed_id in [1, 2] { farm.move(part_of(1, :tank, 21_150), on(bed_id, 0)) }
   farm
 }
@@ -132,8 +124,10 @@ type ShortPlan = List<ShortStage> where it.size <= 8
 
 // The plan is carried out by the exports alone, on a farm that has other lots on the same bed.
 test "a forecast comes true, minute by minute" (short_plan: ShortPlan) {
-  var farm = farm_with(each(1020, 1210), [3000, 20_000])
-  _ = farm.receive(2, 10_000, 5300, terms)
+  (weight_grams, moisture) = each((25_612, 1020), (26_166, 1210))
+  var farm = tank_lot(weight_grams, moisture, short_terms)
+  farm.fill_sections([3000, 20_000])  // That empties its tank.
+  _ = farm.receive(2, 10_000, 5300, short_terms)
   farm.move(part_of(2, :tank, 4000), on(1, 2))
   plan = short_plan.map(each => Stage {
     stores_ready: each.stores_ready,
@@ -172,8 +166,6 @@ fn foretold(forecast: Forecast, minute: Int, report: LotReport) -> Bool {
     and report.has_warning == (forecast.warning_minute is some(first) and first <= minute)
 }
 
-fn pick<T: Copy>(edit rng: random.Rng, choices: [T]) -> T { choices[rng.below(choices.size)] }
-
 // Lots 1 and 2 are near their range, so that a short plan opens and closes windows. Each has its
 // own terms, and may be on an open bed, a roofed one and one that's under its tarp, and in the
 // store.
@@ -182,7 +174,7 @@ fn scattered_farm(edit rng: random.Rng) -> Farm {
   farm.add_bed(3, Bed { ..open_bed, width_cm: 60, has_roof: rng.below(2) == 0, is_covered: true })
   for lot in [1, 2] {
     own_terms = Terms {
-      ..terms,
+      ..short_terms,
       hold_minutes: pick(edit rng, [0, 1, 45, 90]),
       damp_above: pick(edit rng, [1150, 1300]),
       damp_limit_minutes: pick(edit rng, [0, 45, 200]),
@@ -238,7 +230,7 @@ fn Farm.work_elsewhere(edit self, edit rng: random.Rng, new_lot: Int) {
   @rake_lot(2)
 
   // It owes no hold, so it can join lot 2 however short that one's is.
-  _ = @receive(new_lot, 1000, 5300, Terms { ..terms, hold_minutes: 0 })
+  _ = @receive(new_lot, 1000, 5300, Terms { ..short_terms, hold_minutes: 0 })
   @blend(part_of(new_lot, :tank, 100), 2, pick(edit rng, @piles_of(2)).place)
   for bed_id in 1..=3 {
     if @piles_of(1).all(pile => pile.place != on(bed_id, 0)) {

@@ -1,13 +1,15 @@
-// Lot 1 is twice as much, and half of it has lain on each section for 720 minutes.
+import ./helpers { mild }
+
+// Lot 1 came as 90 kg at 53%, and half of it has lain on each of two sections for 720 minutes.
 fn halved_lot() -> Farm {
   var farm = tank_lot(90_000, 5300)
-  for number in 0..2 { farm.move(part_of(1, :tank, 21_150), on(1, number)) }
+  farm.fill_sections([21_150, 21_150])
   farm.pass_time(720, mild)
   farm
 }
 
 test "a lot that's given a pace dries as one that came with it" {
-  var farm = spread_lot(0), slow = spread_lot(0, Terms { ..usual_terms, pace_percent: 70 })
+  var farm = spread_lot(0), slow = spread_lot(0, terms: Terms { ..usual_terms, pace_percent: 70 })
   farm.set_pace(1, 70)
   plan = List.filled(30, Stage { rakes: true, minutes: 1440, weather: mild })
   forecast = farm.forecast(1, plan)
@@ -41,15 +43,15 @@ test "a lot that was split off earlier keeps its own pace" {
 }
 
 test "a bad pace is refused, and then an unknown lot" {
-  var farm = spread_lot()
+  var farm = spread_lot(720)
   expect farm.set_pace(each(1, 9), each(Int.min_value(), 0, 401)) fails :bad_terms
   expect farm.set_pace(9, 70) fails :unknown_lot
-  expect farm == spread_lot()
+  expect farm == spread_lot(720)
   expect farm.set_pace(1, each(1, 400)) succeeds
 }
 
 test "a reading scales each layer's water, and the weight follows" {
-  var farm = spread_lot()
+  var farm = spread_lot(720)
   expect farm.pile_at(1, on(1, 0)).layers == [4712, 4824, 4908, 4973, 5024]
   expect farm.measure(1, on(1, 0), 5000).expected == 4891
   report = farm.report(1)
@@ -61,23 +63,23 @@ test "a reading scales each layer's water, and the weight follows" {
 
 test "a pile weighs what its reading says" {
   (reading, weight_grams) = each((4700, 39_906), (4891, 41_394), (8000, 105_750), (0, 21_150))
-  var farm = spread_lot()
+  var farm = spread_lot(720)
   _ = farm.measure(1, on(1, 0), reading)
   expect farm.report(1).weight_grams == weight_grams and farm.report(1).moisture == reading
 }
 
 test "a reading that was expected leaves the water exactly as it is" {
-  var farm = spread_lot()
+  var farm = spread_lot(720)
   _ = farm.measure(1, on(1, 0), 4891)
-  expect farm.piles[0].batch.state.layers == spread_lot().piles[0].batch.state.layers
+  expect farm.piles[0].batch.state.layers == spread_lot(720).piles[0].batch.state.layers
 }
 
 test "coffee takes a reading evenly if some would pass 80%, or it had no water" {
-  var farm = spread_lot()
+  var farm = spread_lot(720)
   _ = farm.measure(1, on(1, 0), 8000)
   expect farm.pile_at(1, on(1, 0)).layers == [8000; 5]
 
-  farm = spread_lot()
+  farm = spread_lot(720)
   _ = farm.measure(1, on(1, 0), 0)
   farm.rake_lot(1)
   _ = farm.measure(1, on(1, 0), 1100)
@@ -118,9 +120,7 @@ test "a close reading that's out of range starts the hold again" {
 }
 
 test "a close reading in range starts the hold again if it takes one layer out" {
-  var farm = tank_lot(24_000, 1190)
-  farm.move(part_of(1, :tank, 21_144), on(1, 0))
-  farm.pass_time(480, mild)
+  var farm = spread_lot(480, weight_grams: 24_000, moisture: 1190)
   expect farm.report(1).is_ready
   expect farm.measure(1, on(1, 0), 1200).expected >= 1150
   pile = farm.pile_at(1, on(1, 0))
@@ -128,14 +128,14 @@ test "a close reading in range starts the hold again if it takes one layer out" 
 }
 
 test "a reading is refused for the first thing that's wrong with it" {
-  var farm = spread_lot()
+  var farm = spread_lot(720)
   bad = each(Int.min_value(), -1, 8001)
   expect farm.measure(each(1, 9), on(each(1, 7), 0), bad) fails :bad_moisture
-  expect farm.measure(9, on(7, 2), 5000) fails :unknown_lot
-  expect farm.measure(1, on(7, 2), 5000) fails :unknown_bed
-  expect farm.measure(1, on(1, 2), 5000) fails :unknown_section
+  expect farm.measure(9, on(7, 3), 5000) fails :unknown_lot
+  expect farm.measure(1, on(7, 3), 5000) fails :unknown_bed
+  expect farm.measure(1, on(1, 3), 5000) fails :unknown_section
   expect farm.measure(1, :store, 5000) fails :not_there
-  expect farm == spread_lot()
+  expect farm == spread_lot(720)
 }
 
 test "coffee that's found damp was damp since it came, and a later reading doesn't undo that" {
@@ -164,7 +164,7 @@ test "damp time reaches back only to the last reading, even one that was expecte
 }
 
 test "minutes that were already damp time aren't counted twice" {
-  var farm = spread_lot(720, Terms { ..usual_terms, damp_above: 5200 })
+  var farm = spread_lot(720, terms: Terms { ..usual_terms, damp_above: 5200 })
   expect farm.pile_at(1, on(1, 0)).damp_minutes == 249
   for reading in [5250, 4000, 5250] {
     _ = farm.measure(1, on(1, 0), reading)
@@ -174,12 +174,12 @@ test "minutes that were already damp time aren't counted twice" {
 }
 
 test "a reading adds damp time if it only makes a layer damp, but none if one already was" {
-  var farm = spread_lot(720, Terms { ..usual_terms, damp_above: 5200 })
+  var farm = spread_lot(720, terms: Terms { ..usual_terms, damp_above: 5200 })
   _ = farm.measure(1, on(1, 0), 5200)
   pile = farm.pile_at(1, on(1, 0))
   expect pile.layers[4] > 5200 and pile.damp_minutes == 720
 
-  farm = spread_lot(720, Terms { ..usual_terms, damp_above: 5100 })
+  farm = spread_lot(720, terms: Terms { ..usual_terms, damp_above: 5100 })
   _ = farm.receive(2, 20_000, 7000, Terms { ..usual_terms, damp_above: 5100 })
   farm.blend(part_of(2, :tank, 6000), 1, on(1, 0))
   wetted = farm.pile_at(1, on(1, 0))
@@ -214,7 +214,7 @@ test "a mix doesn't add one part's damp time to another's unread minutes" {
 
 test "a reading suggests the pace that would have lost as much water" {
   (reading, suggested_pace) = each((5000, 75), (4700, 141), (4891, 100), (0, 400), (5299, 1))
-  var farm = spread_lot()
+  var farm = spread_lot(720)
   expect farm.measure(1, on(1, 0), reading) == Measurement { expected: 4891, suggested_pace }
   expect farm.piles[0].batch.terms == usual_terms
 }
@@ -228,7 +228,7 @@ test "there's no suggestion too soon after the last reading" {
   var farm = spread_lot(360)
   expect farm.measure(1, on(1, 0), 5100) == Measurement { expected: 5084, suggested_pace: none }
 
-  farm = spread_lot()
+  farm = spread_lot(720)
   _ = farm.measure(1, on(1, 0), each(0, 4891))
   farm.rake_lot(1)
   expect farm.measure(1, on(1, 0), 1100).suggested_pace is none
@@ -256,7 +256,7 @@ test "coffee that dried at another pace gets no suggestion, unless that pace is 
 }
 
 test "a reading wipes out the paces that came before it" {
-  var farm = spread_lot()
+  var farm = spread_lot(720)
   farm.set_pace(1, 75)
   _ = farm.measure(1, on(1, 0), 5000)
   farm.pass_time(1440, mild)
@@ -264,7 +264,7 @@ test "a reading wipes out the paces that came before it" {
 }
 
 test "another pace in a tank or the store doesn't stop a suggestion" {
-  var farm = spread_lot()
+  var farm = spread_lot(720)
   place = each(Place.tank, Place.store)
   farm.move(part_of(1, on(1, 0), 21_150), place)
   farm.set_pace(1, 70)
@@ -283,7 +283,7 @@ test "a mix was last read at its parts' mean, by dry matter" {
 }
 
 test "the last reading goes with coffee that's raked and split off" {
-  var farm = spread_lot()
+  var farm = spread_lot(720)
   place = each(on(1, 0), on(1, 1))
   farm.rake_lot(1)
   farm.split(part_of(1, on(1, 0), 21_150), 2, place)
@@ -418,7 +418,7 @@ test "replacing a reading doesn't restore a hold that was lost to a range, thoug
 
 test "a pace that's set between two readings stays set, with its usual effect on the suggestion" {
   (pace, suggested_pace) = each((400, none), (100, some(75)))
-  var farm = spread_lot()
+  var farm = spread_lot(720)
   expect farm.measure(1, on(1, 0), 500).suggested_pace == 400
   farm.set_pace(1, 400)
   farm.set_pace(1, pace)
@@ -449,7 +449,7 @@ test "a reading is final once its whole pile is split off to another place" {
 }
 
 test "a reading is final once its section is raked" {
-  var farm = spread_lot()
+  var farm = spread_lot(720)
   _ = farm.measure(1, on(1, 0), 500)
   farm.rake(Section { bed: 1, number: 0 })
   expect farm.measure(1, on(1, 0), 5000).expected == 500
@@ -533,7 +533,7 @@ test "a reading that's replaced leaves no trace, and one that's final is never u
 ) {
   // Its layers are uneven. It's either damp or partway through a hold.
   var farm = tank_lot(50_000, each(1190, 3500), Terms { ..usual_terms, damp_limit_minutes: 100 })
-  for number in 0..2 { farm.move(part_of(1, :tank, 15_000), on(1, number)) }
+  farm.fill_sections([15_000, 15_000])
   farm.pass_time(200, mild)
   _ = farm.receive(2, 1000, 1100, farm.piles[0].batch.terms)
 

@@ -7,6 +7,7 @@ import ./batch { Terms }
 import ./bed { Bed }
 import ./beds { Farm, Measurement, Portion }
 import ./drying { Weather }
+import ./helpers { pick }
 import ./pile { Place, Section }
 import ./problem
 
@@ -275,8 +276,6 @@ fn works(call: fn() fails problem.Problem) -> Bool {
   call() catch _ { return false }
   true
 }
-
-fn pick<T: Copy>(edit rng: random.Rng, choices: [T]) -> T { choices[rng.below(choices.size)] }
 
 // Mostly picks coffee that's there, since other calls are only refused.
 fn Ledger.pick_portion(self, edit rng: random.Rng) -> Portion {

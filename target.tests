@@ -1,3 +1,5 @@
+import ./helpers { mild }
+
 // Returns when lot 1 will be ready, if it's left alone for 600 minutes.
 fn Farm.first_ready_minute(self) -> Int? {
   @forecast(1, [Stage { minutes: 600, weather: mild }]).windows.first()?.first_minute
@@ -10,7 +12,7 @@ test "a forecast and a later draft go by the new range, and an earlier draft by 
   )
 
   plan = List.filled(960, Stage { rakes: true, minutes: 60, weather: mild })
-  var farm = spread_lot()
+  var farm = spread_lot(720)
   earlier = farm.draft()
   farm.set_range(1, low, high)
   expect farm.forecast(1, plan).windows == [window]
@@ -21,7 +23,7 @@ test "a forecast and a later draft go by the new range, and an earlier draft by 
 
 test "a new range leaves the coffee's layers, damp time and last reading alone" {
   (low, high) = each((1050, 1150), (1000, 1250))
-  var farm = spread_lot()
+  var farm = spread_lot(720)
   farm.set_range(1, low, high)
   pile = farm.pile_at(1, on(1, 0))
   expect farm.report(1).weight_grams == 41_394 and pile.damp_minutes == 720
