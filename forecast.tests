@@ -118,6 +118,23 @@ test "a plan that covers nothing takes the tarps off open and roofed beds alike"
   expect farm.forecast(1, plan) == Forecast { windows: [window] }
 }
 
+// Does a stage's chores for a lot, as Stage's comments describe them, by the exports alone. This is
+// kept apart from `do_chores`, so that one slip can't change both.
+fn Farm.work_on(edit self, lot: Int, stage: Stage) {
+  for pile in @piles_of(lot) {
+    if stage.stores_ready and pile.is_ready and pile.place is :section(_) {
+      @move(part_of(lot, pile.place, pile.dry_grams), :store)
+    }
+  }
+
+  for pile in @piles_of(lot) {
+    :section(section) = pile.place else continue
+    if stage.rakes { @rake(section) }
+    @set_covered(section.bed, stage.is_covered)
+    if stage.spares_roofed and @beds[section.bed].has_roof { @set_covered(section.bed, false) }
+  }
+}
+
 type Sky = fine | dark | raining
 data ShortStage { stores_ready: Bool, rakes: Bool, is_covered: Bool, minutes: u8, sky: Sky }
 type ShortPlan = List<ShortStage> where it.size <= 8
@@ -140,17 +157,7 @@ test "a forecast comes true, minute by minute" (short_plan: ShortPlan) {
   forecasts = [farm.forecast(1, plan), farm.forecast(2, plan)]
   var minute = 0
   for stage in plan {
-    for pile in farm.piles_of(1) {
-      if stage.stores_ready and pile.is_ready and pile.place != :store {
-        farm.move(part_of(1, pile.place, pile.dry_grams), :store)
-      }
-    }
-
-    for number in 0..3 {
-      if stage.rakes { farm.rake(Section { bed: 1, number }) }
-    }
-
-    farm.set_covered(1, stage.is_covered)
+    for lot in [1, 2] { farm.work_on(lot, stage) }
     for _ in 0..Int(stage.minutes) {
       farm.pass_time(1, stage.weather)
       minute += 1
@@ -209,22 +216,6 @@ fn random_stage(edit rng: random.Rng) -> Stage {
   }
 }
 
-// Does a stage's chores for lot 1, as its comments describe them, by the exports alone.
-fn Farm.work_on_first_lot(edit self, stage: Stage) {
-  for pile in @piles_of(1) {
-    if stage.stores_ready and pile.is_ready and pile.place is :section(_) {
-      @move(part_of(1, pile.place, pile.dry_grams), :store)
-    }
-  }
-
-  for pile in @piles_of(1) {
-    :section(section) = pile.place else continue
-    if stage.rakes { @rake(section) }
-    @set_covered(section.bed, stage.is_covered)
-    if stage.spares_roofed and @beds[section.bed].has_roof { @set_covered(section.bed, false) }
-  }
-}
-
 // Does some work that the forecast wasn't told about, and that doesn't touch lot 1 or its tarps.
 fn Farm.work_elsewhere(edit self, edit rng: random.Rng, new_lot: Int) {
   @rake_lot(2)
@@ -251,7 +242,7 @@ fn lived_forecast(seed: u64) -> Forecast {
     // The order of the chores only shows in the last digits of the water, so compare those.
     var foreseen = farm.draft()
     do_chores(edit foreseen, 1, stage)
-    farm.work_on_first_lot(stage)
+    farm.work_on(1, stage)
     expect foreseen.piles == farm.piles
 
     farm.work_elsewhere(edit rng, 10 + at)
