@@ -1,6 +1,8 @@
 import random
 import ./helpers { mild, night, noon, pick, shower }
 
+// ---- Windows and warnings ----
+
 // Eight hours of sun with a raking every two, and then sixteen under the tarp.
 fn fine_days(days: Size, stores_ready: Bool) -> List<Stage> {
   var plan = List<Stage>()
@@ -84,6 +86,8 @@ test "a plan with a bad stage is refused" {
   ]) fails :bad_weather
 }
 
+// ---- Roofs and tarps ----
+
 // Half of lot 1 is on an open section, and half on a roofed one.
 fn half_roofed_farm() -> Farm {
   var farm = tank_lot(90_000, 5300)
@@ -117,6 +121,8 @@ test "a plan that covers nothing takes the tarps off open and roofed beds alike"
   window = Window { first_minute: 19_260, last_minute: 57_600, weight_grams: 47_925 }
   expect farm.forecast(1, plan) == Forecast { windows: [window] }
 }
+
+// ---- Forecasts come true ----
 
 // Does a stage's chores for a lot, as Stage's comments describe them, by the exports alone. This is
 // kept apart from `do_chores`, so that one slip can't change both.

@@ -8,6 +8,8 @@ fn halved_lot() -> Farm {
   farm
 }
 
+// ---- Setting a pace ----
+
 test "a lot that's given a pace dries as one that came with it" {
   var farm = spread_lot(0), slow = spread_lot(0, terms: Terms { ..usual_terms, pace_percent: 70 })
   farm.set_pace(1, 70)
@@ -49,6 +51,8 @@ test "a bad pace is refused, and then an unknown lot" {
   expect farm == spread_lot(720)
   expect farm.set_pace(1, each(1, 400)) succeeds
 }
+
+// ---- What a reading does to the water ----
 
 test "a reading scales each layer's water, and the weight follows" {
   var farm = spread_lot(720)
@@ -96,6 +100,19 @@ test "a reading changes no other pile, of its lot or in its place" {
   expect farm.report(2).weight_grams == 1000 and farm.report(3).weight_grams == 625
 }
 
+test "a reading is refused for the first thing that's wrong with it" {
+  var farm = spread_lot(720)
+  bad = each(Int.min_value(), -1, 8001)
+  expect farm.measure(each(1, 9), on(each(1, 7), 0), bad) fails :bad_moisture
+  expect farm.measure(9, on(7, 3), 5000) fails :unknown_lot
+  expect farm.measure(1, on(7, 3), 5000) fails :unknown_bed
+  expect farm.measure(1, on(1, 3), 5000) fails :unknown_section
+  expect farm.measure(1, :store, 5000) fails :not_there
+  expect farm == spread_lot(720)
+}
+
+// ---- Readings and the hold ----
+
 test "a reading within half a point keeps the hold" {
   (reading, weight_grams) = each((1150, 100_565), (1050, 99_441))
   var farm = rested_lot(1100, 480)
@@ -127,16 +144,7 @@ test "a close reading in range starts the hold again if it takes one layer out" 
   expect pile.layers[0] < 1200 < pile.layers[4] and pile.steady_minutes == 0
 }
 
-test "a reading is refused for the first thing that's wrong with it" {
-  var farm = spread_lot(720)
-  bad = each(Int.min_value(), -1, 8001)
-  expect farm.measure(each(1, 9), on(each(1, 7), 0), bad) fails :bad_moisture
-  expect farm.measure(9, on(7, 3), 5000) fails :unknown_lot
-  expect farm.measure(1, on(7, 3), 5000) fails :unknown_bed
-  expect farm.measure(1, on(1, 3), 5000) fails :unknown_section
-  expect farm.measure(1, :store, 5000) fails :not_there
-  expect farm == spread_lot(720)
-}
+// ---- Readings and damp time ----
 
 test "coffee that's found damp was damp since it came, and a later reading doesn't undo that" {
   var farm = rested_lot(2900, 9000)
@@ -188,6 +196,26 @@ test "a reading adds damp time if it only makes a layer damp, but none if one al
   expect farm.pile_at(1, on(1, 0)).damp_minutes == wetted.damp_minutes
 }
 
+test "a reading that makes any layer damp counts every minute since the last one" {
+  (reading, bottom, damp_minutes) =
+    each((2320, 3000, 6996), (2321, 3001, 10_080), (2971, 3748, 10_080))
+  var farm = spread_lot(10_080)
+  expect farm.pile_at(1, on(1, 0)).damp_minutes == 6996
+  _ = farm.measure(1, on(1, 0), reading)
+  pile = farm.pile_at(1, on(1, 0))
+  expect pile.layers[4] == bottom and pile.damp_minutes == damp_minutes
+  expect farm.report(1).has_warning == (bottom > 3000)
+}
+
+test "a layer that's found damp was so only since the last reading, and the forecast follows" {
+  var farm = spread_lot(9000)
+  _ = farm.measure(1, on(1, 0), 1928)
+  farm.pass_time(1080, mild)
+  _ = farm.measure(1, on(1, 0), 2971)
+  expect farm.pile_at(1, on(1, 0)).damp_minutes == 8076
+  expect farm.forecast(1, [Stage { minutes: 600, weather: mild }]).warning_minute == 565
+}
+
 test "one gram that went unread for longer gives a mix its damp time" {
   (dry_grams, damp_minutes) = each((1, 2000), (0, 1000))
   var farm = tank_lot(100_000, 2900)
@@ -211,6 +239,8 @@ test "a mix doesn't add one part's damp time to another's unread minutes" {
   _ = farm.measure(1, :tank, 3100)
   expect farm.pile_at(1, :tank).damp_minutes == 1050
 }
+
+// ---- Suggested paces ----
 
 test "a reading suggests the pace that would have lost as much water" {
   (reading, suggested_pace) = each((5000, 75), (4700, 141), (4891, 100), (0, 400), (5299, 1))
@@ -300,18 +330,7 @@ test "one blended gram stops a suggestion if it lay on a bed at another pace" {
   expect farm.measure(1, on(1, 0), 5000).suggested_pace == if from == :tank { 75 } else { none }
 }
 
-test "replacing a mistyped reading leaves a wet bottom layer wet" {
-  var farm = spread_lot(15_941)
-  if each(false, true) { _ = farm.measure(1, on(1, 0), 7494) }
-  _ = farm.measure(1, on(1, 0), 0)
-  expect farm.measure(1, on(1, 0), 1190) == Measurement { expected: 1190, suggested_pace: 100 }
-  pile = farm.pile_at(1, on(1, 0))
-  expect pile.weight_grams == 24_008 and pile.layers == [959, 1024, 1137, 1301, 1508]
-  expect pile.damp_minutes == 6996 and not farm.report(1).has_warning
-
-  farm.pass_time(480, mild)
-  expect not farm.report(1).is_ready and farm.pile_at(1, on(1, 0)).layers[4] == 1467
-}
+// ---- Replacing a reading, until it becomes final ----
 
 // Lot 1 has lain 9,000 minutes at 29%, and 35% has just been entered as 3.5%.
 fn misread_low() -> Farm {
@@ -324,6 +343,35 @@ fn Farm.expect_warning_once_replaced(edit self, lot: Int) {
   expect @measure(lot, :tank, 3500).expected == 2900
   expect @report(lot).weight_grams == 109_231 and @report(lot).has_warning
   expect @pile_at(lot, :tank).damp_minutes == 9000
+}
+
+// Lot 1 has lain 9,000 minutes at 11%, and 11.1% has just been entered as 71.1%.
+fn misread_high() -> Farm {
+  var farm = rested_lot(1100, 9000)
+  _ = farm.measure(1, :tank, 7110)
+  expect farm.report(1).has_warning
+  farm
+}
+
+// The spread lot dried unevenly to 11.9%, was misread as 0%, and was then split off whole as lot 2.
+fn misread_and_split(to: Place) -> Farm {
+  var farm = spread_lot(15_941)
+  _ = farm.measure(1, on(1, 0), 0)
+  farm.split(part_of(1, on(1, 0), 21_150), 2, to)
+  farm
+}
+
+test "replacing a mistyped reading leaves a wet bottom layer wet" {
+  var farm = spread_lot(15_941)
+  if each(false, true) { _ = farm.measure(1, on(1, 0), 7494) }
+  _ = farm.measure(1, on(1, 0), 0)
+  expect farm.measure(1, on(1, 0), 1190) == Measurement { expected: 1190, suggested_pace: 100 }
+  pile = farm.pile_at(1, on(1, 0))
+  expect pile.weight_grams == 24_008 and pile.layers == [959, 1024, 1137, 1301, 1508]
+  expect pile.damp_minutes == 6996 and not farm.report(1).has_warning
+
+  farm.pass_time(480, mild)
+  expect not farm.report(1).is_ready and farm.pile_at(1, on(1, 0)).layers[4] == 1467
 }
 
 test "replacing a low reading brings the warning that was due" {
@@ -351,14 +399,6 @@ test "a reading can be replaced after its whole pile is split off where it lies"
   farm.expect_warning_once_replaced(2)
 }
 
-// The spread lot dried unevenly to 11.9%, was misread as 0%, and was then split off whole as lot 2.
-fn misread_and_split(to: Place) -> Farm {
-  var farm = spread_lot(15_941)
-  _ = farm.measure(1, on(1, 0), 0)
-  farm.split(part_of(1, on(1, 0), 21_150), 2, to)
-  farm
-}
-
 test "a lot that's split off whole where it lies frees its id, and can get its layers back" {
   var farm = misread_and_split(to: on(1, 0))
   expect farm.measure(1, on(1, 0), 1190) fails :unknown_lot
@@ -366,14 +406,6 @@ test "a lot that's split off whole where it lies frees its id, and can get its l
   expect farm.pile_at(2, on(1, 0)).layers == [959, 1024, 1137, 1301, 1508]
   expect farm.receive(1, 101, 5300, usual_terms) == 47
   expect farm.report(1).weight_grams == 100
-}
-
-// Lot 1 has lain 9,000 minutes at 11%, and 11.1% has just been entered as 71.1%.
-fn misread_high() -> Farm {
-  var farm = rested_lot(1100, 9000)
-  _ = farm.measure(1, :tank, 7110)
-  expect farm.report(1).has_warning
-  farm
 }
 
 test "replacing a high reading undoes its warning and its lost hold" {
@@ -554,24 +586,4 @@ test "a reading that's replaced leaves no trace, and one that's final is never u
   } else {
     expect answer == careful.measure(1, on(1, 0), reading) and farm == careful
   }
-}
-
-test "a reading that makes any layer damp counts every minute since the last one" {
-  (reading, bottom, damp_minutes) =
-    each((2320, 3000, 6996), (2321, 3001, 10_080), (2971, 3748, 10_080))
-  var farm = spread_lot(10_080)
-  expect farm.pile_at(1, on(1, 0)).damp_minutes == 6996
-  _ = farm.measure(1, on(1, 0), reading)
-  pile = farm.pile_at(1, on(1, 0))
-  expect pile.layers[4] == bottom and pile.damp_minutes == damp_minutes
-  expect farm.report(1).has_warning == (bottom > 3000)
-}
-
-test "a layer that's found damp was so only since the last reading, and the forecast follows" {
-  var farm = spread_lot(9000)
-  _ = farm.measure(1, on(1, 0), 1928)
-  farm.pass_time(1080, mild)
-  _ = farm.measure(1, on(1, 0), 2971)
-  expect farm.pile_at(1, on(1, 0)).damp_minutes == 8076
-  expect farm.forecast(1, [Stage { minutes: 600, weather: mild }]).warning_minute == 565
 }
