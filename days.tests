@@ -12,7 +12,11 @@ test "coffee dries on a bed, from the top down, and not in a tank or the store" 
   expect farm.piles_of(8).map(pile => pile.weight_grams) == [90_000, 10_000]
 }
 
-test "it doesn't matter how a spell is cut up" (first: u8, second: u8, weather: PossibleWeather) {
+test "two short spells give what one long one does" (
+  first: u8,
+  second: u8,
+  weather: PossibleWeather,
+) {
   var whole = busy_farm(), cut = busy_farm()
   whole.pass_time(Int(first) + second, weather)
   cut.pass_time(first, weather)
@@ -244,7 +248,7 @@ test "without rain, a slower pace only stretches the time, in any weather and on
   expect_stretched(sky, drawn, moisture, pace)
 }
 
-test "that goes for coffee that loses only a few parts in a billion" {
+test "a slower pace only stretches the time for coffee that loses a few parts in a billion" {
   deep = Bed { ..open_bed, depth_mm: 278, is_covered: true }
   expect_stretched(
     Weather { celsius: 0, humidity_percent: 0 },

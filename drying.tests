@@ -69,7 +69,7 @@ test "damper air never leaves a layer drier" (
   expect_no_drier_in_damper_air(weather, shelter, depth_mm, pace, moisture)
 }
 
-test "nor does rounding leave it drier at a quick pace" {
+test "rounding at a quick pace doesn't let damper air leave a layer drier" {
   rain = Weather { celsius: 0, humidity_percent: 0, rain_tenths: 38 }
   expect_no_drier_in_damper_air(rain, :open_sky, depth_mm: 1, pace: 113, moisture: 37)
 }

@@ -108,7 +108,7 @@ test "a plan that spares roofed beds covers only the open ones, whatever is cove
   expect farm.forecast(1, covered_nights(true)) == Forecast { windows: [window] }
 }
 
-test "any other plan covers roofed beds too" {
+test "a plan that doesn't spare roofed beds covers them as well as the open ones" {
   window = Window { first_minute: 31_440, last_minute: 57_600, weight_grams: 48_013 }
   expect half_roofed_farm().forecast(1, covered_nights(false))
     == Forecast { windows: [window], warning_minute: 8641 }
@@ -282,7 +282,7 @@ test "a forecast comes true across roofs and tarps, whatever is done to other lo
 }
 
 // If a change made every forecast empty, the test above would pass and show nothing.
-test "those plans open and close windows, and bring warnings" {
+test "random plans open and close windows, and bring warnings" {
   forecasts = List.filled_by(60, seed => lived_forecast(u64(seed)))
   expect forecasts.count(each => each.windows.any(window => window.first_minute > 0)) >= 20
   expect forecasts.count(each => each.windows.size > 1) >= 5

@@ -38,7 +38,7 @@ test "rescaling gives any layers the reading's water, to a part in a billion" (
   expect 0 <= water_at(moisture) - stirred(rescaled(layers, moisture)).water() <= 1
 }
 
-test "a mere trace of water is scaled as truly as a lot" {
+test "rescaling is exact even for layers with a mere trace of water" {
   var layers = [Layer { core: 0, surface: 0 }; layer_count]
   layers[4] = Layer { core: 1, surface: 1 }
   expect rescaled(layers, 2000).map(each => each.water()) == [0, 0, 0, 0, 1_250_000_000]

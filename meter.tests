@@ -120,7 +120,7 @@ test "a reading within half a point keeps the hold" {
   expect farm.report(1).is_ready and farm.report(1).weight_grams == weight_grams
 }
 
-test "a reading that's further off starts the hold again" {
+test "a reading that's more than half a point off starts the hold again" {
   (reading, weight_grams) = each((1151, 100_576), (1049, 99_430))
   var farm = rested_lot(1100, 480)
   _ = farm.measure(1, :tank, reading)
@@ -399,7 +399,7 @@ test "a reading can be replaced after its whole pile is split off where it lies"
   farm.expect_warning_once_replaced(2)
 }
 
-test "a lot that's split off whole where it lies frees its id, and can get its layers back" {
+test "after a whole lot is split off where it lies, only the new id can replace its reading" {
   var farm = misread_and_split(to: on(1, 0))
   expect farm.measure(1, on(1, 0), 1190) fails :unknown_lot
   expect farm.measure(2, on(1, 0), 1190) == Measurement { expected: 1190, suggested_pace: 100 }

@@ -421,6 +421,6 @@ fn wet_ledger(seed: u64) -> Ledger {
 test "the farm suggests the paces that the ledger does" (seed: u64) { _ = wet_ledger(seed) }
 
 // If no reading got a suggestion, the test above would pass and show little.
-test "those days bring suggestions" {
+test "random days with wet coffee bring suggested paces for the ledger to check" {
   expect List.filled_by(20, seed => wet_ledger(u64(seed)).suggestions).sum() >= 20
 }

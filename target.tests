@@ -31,7 +31,7 @@ test "a new range leaves the coffee's layers, damp time and last reading alone" 
   expect farm.measure(1, on(1, 0), 5000).suggested_pace == 75
 }
 
-test "time outside the old range earns nothing" {
+test "time outside the old range doesn't count toward the hold in a new one" {
   var farm = rested_lot(1240, 1000)
   farm.set_range(1, 1000, 1240)
   expect farm.deliver(1) fails :not_ready
