@@ -2,7 +2,16 @@
 # Builds the library for C, and runs the C programs against it. It starts in the project's folder.
 set -eu
 
-stet build --lib c beds.stet -o dist/c
+# Prints README.md's block of code in one language.
+readme_block() {
+  awk -v fence="\`\`\`$1" '/^```/ { is_inside = ($0 == fence); next } is_inside' README.md
+}
+
+# README.md's commands build the library, and its example has to run just as it's shown.
+readme_block c | diff - hosts/c/promise.c
+sh -ec "$(readme_block sh)"
+dist/promise > dist/promise.txt
+readme_block text | diff - dist/promise.txt
 
 compile() {
   cc -O2 -Wall -Wextra -Werror -iquote dist/c "hosts/c/$1.c" dist/c/beds_rt.c dist/c/libbeds.a \
