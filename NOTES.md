@@ -48,8 +48,8 @@ README.md explains the words that are used here.
 
 ### Holds and damp time
 - A layer is judged by its moisture as it's reported, rounded to a hundredth of a percent.
-- Both are counted for each pile, in tanks and the store too. A lot is ready when all its piles are,
-  and stops being ready if any leaves the range.
+- Each pile has its own count and damp time, in tanks and the store too. A lot is ready when all its
+  piles are, and stops being ready if any leaves the range.
 - A warning stays after the coffee has dried, since drying doesn't undo mold, and ends when the
   coffee leaves the farm. It doesn't stop a lot from being ready or delivered.
 

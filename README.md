@@ -147,9 +147,9 @@ and can't be replaced, once a minute passes, that pile is raked, or coffee leave
 - A wrong reading that becomes final can make a lot ready too soon, or keep a warning from coming.
   One of 0% erases the differences between the layers.
 - A reading within 0.50 points of `expected` keeps a hold that the real coffee may not have served.
-- One damp layer keeps a reading from adding damp time, since the meter can't tell a shower from days
-  of damp. So if coffee has been damp unawares, and a shower wets its top just before it's read,
-  those days are never counted.
+- One damp layer keeps a reading from adding damp time, since the meter can't tell a shower from
+  days of damp. So if coffee has been damp unawares, and a shower wets its top just before it's
+  read, those days are never counted.
 - A suggested pace is a rough guide, which puts the whole surprise down to the pace. After hours of
   rain on the coffee, it can go the wrong way.
 - Coffee that's nearly dry, or is read every few hours, may never get a suggestion.
@@ -165,13 +165,14 @@ and can't be replaced, once a minute passes, that pile is raked, or coffee leave
   buyer's range on a `draft` first.
 
 **The farm and the program**
-- A farm holds up to 1,000 tonnes of dry matter, moisture goes up to 80%, and a spell lasts up to 366
-  days. The header gives every other number's range.
+- A farm holds up to 1,000 tonnes of dry matter, moisture goes up to 80%, and a spell lasts up to
+  366 days. The header gives every other number's range.
 - A tarp covers a whole bed. Beds can't be removed or resized.
-- Nothing is saved between runs. The same calls always give the same answers, so a planner can replay
-  its own records.
+- Nothing is saved between runs. The same calls always give the same answers, so a planner can
+  replay its own records.
 - While a call changes a farm, no other thread may use it.
-- A `kind` that isn't one of the header's constants aborts the program, as running out of memory does.
+- A `kind` that isn't one of the header's constants aborts the program, as running out of memory
+  does.
 - A 30-day forecast for a lot on five sections takes about 25 ms. Running 200 lots on 1,000 sections
   for 30 days takes about 2 s at pace 100, and 3 s at any other. A slow machine can take three times
   as long.
@@ -182,15 +183,15 @@ that the library works out, which may not be the real coffee's.
 
 - **No coffee appears or vanishes.** A move, a split, a blend or a discard takes exactly the stated
   dry matter from the named pile, and the first three put it in the named lot and place. The coffee
-  that's left behind and all other piles lie as they did. Raking, covering, readings and weather keep
-  each pile's dry matter.
+  that's left behind and all other piles lie as they did. Raking, covering, readings and weather
+  keep each pile's dry matter.
 - **A section never holds two lots, or more than its size allows.** The free space gives just the
   room that a move would find. Nothing about a bed ever changes but its tarp.
 - **A lot is ready, and can be delivered, exactly when every pile is in range and has served its
   hold.** A count starts at 0. A minute adds to it only if it begins and ends with every layer in
   range, and any other minute starts it again.
-- **A pile has a warning exactly when its damp time is past its limit, or some of it came with one.**
-  Each minute that begins or ends with a layer damp adds to that time.
+- **A pile has a warning exactly when its damp time is past its limit, or some of it came with
+  one.** Each minute that begins or ends with a layer damp adds to that time.
 - **Handling can't hurry a hold or hide a warning.** No raking, move, split or blend raises a count,
   takes back damp time or clears a warning. None shortens the hold of coffee that isn't ready, or
   gives easier damp terms to damp coffee that has no warning yet.
@@ -228,15 +229,16 @@ that apply to it.
 - **Every date, weight and warning that a forecast gives after the present minute is only tested.**
   Random plans are carried out on open, roofed and covered beds while other lots are worked on, and
   are compared minute by minute. So is one long spell with many short ones.
-- The rest of what a minute on a bed does is tested. That includes how depth, sun, humidity, pace and
-  shelter change the drying, and whether and how much rain reaches a layer. A slower pace is tested to
-  only stretch the time, to within 2%. A slip in any of those would leave every proof true.
-- The proofs also take for granted that a layer's water is three parts bean core to one part surface,
-  and where the ranges for beds, terms, weather and spells end. Tests check those.
-- Tests check that a replaced reading leaves no trace when other calls come in between, and that each
-  reading which should get a suggested pace does.
-- Random days of work are compared with a plain ledger, which keeps its own grams, counts, damp times
-  and last readings.
+- The rest of what a minute on a bed does is tested. That includes how depth, sun, humidity, pace
+  and shelter change the drying, and whether and how much rain reaches a layer. A slower pace is
+  tested to only stretch the time, to within 2%. A slip in any of those would leave every proof
+  true.
+- The proofs also take for granted that a layer's water is three parts bean core to one part
+  surface, and where the ranges for beds, terms, weather and spells end. Tests check those.
+- Tests check that a replaced reading leaves no trace when other calls come in between, and that
+  each reading which should get a suggested pace does.
+- Random days of work are compared with a plain ledger, which keeps its own grams, counts, damp
+  times and last readings.
 - Tests check which problem a refusal names, and the order of the piles and the free space.
 - test/hosts.sh tests the C interface, and runs the example above as it's shown. The larger planner
   has to keep each promise to the minute and the gram, with about 40 different holds.
